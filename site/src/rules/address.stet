@@ -1,0 +1,109 @@
+// Decides when two addresses are the same link. An address is cut into parts without losing a
+// byte, and only the parts that are listed here are ever left out of the comparison.
+import json { Json }
+
+pub const tracking_prefix = "utm_"
+
+// Short names such as "ref" and "si" aren't here, since some sites use them to choose the page.
+pub const tracking_names: List<Text> = [
+  "fbclid", "gclid", "dclid", "gbraid", "wbraid", "msclkid", "yclid", "twclid", "ttclid", "igshid",
+  "mc_cid", "mc_eid", "mkt_tok", "_hsenc", "_hsmi", "_ga", "_gl",
+]
+
+// Tracking tags are always ignored. These parts are ignored only if the person asks.
+pub data Ignored { scheme: Bool = false, www: Bool = false, last_slash: Bool = false }
+pub Ignored is Json
+
+pub const all_ignored = Ignored { scheme: true, www: true, last_slash: true }
+
+// Any scheme other than http and https stays in `page`, where it always counts.
+pub data Parts {
+  scheme: Text,
+  www: Text,
+  page: Text,
+  last_slash: Text,
+  parameters: List<Text>,
+  fragment: Text?,
+}
+
+spec fn written(parts: Parts) -> [u8] {
+  query: [u8] = if parts.parameters.is_empty() { [] } else { "?" + parts.parameters.join("&") }
+  fragment: [u8] = if parts.fragment is some(name) { "#" + name } else { [] }
+  parts.scheme + parts.www + parts.page + parts.last_slash + query + fragment
+}
+
+pub fn parts_of(address: Str) -> Parts {
+  claim written(result) == address
+  claim result.scheme == "" or result.scheme == "http://" or result.scheme == "https://"
+  claim result.www == "" or result.www == "www."
+  claim result.last_slash == "" or result.last_slash == "/"
+
+  (before_fragment, fragment) = address.cut('#')
+  (location, query) = before_fragment.cut('?')
+  web_scheme = if location.starts_with("http://") { "http://" } else { "https://" }
+  (scheme, after_scheme) = cut_prefix(location, web_scheme)
+  (www, after_www) = cut_prefix(after_scheme, "www.")
+  (page, last_slash) = cut_suffix(after_www, "/")
+  parameters: List<Text> = if query is some(text) { split_query(text) } else { [] }
+
+  Parts { scheme, www, page, last_slash, parameters, fragment }
+}
+
+fn split_query(query: Str) -> List<Text> {
+  claim not result.is_empty() and result.join("&") == query
+
+  parameters = query.split('&').list().map(part => Text(part))
+  prove parameters == query.parts('&')
+  proof parts_rejoin(query, query.parts('&'), "&")
+  parameters
+}
+
+fn cut_prefix(text: Str, prefix: Str) -> (Str, Str) {
+  if text.strip_prefix(prefix) is some(rest) { (prefix, rest) } else { ("", text) }
+}
+
+fn cut_suffix(text: Str, suffix: Str) -> (Str, Str) {
+  if text.strip_suffix(suffix) is some(rest) { (rest, suffix) } else { (text, "") }
+}
+
+pub fn is_tracking_tag(parameter: Str) -> Bool {
+  // Some servers read a ";" or a second "?" as the start of another parameter, which may matter.
+  if parameter.has(';') or parameter.has('?') { return false }
+  (name, _) = parameter.cut('=')
+  name.starts_with(tracking_prefix) or tracking_names.has(name)
+}
+
+// What's left of an address once its ignorable parts are gone.
+pub fn link_of(address: Str, ignored: Ignored) -> Parts {
+  var link = parts_of(address)
+  if ignored.scheme and link.scheme == "http://" { link.scheme = "https://" }
+  if ignored.www { link.www = "" }
+  if ignored.last_slash { link.last_slash = "" }
+  link.parameters = link.parameters.filter(parameter => not is_tracking_tag(parameter))
+  link
+}
+
+pub fn is_same_link(first: Str, second: Str, ignored: Ignored) -> Bool {
+  claim result == differ_only_in(ignored, parts_of(first), parts_of(second))
+
+  link_of(first, ignored) == link_of(second, ignored)
+}
+
+spec fn differ_only_in(ignored: Ignored, a: Parts, b: Parts) -> Bool {
+  a.page == b.page
+    and a.fragment == b.fragment
+    and a.parameters.filter(it => not is_tracking_tag(it))
+      == b.parameters.filter(it => not is_tracking_tag(it))
+    and (a.scheme == b.scheme or (ignored.scheme and a.scheme != "" and b.scheme != ""))
+    and (a.www == b.www or ignored.www)
+    and (a.last_slash == b.last_slash or ignored.last_slash)
+}
+
+// The harm would be to take two different pages for one. With nothing to ignore, a single byte is
+// enough to keep two addresses apart.
+pub proof fn untagged_addresses_stay_apart(first: Str, second: Str) {
+  require first != second
+  require not parts_of(first).parameters.any(it => is_tracking_tag(it))
+  require not parts_of(second).parameters.any(it => is_tracking_tag(it))
+  claim not is_same_link(first, second, Ignored {})
+}

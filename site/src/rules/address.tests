@@ -1,0 +1,41 @@
+const soup = "https://example.com/soup?id=1&page=2#method"
+
+test "tracking tags are ignored wherever they stand" {
+  disguise = each(
+    "https://example.com/soup?utm_source=mail&id=1&page=2#method",
+    "https://example.com/soup?id=1&fbclid=abc&page=2#method",
+    "https://example.com/soup?id=1&page=2&gclid&utm_campaign=a=b#method",
+  )
+  expect is_same_link(soup, disguise, Ignored {})
+}
+
+expect is_same_link("https://a.com/x", "https://a.com/x?utm_medium=social", Ignored {})
+
+test "any other difference keeps two addresses apart, whatever is switched on" {
+  other = each(
+    "https://example.com/soup?id=2&page=2#method",
+    "https://example.com/soup?page=2&id=1#method",
+    "https://example.com/soup?id=1&page=2",
+    "https://example.com/soup?id=1&page=2#method?utm_source=mail",
+    "https://example.com/Soup?id=1&page=2#method",
+    "https://example.com/%73oup?id=1&page=2#method",
+    "https://example.com/soup//?id=1&page=2#method",
+    "https://example.com:8080/soup?id=1&page=2#method",
+    "https://m.example.com/soup?id=1&page=2#method",
+    "ftp://example.com/soup?id=1&page=2#method",
+    "example.com/soup?id=1&page=2#method",
+    "https://example.com/soup?id=1&page=2&ref=main#method",
+    "https://example.com/soup?id=1&page=2&utmost=1#method",
+    "https://example.com/soup?id=1&page=2&gclid2=1#method",
+    "https://example.com/soup?id=1&page=2&q=utm_source#method",
+    "https://example.com/soup?id=1&page=2&utm_source=a;size=4#method",
+    "https://example.com/soup?id=1&page=2&utm_source=a?size=4#method",
+  )
+  expect not is_same_link(soup, other, all_ignored)
+}
+
+test "each switch ignores its own part" (ignored: Ignored) {
+  expect is_same_link("https://a.com/x", "http://a.com/x", ignored) == ignored.scheme
+  expect is_same_link("https://a.com/x", "https://www.a.com/x", ignored) == ignored.www
+  expect is_same_link("https://a.com/x?n=1", "https://a.com/x/?n=1", ignored) == ignored.last_slash
+}
