@@ -1,0 +1,89 @@
+// Where everything in an outline is, laid out flat for searching and showing.
+import text_search
+import ./outline { Bookmark, Folder, top_id }
+
+// Folders with these names say nothing about what's in them.
+const catch_all_names: List<Text> = [
+  "bookmarks", "bookmarks bar", "bookmarks menu", "bookmarks toolbar", "other bookmarks",
+  "mobile bookmarks", "my bookmarks", "favorites", "favourites", "favorites bar", "other favorites",
+  "imported", "unsorted", "unfiled", "misc", "new folder",
+]
+
+// A folder. `trail` has the ids of the folders on the way down to it, and then its own, and `count`
+// is the number of bookmarks in it at any level.
+pub data Place {
+  key id: Int,
+  name: Text,
+  path: Text,
+  trail: List<Int> = [],
+  count: Int = 0,
+  is_catch_all: Bool,
+}
+
+pub fn Place.parent(self) -> Int { @trail.get(@trail.size - 2) else top_id }
+
+pub data Filed { bookmark: Bookmark, folder: Int }
+pub data Catalog { places: Map<Int, Place> = Map(), bookmarks: Map<Int, Filed> = Map() }
+
+pub fn Catalog.of(top: Folder) -> Catalog {
+  var catalog = Catalog {}
+  _ = catalog.add(top, Place {
+    id: top_id,
+    name: "Top level",
+    path: "Top level",
+    is_catch_all: true,
+  })
+
+  catalog
+}
+
+// Returns how many bookmarks the folder holds.
+fn Catalog.add(edit self, folder: Folder, place: Place) -> Int {
+  @places[place.id] = place
+  var count = 0
+  for item in folder.items {
+    match item {
+      :bookmark(bookmark) => {
+        @bookmarks[bookmark.id] = Filed { bookmark, folder: place.id }
+        count += 1
+      }
+      :folder(child) => count += @add(child, place_inside(place, child))
+    }
+  }
+
+  @places[place.id].count = count
+  count
+}
+
+fn place_inside(outer: Place, folder: Folder) -> Place {
+  Place {
+    id: folder.id,
+    name: folder.name,
+    path: if outer.id == top_id { folder.name } else { "{outer.path} › {folder.name}" },
+    trail: outer.trail + [folder.id],
+    is_catch_all: outer.is_catch_all and catch_all_names.has(text_search.fold(folder.name)),
+  }
+}
+
+pub fn Catalog.folders(self) -> List<Place> { @places.values().filter(place => place.id != top_id) }
+
+pub fn Catalog.path(self, folder: Int) -> Text { @places[folder].path }
+
+pub fn Catalog.is_stray(self, filed: Filed) -> Bool { @places[filed.folder].is_catch_all }
+
+// Whether `folder` is `outer` itself, or is somewhere inside it.
+pub fn Catalog.is_within(self, folder: Int, outer: Int) -> Bool {
+  @places.get(folder) is some(place) and place.trail.has(outer)
+}
+
+pub fn Catalog.parent_of(self, id: Int) -> Int? {
+  if @bookmarks.get(id) is some(filed) { filed.folder } else { @places.get(id)?.parent() }
+}
+
+pub fn Catalog.label(self, id: Int) -> Text? {
+  if @bookmarks.get(id) is some(filed) {
+    filed.bookmark.label()
+  } else {
+    (try @places.get(id)).name
+  }
+}

@@ -1,0 +1,82 @@
+import ./helpers { library_of, listed }
+import ./record
+
+const kitchens = """
+  Recipes
+    Baking
+      Bread
+        Rye | https://a.com/rye
+    Soup | https://a.com/soup
+  Cooking
+    BAKING
+      bread
+        Rye again | https://a.com/rye
+        Spelt | https://a.com/spelt
+      Soup | https://a.com/soup
+    Salads
+    Soup | https://a.com/soup?utm_source=mail
+  """
+
+test "a merge joins subfolders at every level, and drops only exact copies that share a folder" {
+  var library = library_of(kitchens)
+  library.merge(6, 1)
+  expect listed(library) == """
+    Recipes
+      Baking
+        Bread
+          Rye | https://a.com/rye
+          Spelt | https://a.com/spelt
+        Soup | https://a.com/soup
+      Soup | https://a.com/soup
+      Salads
+      Soup | https://a.com/soup?utm_source=mail
+    """
+  expect record.write(library.removals).trim_end() == """
+    Cooking
+      Was in: Top level
+      Why: Folder merged into Recipes
+
+    BAKING
+      Was in: Cooking
+      Why: Folder merged into Recipes › Baking
+
+    bread
+      Was in: Cooking › BAKING
+      Why: Folder merged into Recipes › Baking › Bread
+
+    Rye again
+      Address: https://a.com/rye
+      Was in: Recipes › Baking › Bread
+      Why: Exact copy of one kept in Recipes › Baking › Bread
+    """
+}
+
+test "a folder can be merged into the one that holds it" {
+  var library = library_of("A\n  A\n    A\n      https://a.com\n    https://b.com")
+  library.merge(2, 1)
+  expect listed(library) == "A\n  A\n    https://a.com\n  https://b.com"
+}
+
+test "a folder can be merged into a later sibling" {
+  var library = library_of("A\n  https://a.com\nB\nC")
+  library.merge(1, 3)
+  expect listed(library) == "B\n  https://a.com\nC"
+}
+
+test "a merge that makes no sense is refused" {
+  (source, target, refusal) = each(
+    (1, 1, Refusal.inside_itself),
+    (1, 3, Refusal.inside_itself),
+    (top_id, 1, Refusal.inside_itself),
+    (1, 5, Refusal.gone),
+    (5, 6, Refusal.gone),
+    (99, 1, Refusal.gone),
+  )
+  var library = library_of(kitchens)
+  library.merge(source, target) catch given {
+    expect given == refusal
+    return
+  }
+
+  panic("the merge was allowed")
+}
