@@ -1,7 +1,8 @@
 // An outline with its record of removals. Only the functions here can change either.
 import json { Json }
 import ./address { Ignored, is_same_link }
-import ./catalog { Catalog, Filed }
+import ./catalog { Catalog }
+import ./duplicates { Spare, exact_spares, spares_for }
 import ./lines { Line, nest }
 import ./merging { Join, absorb_at }
 import ./outline { Bookmark, Folder, max_levels, times_in, top_id }
@@ -46,28 +47,53 @@ pub spec fn keeps_every_address(after: Library, before: Library) -> Bool {
   }
 }
 
+// Each link that was in the outline is still there, though perhaps in another disguise.
+pub spec fn keeps_every_link(after: Library, before: Library, ignored: Ignored) -> Bool {
+  every it: Bookmark {
+    if holds(before, it) {
+      any kept: Bookmark {
+        holds(after, kept) and is_same_link(kept.address, it.address, ignored)
+      }
+    }
+  }
+}
+
 // Merges two folders at every level, and drops the exact copies that then share a merged folder.
 pub fn Library.merge(edit self, source: Int, target: Int) {
   claim if succeeds { keeps_every_address(self, old self) }
   claim if succeeds { accounts_for_all(self, old self) }
 
-  joins = @join_folders(source, target)
-  catalog = Catalog.of(@top)
-  for (extra, kept) in exact_copies(catalog, Set.of(joins.map(join => join.target))) {
+  before = Catalog.of(@top)
+  merged = Set.of(@join_folders(source, target, before).map(join => join.target))
+  after = Catalog.of(@top)
+  for spare in exact_spares(after.bookmarks.values().filter(filed => merged.has(filed.folder))) {
     invariant keeps_every_address(self, old self) and accounts_for_all(self, old self)
 
-    @remove_copy(extra, kept, catalog)
+    @remove_spare(spare, before, after.path(spare.kept.folder))
   }
 }
 
-fn Library.join_folders(edit self, source: Int, target: Int) -> List<Join> {
+// Removes every other copy of the links that these bookmarks have.
+pub fn Library.keep_only(edit self, ids: [Int], ignored: Ignored) {
+  claim if succeeds { keeps_every_link(self, old self, ignored) }
+  claim if succeeds { accounts_for_all(self, old self) }
+
+  catalog = Catalog.of(@top)
+  keepers = ids.map(id => catalog.bookmarks.get(id) else fail Refusal.gone)
+  for spare in spares_for(keepers, catalog.bookmarks.values(), ignored) {
+    invariant keeps_every_link(self, old self, ignored) and accounts_for_all(self, old self)
+
+    @remove_spare(spare, catalog, catalog.path(spare.kept.folder))
+  }
+}
+
+fn Library.join_folders(edit self, source: Int, target: Int, before: Catalog) -> List<Join> {
   claim if succeeds {
     every it: Bookmark { holds(self, it) == holds(old self, it) }
   }
 
   claim if succeeds { accounts_for_all(self, old self) }
 
-  before = Catalog.of(@top)
   if not before.places.has(source) { fail Refusal.gone }
   check_destination(before, source, target)
   :folder(folder) = @top.take_at(@route_to(source)) else fail Refusal.gone
@@ -85,37 +111,20 @@ fn Library.join_folders(edit self, source: Int, target: Int) -> List<Join> {
   joins
 }
 
-// Pairs each bookmark in these folders with an earlier one beside it that has the same address.
-fn exact_copies(catalog: Catalog, folders: Set<Int>) -> List<(Filed, Filed)> {
-  claim every pair in result { pair.0.bookmark.address == pair.1.bookmark.address }
-
-  var firsts = Map<(Int, Text), Filed>(), pairs = List<(Filed, Filed)>()
-  for _, filed in catalog.bookmarks {
-    invariant every spot, first in firsts { first.bookmark.address == spot.1 }
-
-    if not folders.has(filed.folder) { continue }
-    spot = (filed.folder, Text(filed.bookmark.address))
-    if firsts.get(spot) is some(first) { pairs.push((filed, first)) } else { firsts[spot] = filed }
-  }
-
-  pairs
-}
-
-fn Library.remove_copy(edit self, extra: Filed, kept: Filed, catalog: Catalog) {
-  claim if succeeds { holds(self, kept.bookmark) }
+fn Library.remove_spare(edit self, spare: Spare, before: Catalog, kept_in: Str) {
+  claim if succeeds { holds(self, spare.kept.bookmark) }
   claim if succeeds {
     every it: Bookmark {
-      it == extra.bookmark or holds(self, it) == holds(old self, it)
+      it == spare.extra.bookmark or holds(self, it) == holds(old self, it)
     }
   }
 
   claim if succeeds { accounts_for_all(self, old self) }
 
-  if @top.take_at(@route_to(extra.bookmark.id)) != :bookmark(extra.bookmark) { fail Refusal.gone }
-  if @top.item_at(@route_to(kept.bookmark.id)) != :bookmark(kept.bookmark) { fail Refusal.gone }
-  what =
-    Removed.bookmark(extra.bookmark, :same_link(kept.bookmark.address, catalog.path(kept.folder)))
-  @removals.push(removal_of(extra.bookmark.id, what, catalog))
+  (extra, kept) = (spare.extra.bookmark, spare.kept.bookmark)
+  if @top.take_at(@route_to(extra.id)) != :bookmark(extra) { fail Refusal.gone }
+  if @top.item_at(@route_to(kept.id)) != :bookmark(kept) { fail Refusal.gone }
+  @removals.push(removal_of(extra.id, :bookmark(extra, :same_link(kept.address, kept_in)), before))
 }
 
 fn Library.route_to(self, id: Int) -> List<Int> { @top.route_to(id) else fail Refusal.gone }

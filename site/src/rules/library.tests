@@ -46,7 +46,7 @@ test "a merge joins subfolders at every level, and drops only exact copies that 
 
     Rye again
       Address: https://a.com/rye
-      Was in: Recipes › Baking › Bread
+      Was in: Cooking › BAKING › bread
       Why: Exact copy of one kept in Recipes › Baking › Bread
     """
 }
@@ -79,4 +79,14 @@ test "a merge that makes no sense is refused" {
   }
 
   panic("the merge was allowed")
+}
+
+test "keeping one copy removes the others wherever they are, and leaves other links alone" {
+  var library = library_of(kitchens)
+  library.keep_only([11], Ignored {})
+  expect Catalog.of(library.top).bookmarks.keys() == [4, 9, 10, 11]
+  expect library.removals.map(removal => "{removal.from}: {removal.why()}") == [
+    "Recipes: Exact copy of one kept in Cooking › BAKING",
+    "Cooking: Same link as https://a.com/soup, kept in Cooking › BAKING",
+  ]
 }

@@ -1,0 +1,86 @@
+// Finds the bookmarks that are one link in different disguises.
+import ./address { Ignored, Parts, is_same_link, is_tracking_tag, link_of, parts_of }
+import ./catalog { Catalog, Filed }
+
+pub data Group { copies: List<Filed> } where copies.size >= 2
+
+pub fn Group.id(self) -> Int { @copies[0].bookmark.id }
+
+pub fn groups_of(bookmarks: [Filed], ignored: Ignored) -> List<Group> {
+  claim every group in result {
+    every a in group.copies {
+      every b in group.copies {
+        is_same_link(a.bookmark.address, b.bookmark.address, ignored)
+      }
+    }
+  }
+
+  var groups = List<Group>()
+  for _, copies in by_link(bookmarks, ignored) {
+    if copies.size >= 2 { groups.push(Group { copies }) }
+  }
+
+  groups
+}
+
+fn by_link(bookmarks: [Filed], ignored: Ignored) -> Map<Parts, List<Filed>> {
+  claim every link, copies in result {
+    every filed in copies { link_of(filed.bookmark.address, ignored) == link }
+  }
+
+  var found = Map<Parts, List<Filed>>()
+  for filed in bookmarks {
+    found.get_or_insert(link_of(filed.bookmark.address, ignored), []).push(filed)
+  }
+
+  found
+}
+
+// The copy to keep unless the person picks another. Being filed matters most, since that took work.
+pub fn Group.best(self, catalog: Catalog) -> Int {
+  best = @copies.min_by(filed => {
+    parts = parts_of(filed.bookmark.address)
+    tags = parts.parameters.count(parameter => is_tracking_tag(parameter))
+    (catalog.is_stray(filed), tags, parts.scheme == "http://", filed.bookmark.title.is_blank())
+  })
+
+  best?.bookmark.id else panic("a group is never empty")
+}
+
+// A bookmark to remove, and the one that stands in for it.
+pub data Spare { extra: Filed, kept: Filed }
+
+// The other copies of each of the bookmarks that are to be kept.
+pub fn spares_for(keepers: [Filed], bookmarks: [Filed], ignored: Ignored) -> List<Spare> {
+  claim every spare in result {
+    is_same_link(spare.kept.bookmark.address, spare.extra.bookmark.address, ignored)
+  }
+
+  kept_by_link = by_link(keepers, ignored)
+  var spares = List<Spare>()
+  for extra in bookmarks {
+    chosen = kept_by_link.get(link_of(extra.bookmark.address, ignored)) else continue
+    if not chosen.has(extra) { spares.push(Spare { extra, kept: chosen[0] }) }
+  }
+
+  spares
+}
+
+// The bookmarks that have the very same address as an earlier one in their own folder.
+pub fn exact_spares(bookmarks: [Filed]) -> List<Spare> {
+  claim every spare in result { spare.kept.bookmark.address == spare.extra.bookmark.address }
+
+  var firsts = Map<(Int, Text), Filed>(), spares = List<Spare>()
+  for extra in bookmarks {
+    invariant every spot, first in firsts { first.bookmark.address == spot.1 }
+
+    spot = (extra.folder, Text(extra.bookmark.address))
+    if firsts.get(spot) is some(kept) {
+      spares.push(Spare { extra, kept })
+    } else {
+      firsts[spot] = extra
+    }
+  }
+
+  spares
+}

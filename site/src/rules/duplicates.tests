@@ -1,0 +1,34 @@
+import ./address { all_ignored }
+import ./helpers { library_of }
+
+fn example() -> Catalog {
+  Catalog.of(
+    library_of("""
+      Stray | https://a.com/soup
+      Recipes
+        Tagged | https://a.com/soup?utm_source=mail
+        https://a.com/soup
+        Clean | https://a.com/soup
+        Page two | https://a.com/soup?page=2
+        Old | http://b.com
+        New | https://b.com
+      """).top
+  )
+}
+
+fn ids(groups: [Group]) -> List<List<Int>> {
+  groups.map(group => group.copies.map(filed => filed.bookmark.id))
+}
+
+test "every copy of a link is in its group, and a link with one copy has no group" {
+  bookmarks = example().bookmarks.values()
+  expect ids(groups_of(bookmarks, Ignored {})) == [[1, 3, 4, 5]]
+  expect ids(groups_of(bookmarks, all_ignored)) == [[1, 3, 4, 5], [7, 8]]
+  expect groups_of([], all_ignored).is_empty()
+}
+
+test "the best copy is filed, untagged, secure and has a title" {
+  catalog = example()
+  expect groups_of(catalog.bookmarks.values(), all_ignored).map(group => group.best(catalog))
+    == [5, 8]
+}
