@@ -1,4 +1,5 @@
-// An outline with its record of removals. Only the functions here can change either.
+// An outline with its record of removals. Only the functions here can change either. One that's
+// refused may have done part of its work, so the page goes through `changes.changed`.
 import json { Json }
 import ./address { Ignored, is_same_link }
 import ./catalog { Catalog }
@@ -6,9 +7,9 @@ import ./duplicates { Spare, exact_spares, spares_for }
 import ./lines { Line, nest }
 import ./merging { Join, absorb_at }
 import ./outline { Bookmark, Folder, max_levels, times_in, top_id }
-import ./record { Removal, Removed }
+import ./record { Removal, Removed, successor }
 
-pub type Refusal = gone | inside_itself | too_deep
+pub type Refusal = gone | inside_itself | too_deep | not_empty
 
 pub type Library {
   pub readonly top: Folder = Folder {},
@@ -20,6 +21,11 @@ pub Library is Json
 
 pub fn Library.of(lines: [Line]) -> Library {
   Library { top: nest(lines, 1), next_id: lines.size + 1 }
+}
+
+pub fn Library.add_lines(edit self, lines: [Line]) {
+  @top.items.append(nest(lines, @next_id).items)
+  @next_id += lines.size
 }
 
 pub spec fn holds(library: Library, bookmark: Bookmark) -> Bool {
@@ -36,6 +42,10 @@ pub spec fn accounts_for_all(after: Library, before: Library) -> Bool {
   every it: Bookmark {
     times_kept_or_recorded(after, it) == times_kept_or_recorded(before, it)
   }
+}
+
+pub spec fn has_same_bookmarks(after: Library, before: Library) -> Bool {
+  every it: Bookmark { holds(after, it) == holds(before, it) }
 }
 
 // Each address that was in the outline is still there, byte for byte.
@@ -88,23 +98,21 @@ pub fn Library.keep_only(edit self, ids: [Int], ignored: Ignored) {
 }
 
 fn Library.join_folders(edit self, source: Int, target: Int, before: Catalog) -> List<Join> {
-  claim if succeeds {
-    every it: Bookmark { holds(self, it) == holds(old self, it) }
-  }
+  claim if succeeds { has_same_bookmarks(self, old self) }
 
   claim if succeeds { accounts_for_all(self, old self) }
 
   if not before.places.has(source) { fail Refusal.gone }
-  check_destination(before, source, target)
+  @check_destination(source, target)
   :folder(folder) = @top.take_at(@route_to(source)) else fail Refusal.gone
   var joins = List<Join>()
   absorb_at(edit @top, @route_to(target), folder, edit joins)
-  if @top.levels() > max_levels { fail Refusal.too_deep }
+  @check_levels()
   for join in joins {
     invariant accounts_for_all(self, old self)
 
     place = before.places[join.source]
-    what = Removed.merged_folder(place.name, before.path(join.target))
+    what = Removed.merged_folder(place.name, join.target, before.path(join.target))
     @removals.push(removal_of(join.source, what, before))
   }
 
@@ -127,11 +135,80 @@ fn Library.remove_spare(edit self, spare: Spare, before: Catalog, kept_in: Str) 
   @removals.push(removal_of(extra.id, :bookmark(extra, :same_link(kept.address, kept_in)), before))
 }
 
+pub fn Library.move(edit self, id: Int, folder: Int) {
+  claim if succeeds {
+    has_same_bookmarks(self, old self) and accounts_for_all(self, old self)
+  }
+
+  @check_destination(id, folder)
+  item = @top.take_at(@route_to(id))
+  @top.put_in(@route_to(folder), item)
+  if item is :folder(_) { @check_levels() }
+}
+
+pub fn Library.rename(edit self, id: Int, name: Str) {
+  claim if succeeds {
+    has_same_bookmarks(self, old self) and accounts_for_all(self, old self)
+  }
+
+  @top.rename_at(@route_to_folder(id), name)
+}
+
+pub fn Library.add_folder(edit self, name: Str, parent: Int) {
+  claim if succeeds {
+    has_same_bookmarks(self, old self) and accounts_for_all(self, old self)
+  }
+
+  @top.put_in(@route_to_folder(parent), :folder(Folder { id: @next_id, name }))
+  @next_id += 1
+  @check_levels()
+}
+
+// Deletes one bookmark, or a folder that has no bookmarks at any level.
+pub fn Library.delete(edit self, id: Int) {
+  claim if succeeds { accounts_for_all(self, old self) }
+
+  if id == top_id { fail Refusal.gone }
+  before = Catalog.of(@top)
+  item = @top.take_at(@route_to(id))
+  if item is :bookmark(bookmark) {
+    return @removals.push(removal_of(id, :bookmark(bookmark, :deleted), before))
+  }
+
+  if item.has_bookmarks() { fail Refusal.not_empty }
+  for place in before.folders() {
+    if place.trail.has(id) {
+      @removals.push(removal_of(place.id, :empty_folder(place.name), before))
+    }
+  }
+}
+
+// Takes a bookmark off the record, and returns it to the outline.
+pub fn Library.put_back(edit self, id: Int) {
+  claim if succeeds {
+    keeps_every_address(self, old self) and accounts_for_all(self, old self)
+  }
+
+  position = @removals.find_where(removal => removal.id == id) else fail Refusal.gone
+  removal = @removals.remove(position)
+  bookmark = removal.bookmark() else fail Refusal.gone
+  @top.put_in(@top.route_to(successor(@removals, removal.folder)) else [], :bookmark(bookmark))
+}
+
 fn Library.route_to(self, id: Int) -> List<Int> { @top.route_to(id) else fail Refusal.gone }
 
-fn check_destination(catalog: Catalog, id: Int, folder: Int) {
-  if not catalog.places.has(folder) { fail Refusal.gone }
-  if id == top_id or catalog.is_within(folder, id) { fail Refusal.inside_itself }
+fn Library.route_to_folder(self, id: Int) -> List<Int> {
+  route = @route_to(id)
+  if not @top.is_folder_at(route) { fail Refusal.gone }
+  route
+}
+
+fn Library.check_destination(self, id: Int, folder: Int) {
+  if @route_to_folder(folder).starts_with(@route_to(id)) { fail Refusal.inside_itself }
+}
+
+fn Library.check_levels(self) {
+  if @top.levels() > max_levels { fail Refusal.too_deep }
 }
 
 fn removal_of(id: Int, take what: Removed, catalog: Catalog) -> Removal {

@@ -82,6 +82,33 @@ pub fn Folder.put_in(edit self, route: [Int], take item: Item) {
   child.put_in(route[1..], item)
 }
 
+pub fn Folder.rename_at(edit self, route: [Int], name: Str) {
+  claim every it: Bookmark { times_in(self, it) == times_in(old self, it) }
+
+  if route.is_empty() {
+    @name = name
+    return
+  }
+
+  :folder(child) = edit @items[route[0]] else panic("a route only goes through folders")
+  child.rename_at(route[1..], name)
+}
+
+pub fn Folder.is_folder_at(self, route: [Int]) -> Bool {
+  route.is_empty() or (@items[route[0]] is :folder(child) and child.is_folder_at(route[1..]))
+}
+
+pub fn Item.has_bookmarks(self) -> Bool {
+  claim result or every it: Bookmark { times_in_item(self, it) == 0 }
+
+  :folder(folder) = self else return true
+  for child in folder.items {
+    if child.has_bookmarks() { return true }
+  }
+
+  false
+}
+
 // How many levels of folders there are inside this one.
 pub fn Folder.levels(self) -> Int {
   var deepest = 0

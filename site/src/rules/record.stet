@@ -7,7 +7,7 @@ pub type Reason = same_link(kept: Text, kept_in: Text) | deleted
 
 pub type Removed =
   | bookmark(bookmark: Bookmark, reason: Reason)
-  | merged_folder(name: Text, into: Text)
+  | merged_folder(name: Text, target: Int, into: Text)
   | empty_folder(name: Text)
 
 // `from` is the path that the folder `folder` had at the time.
@@ -24,7 +24,7 @@ pub fn Removal.bookmark(self) -> Bookmark? {
 pub fn Removal.title(self) -> Text {
   match @what {
     :bookmark(bookmark, _) => bookmark.label()
-    :merged_folder(name, _) | :empty_folder(name) => name
+    :merged_folder(name, _, _) | :empty_folder(name) => name
   }
 }
 
@@ -34,9 +34,19 @@ pub fn Removal.why(self) -> Text {
       "Exact copy of one kept in {kept_in}"
     :bookmark(_, :same_link(kept, kept_in)) => "Same link as {kept}, kept in {kept_in}"
     :bookmark(_, :deleted) => "Deleted by hand"
-    :merged_folder(_, into) => "Folder merged into {into}"
+    :merged_folder(_, _, into) => "Folder merged into {into}"
     :empty_folder(_) => "Empty folder deleted"
   }
+}
+
+// The folder that this one has become part of, through any number of merges.
+pub fn successor(removals: [Removal], folder: Int) -> Int {
+  var current = folder
+  for removal in removals {
+    if removal.id == current and removal.what is :merged_folder(_, target, _) { current = target }
+  }
+
+  current
 }
 
 pub fn write(removals: [Removal]) -> Text { removals.map(removal => write_one(removal)).join("\n") }

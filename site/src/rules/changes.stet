@@ -1,0 +1,45 @@
+// Everything that a person can do to a library, short of loading another list.
+import ./address { Ignored }
+import ./library { Library, accounts_for_all, keeps_every_address, keeps_every_link }
+
+pub type Change =
+  | merge(sources: List<Int>, target: Int)
+  | keep_only(ids: List<Int>, ignored: Ignored)
+  | move(moves: List<Move>)
+  | rename(id: Int, name: Text)
+  | add_folder(name: Text, parent: Int)
+  | delete(ids: List<Int>)
+  | put_back(id: Int)
+
+pub data Move { id: Int, folder: Int }
+
+// A change is made on a copy, so one that's refused partway leaves nothing half done.
+pub fn changed(before: Library, change: Change) -> Library {
+  claim if succeeds { accounts_for_all(result, before) }
+  claim if succeeds {
+    match change {
+      :delete(_) => true
+      :keep_only(_, ignored) => keeps_every_link(result, before, ignored)
+      else => keeps_every_address(result, before)
+    }
+  }
+
+  var after = before
+  match change {
+    :merge(sources, target) => {
+      for source in sources { after.merge(source, target) }
+    }
+    :keep_only(ids, ignored) => after.keep_only(ids, ignored)
+    :move(moves) => {
+      for move in moves { after.move(move.id, move.folder) }
+    }
+    :rename(id, name) => after.rename(id, name)
+    :add_folder(name, parent) => after.add_folder(name, parent)
+    :delete(ids) => {
+      for id in ids { after.delete(id) }
+    }
+    :put_back(id) => after.put_back(id)
+  }
+
+  after
+}
