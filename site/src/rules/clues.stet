@@ -1,0 +1,53 @@
+// What a bookmark has that might say where it belongs.
+import ./address { parts_of }
+import ./outline { Bookmark }
+import ./words { runs_of, stem_of, stems_of }
+
+// These sites cover every subject, so neither they nor their names in a title are clues.
+const general_sites: List<Text> = [
+  "amazon", "archive", "bbc", "ebay", "facebook", "github", "google", "instagram", "linkedin",
+  "medium", "nytimes", "pinterest", "reddit", "theguardian", "tiktok", "twitter", "vimeo",
+  "wikipedia", "x", "youtu", "youtube",
+]
+
+pub type Clue = site(Text) | word(stem: Text)
+
+pub table points_for(clue: Clue) -> Int {
+  :site(_) => 2
+  :word(_) => 1
+}
+
+// The site's name without "www.", or "" for an address such as a bookmarklet, which has none.
+pub fn site_of(address: Str) -> Text {
+  parts = parts_of(address)
+  (site, _) = parts.page.cut('/')
+  if parts.scheme.is_empty() and site.has(':') { "" } else { site.lower_ascii() }
+}
+
+pub fn clues_of(bookmark: Bookmark) -> List<Clue> {
+  var clues = List<Clue>()
+  site = site_of(bookmark.address)
+  if not site.is_empty() and not site.split('.').list().any(part => general_sites.has(part)) {
+    clues.push(:site(site))
+  }
+
+  for stem in stems_of(wording_of(bookmark)) {
+    if not general_sites.has(stem) { clues.push(:word(stem)) }
+  }
+
+  clues
+}
+
+// A clue as this bookmark spells it.
+pub fn spelling(clue: Clue, bookmark: Bookmark) -> Text {
+  match clue {
+    :site(site) => site
+    :word(stem) => runs_of(wording_of(bookmark)).first_where(run => stem_of(run) == stem) else stem
+  }
+}
+
+// A bookmark that has no title may still have words in its path.
+fn wording_of(bookmark: Bookmark) -> Text {
+  if bookmark.label() != bookmark.address { return bookmark.title }
+  parts_of(bookmark.address).page.cut('/').1 else ""
+}

@@ -1,0 +1,161 @@
+// Suggests a folder for a stray, from the words and sites of the bookmarks that are already filed.
+import ./address { Parts, all_ignored, is_same_link, link_of }
+import ./catalog { Catalog, Filed }
+import ./clues { Clue, clues_of, points_for }
+import ./outline { Bookmark, top_id }
+
+const min_supporters = 2
+const min_points = 3
+
+// A filed bookmark, and the clues by which it supports a suggestion.
+pub data Supporter { filed: Filed, shared: List<Clue> }
+
+pub type Suggestion {
+  pub readonly stray: Bookmark,
+  pub readonly folder: Int,
+  pub readonly supporters: List<Supporter>,
+}
+  // Weak evidence yields no suggestion. These numbers are written out, so that a slip in the
+  // constants above is caught.
+  claim @supporters.size >= 2 and points_of(@supporters) >= 3
+  claim every supporter in @supporters { is_like(@stray, supporter) }
+  claim are_different_links(@supporters)
+
+// With `split`, the evidence was strong, but a rival folder had nearly as much.
+pub type Verdict = home(Suggestion) | split | weak
+
+spec fn is_like(stray: Bookmark, supporter: Supporter) -> Bool {
+  not supporter.shared.is_empty() and every clue in supporter.shared {
+    clues_of(stray).has(clue) and clues_of(supporter.filed.bookmark).has(clue)
+  }
+}
+
+// One link that was saved many times never passes for a crowd.
+spec fn are_different_links(supporters: [Supporter]) -> Bool {
+  every later in 0..supporters.size {
+    every earlier in 0..later {
+      not is_same_link(
+        supporters[earlier].filed.bookmark.address,
+        supporters[later].filed.bookmark.address,
+        all_ignored,
+      )
+    }
+  }
+}
+
+spec fn are_filed_in(catalog: Catalog, folder: Int, supporters: [Supporter]) -> Bool {
+  every it in supporters {
+    catalog.bookmarks.values().has(it.filed) and catalog.is_within(it.filed.folder, folder)
+  }
+}
+
+pub fn points_of(supporters: [Supporter]) -> Int {
+  supporters.sum(supporter => supporter.shared.sum(clue => points_for(clue)))
+}
+
+type Witness { filed: Filed, link: Parts, clues: List<Clue> }
+  claim @link == link_of(@filed.bookmark.address, all_ignored)
+  claim @clues == clues_of(@filed.bookmark)
+
+// The positions of the witnesses that have a clue, and how many of them each folder holds.
+type Spread { witnesses: List<Int> = [], by_folder: Map<Int, Int> = Map() }
+
+pub type Evidence { catalog: Catalog, witnesses: List<Witness>, spreads: Map<Clue, Spread> }
+  claim every witness in @witnesses { @catalog.bookmarks.values().has(witness.filed) }
+
+pub fn Evidence.of(catalog: Catalog) -> Evidence {
+  var witnesses = List<Witness>(), seen = Set<(Int, Parts)>()
+  for filed in catalog.bookmarks.values() {
+    link = link_of(filed.bookmark.address, all_ignored)
+    if not catalog.is_stray(filed) and seen.put((filed.folder, link)) {
+      witnesses.push(Witness { filed, link, clues: clues_of(filed.bookmark) })
+    }
+  }
+
+  Evidence { catalog, spreads: spreads_of(witnesses, catalog), witnesses }
+}
+
+fn spreads_of(witnesses: [Witness], catalog: Catalog) -> Map<Clue, Spread> {
+  var spreads = Map<Clue, Spread>()
+  for position, witness in witnesses {
+    homes =
+      catalog.places[witness.filed.folder].trail.filter(id => not catalog.places[id].is_catch_all)
+    for clue in witness.clues {
+      edit spread = spreads.get_or_insert(clue, Spread {})
+      spread.witnesses.push(position)
+      for folder in homes { spread.by_folder.increment(folder) }
+    }
+  }
+
+  spreads
+}
+
+// Goes down from the top for as long as one folder has strong evidence, and twice any rival's.
+pub fn Evidence.verdict(self, stray: Bookmark) -> Verdict {
+  claim if result is :home(it) {
+    it.stray == stray and are_filed_in(@catalog, it.folder, it.supporters)
+  }
+
+  clues = clues_of(stray)
+  var verdict = Verdict.weak, outer = top_id
+  loop {
+    rivals = @rank_inside(outer, clues)
+    (folder, _) = rivals.first() else return verdict
+    supporters = @supporters_in(folder, clues)
+    points = points_of(supporters)
+    if supporters.size < min_supporters or points < min_points { return verdict }
+    if rivals.get(1) is some((_, rival_points)) and points < 2 * rival_points {
+      return if verdict is :weak { :split } else { verdict }
+    }
+
+    verdict = :home(Suggestion { stray, folder, supporters })
+    outer = folder
+  }
+}
+
+// The folders just inside `outer` that any of these clues points to, with their points, best first.
+fn Evidence.rank_inside(self, outer: Int, clues: [Clue]) -> List<(Int, Int)> {
+  var folders = Set<Int>()
+  for clue in clues {
+    spread = @spreads.get(clue) else continue
+    for folder, _ in spread.by_folder {
+      if spread.points_to(folder) and @home_above(folder) == outer { folders.add(folder) }
+    }
+  }
+
+  ranked = folders.map(folder => (folder, points_of(@supporters_in(folder, clues))))
+  ranked.sorted_by(((_, points)) => -points)
+}
+
+// A catch-all folder is no home, so what's in one competes with the folders at the top.
+fn Evidence.home_above(self, folder: Int) -> Int {
+  parent = @catalog.places[folder].parent()
+  if @catalog.places[parent].is_catch_all { top_id } else { parent }
+}
+
+// A clue points to a folder that has it at least twice, and has two thirds of all its uses.
+fn Spread.points_to(self, folder: Int) -> Bool {
+  inside = @by_folder.get(folder) else 0
+  inside >= 2 and 3 * inside >= 2 * @witnesses.size
+}
+
+fn Evidence.supporters_in(self, folder: Int, clues: [Clue]) -> List<Supporter> {
+  claim are_filed_in(@catalog, folder, result) and are_different_links(result)
+  claim every it in result {
+    not it.shared.is_empty()
+      and every clue in it.shared { clues.has(clue) and clues_of(it.filed.bookmark).has(clue) }
+  }
+
+  telling = clues.filter(clue => @spreads.get(clue) is some(spread) and spread.points_to(folder))
+  var supporters = List<Supporter>(), links = Set<Parts>()
+  for position in telling.flat_map(clue => @spreads[clue].witnesses) {
+    invariant every it in supporters { links.has(link_of(it.filed.bookmark.address, all_ignored)) }
+
+    witness = @witnesses[position]
+    shared = telling.filter(clue => witness.clues.has(clue))
+    if shared.is_empty() or not @catalog.is_within(witness.filed.folder, folder) { continue }
+    if links.add(witness.link) { supporters.push(Supporter { filed: witness.filed, shared }) }
+  }
+
+  supporters
+}

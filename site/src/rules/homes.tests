@@ -1,0 +1,80 @@
+import ./helpers { library_of }
+
+const filed = """
+  Food
+    Bread
+      Sourdough starter | https://flour.com/1
+      Sourdough bagels | https://www.flour.com/2
+      Sourdough rye | https://eats.com/1
+    Soup
+      Leek soup | https://eats.com/2
+      Pea soup | https://eats.com/3
+    Pie crust | https://eats.com/4
+  Travel
+    Lisbon trams - YouTube | https://youtube.com/watch?v=1
+    Lisbon hotels - YouTube | https://youtube.com/watch?v=2
+    Lisbon beaches - YouTube | https://youtube.com/watch?v=3
+  """
+
+fn verdict_for(title: Str, address: Str = "https://new.com", outline: Str = filed) -> Text {
+  catalog = Catalog.of(library_of(outline).top)
+  match Evidence.of(catalog).verdict(Bookmark { id: 99, title, address }) {
+    :home(it) =>
+      "{catalog.path(it.folder)}: {it.supporters.map(one => "{one.filed.bookmark.id}").join(" ")}"
+    :split => "split"
+    :weak => "weak"
+  }
+}
+
+test "a word that three links have is enough, and so is a site that two have" {
+  expect verdict_for("SOURDOUGH pizza") == "Food › Bread: 3 4 5"
+  expect verdict_for("Pizza", address: "http://flour.com/9") == "Food › Bread: 3 4"
+  expect verdict_for("", address: "https://new.com/lisbon_by-night") == "Travel: 11 12 13"
+}
+
+test "a word that two links have is too little, and so is all that one link has" {
+  expect verdict_for("Onion soup") == "weak"
+  expect verdict_for(
+    "Flaky butter pie crust",
+    address: "https://a.com/2",
+    outline: "Pies\n Flaky butter pie crust https://a.com/1",
+  ) == "weak"
+  expect verdict_for("Sourdough", outline: "") == "weak"
+}
+
+test "evidence that's spread over subfolders points to the folder that holds them" {
+  expect verdict_for("Tacos", address: "https://eats.com/9") == "Food: 5 7 8 9"
+}
+
+test "a site that covers everything is no evidence" {
+  expect verdict_for("Cats - YouTube", address: "https://youtube.com/watch?v=9") == "weak"
+}
+
+test "a folder needs twice the points of its rival" {
+  expect verdict_for("Sourdough in Lisbon") == "split"
+  expect verdict_for("Lisbon", address: "https://flour.com/9") == "split"
+  expect verdict_for("Sourdough in Lisbon", address: "https://flour.com/9") == "Food › Bread: 3 4 5"
+}
+
+test "a tie between subfolders goes to the folder that holds them" {
+  nested = "All\n{filed.lines().map(line => " {line}\n").join("")}"
+  expect verdict_for("Sourdough in Lisbon", outline: nested) == "All: 4 5 6 12 13 14"
+  expect verdict_for("Sourdough in Lisbon", outline: nested.replace("All", "Bookmarks Bar"))
+    == "split"
+}
+
+test "a word that's common elsewhere stops being a clue" {
+  once = "{filed}\nWork\n Lisbon office https://work.com/1"
+  expect verdict_for("Lisbon", outline: once) == "Travel: 11 12 13"
+  expect verdict_for("Lisbon", outline: "{once}\n Lisbon team https://work.com/2") == "weak"
+}
+
+test "copies of one link count once" {
+  copies =
+    "Food\n Rye https://a.com/rye\n A\n  Rye http://a.com/rye/\n B\n  Rye https://a.com/rye?gclid=1"
+  expect verdict_for("Rye", address: "https://a.com/9", outline: copies) == "weak"
+}
+
+test "strays are no evidence for each other" {
+  expect verdict_for("Lisbon", outline: filed.replace("Travel", "Unsorted")) == "weak"
+}
