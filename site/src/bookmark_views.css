@@ -1,0 +1,15 @@
+.site-mark {
+  display: inline-grid;
+  flex: none;
+  place-items: center;
+  width: 1.15rem;
+  height: 1.15rem;
+  border-radius: 0.3rem;
+  background: light-dark(oklch(0.91 0.06 var(--hue)), oklch(0.38 0.07 var(--hue)));
+  color: light-dark(oklch(0.38 0.1 var(--hue)), oklch(0.92 0.06 var(--hue)));
+  font-size: 0.65rem;
+  font-weight: 700;
+  line-height: 1;
+  text-transform: uppercase;
+}
+.site-mark::before { content: attr(data-letter); }
