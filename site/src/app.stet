@@ -1,5 +1,9 @@
 import icons { Icon }
 import extra/panes { Pane, Panes }
+import widgets/shortcuts
+import widgets/toasts
+import widgets/tooltips
+import ./paste_dialog
 import ./cleaned_panel { CleanedPanel }
 import ./desk
 import ./outline_pane { OutlinePane }
@@ -16,6 +20,14 @@ const stacked: List<Pane> = [
 
 const narrow_window = "(max-width: 860px)"
 
+type Shortcut = undo | redo | search
+
+const commands: List<shortcuts.Command<Shortcut>> = [
+  shortcuts.Command { id: Shortcut.undo, label: "Undo", keys: "mod+z" },
+  shortcuts.Command { id: Shortcut.redo, label: "Redo", keys: "mod+shift+z" },
+  shortcuts.Command { id: Shortcut.search, label: "Search", keys: "/" },
+]
+
 var is_narrow = Window.matches_media(narrow_window)
 
 task follow_width {
@@ -26,7 +38,17 @@ task follow_width {
 }
 
 view Page() {
-  <div class="app">
+  var listener = shortcuts.Listener()
+
+  <div
+    class="app"
+    on.keydown={match @listener.press(event, commands) {
+      some(:undo) => desk.step_back()
+      some(:redo) => desk.step_forward()
+      some(:search) => Window.focus("search")
+      none => {}
+    }}
+  >
     <TopBar/>
     <main>
       <Panes
@@ -39,18 +61,39 @@ view Page() {
         }
       </Panes>
     </main>
+    <paste_dialog.PasteDialog/>
+    <toasts.ToastList/>
+    <tooltips.Tooltips/>
   </div>
 }
 
 view TopBar() {
-  bookmarks = desk.index.bookmarks.size.with_noun("bookmark", "bookmarks")
-  folders = desk.index.folders().size.with_noun("folder", "folders")
-
   <header class="top-bar">
     <span class="ribbon"><Icon name={icons.sparkles}/></span>
     <hgroup>
       <h1>"Bookmark Folder Tidier"</h1>
-      <p id="totals">"{bookmarks}, {folders}"</p>
+      <p id="totals">{desk.index.totals()}</p>
     </hgroup>
+    <button
+      class="ghost icon"
+      aria-label="Undo"
+      data-tip="Undo"
+      disabled={not desk.can_undo}
+      on.click={desk.step_back()}
+    >
+      <Icon name={icons.undo_2}/>
+    </button>
+    <button
+      class="ghost icon"
+      aria-label="Redo"
+      data-tip="Redo"
+      disabled={not desk.can_redo}
+      on.click={desk.step_forward()}
+    >
+      <Icon name={icons.redo_2}/>
+    </button>
+    <button class.primary={desk.is_example} on.click={paste_dialog.open()}>
+      <Icon name={icons.clipboard_paste} class="wide-only"/>"Paste a list"
+    </button>
   </header>
 }

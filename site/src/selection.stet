@@ -14,3 +14,8 @@ pub live id: Int? = if @chosen is some(chosen) and desk.index.label(chosen) is n
 pub fn set_search(text: Str) { @search = text }
 
 pub fn select(row: Int?) { @chosen = row }
+
+pub fn clear() {
+  @search = ""
+  @chosen = none
+}

@@ -71,6 +71,14 @@ pub fn Catalog.path(self, folder: Int) -> Text { @places[folder].path }
 
 pub fn Catalog.is_stray(self, filed: Filed) -> Bool { @places[filed.folder].is_catch_all }
 
+pub fn Catalog.strays(self) -> List<Filed> { @bookmarks.values().filter(filed => @is_stray(filed)) }
+
+pub fn Catalog.totals(self) -> Text {
+  bookmarks = @bookmarks.size.with_noun("bookmark", "bookmarks")
+  folders = @folders().size.with_noun("folder", "folders")
+  "{bookmarks}, {folders}, {@strays().size.with_noun("stray", "strays")}"
+}
+
 // Whether `folder` is `outer` itself, or is somewhere inside it.
 pub fn Catalog.is_within(self, folder: Int, outer: Int) -> Bool {
   @places.get(folder) is some(place) and place.trail.has(outer)

@@ -1,0 +1,18 @@
+import test_tabs { BrowserTab, css, open_tab }
+
+// Opens the page and pastes a list into it. Each item's id is the number of its line.
+pub fn tab_with(list: Str) -> BrowserTab {
+  tab = open_tab("/")
+  tab.click("Paste a list")
+  tab.type("Your list", list)
+  tab.click("Tidy this list")
+  tab
+}
+
+// The cleaned list, as the person would copy it.
+pub fn cleaned(tab: BrowserTab) -> Text {
+  tab.click("Copy code")
+  (tab.copied() else "").trim_end()
+}
+
+pub fn totals(tab: BrowserTab) -> Text { tab.texts(css("#totals"))[0] }

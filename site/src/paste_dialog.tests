@@ -1,0 +1,47 @@
+import test_tabs { open_tab }
+import ./helpers { cleaned, tab_with, totals }
+
+with test_tabs
+
+test "a paste is described before it replaces the example" {
+  tab = open_tab("/")
+  tab.click("Paste a list")
+  tab.type("Your list", "- Food\n\t- [Rye](https://a.com)\n\tSoup https://b.com\nhttps://c.com")
+  expect tab.is_visible("Found 3 bookmarks, 1 folder, 1 stray.")
+  tab.click("Tidy this list")
+  expect cleaned(tab) == "Food\n  Rye | https://a.com\n  Soup | https://b.com\nhttps://c.com"
+}
+
+test "a paste that can't be used says why" {
+  tab = open_tab("/")
+  tab.click("Paste a list")
+  expect tab.is_disabled("Tidy this list")
+  tab.type("Your list", "milk\neggs")
+  expect tab.is_visible("No line has an address, such as https://example.com.")
+  expect tab.is_disabled("Tidy this list")
+  tab.type("Your list", List.filled_by(21, n => "{" ".repeat(n)}F\n").join("") + "https://a.com")
+  expect tab.screen().contains("Folders can only be 20 deep.") and tab.is_disabled("Tidy this list")
+}
+
+test "closing the dialog changes nothing, and keeps the draft" {
+  tab = tab_with("https://a.com")
+  tab.click("Paste a list")
+  expect tab.value("Your list") == ""
+  tab.type("Your list", "https://b.com")
+  tab.click("Cancel")
+  expect cleaned(tab) == "https://a.com"
+  tab.click("Paste a list")
+  expect tab.value("Your list") == "https://b.com"
+}
+
+test "a second list can be added to the first, or replace it" {
+  (button, expected) = each(
+    ("Add to my list", "2 bookmarks, 1 folder, 1 stray"),
+    ("Replace my list", "1 bookmark, 1 folder, 0 strays"),
+  )
+  tab = tab_with("https://a.com")
+  tab.click("Paste a list")
+  tab.type("Your list", "B\n https://b.com")
+  tab.click(button)
+  expect totals(tab) == expected
+}
