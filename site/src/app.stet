@@ -6,6 +6,7 @@ import widgets/tooltips
 import ./paste_dialog
 import ./cleaned_panel { CleanedPanel }
 import ./desk
+import ./drops { DragCard }
 import ./outline_pane { OutlinePane }
 
 const side_by_side: List<Pane> = [
@@ -61,6 +62,7 @@ view Page() {
         }
       </Panes>
     </main>
+    <DragCard/>
     <paste_dialog.PasteDialog/>
     <toasts.ToastList/>
     <tooltips.Tooltips/>

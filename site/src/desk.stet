@@ -4,6 +4,8 @@ import storage
 import extra/undo
 import widgets/toasts
 import ./rules/catalog { Catalog }
+import ./rules/changes { Change, changed }
+import ./wording
 import ./rules/indented
 import ./rules/library { Library }
 import ./rules/lines { Line }
@@ -36,6 +38,15 @@ fn example() -> Work {
 
 fn encoded(work: Work) -> Text {
   json.encode_deep(work) catch _ { panic("an outline has too few levels for this to fail") }
+}
+
+pub fn apply(change: Change) {
+  library = changed(@current, change) catch refusal {
+    return toasts.show(wording.excuse(refusal), kind: :warning)
+  }
+
+  news = wording.news(change, @index, library.removals_since(@current))
+  commit(Work { library, is_example: @is_example }, news)
 }
 
 pub fn replace_with(lines: [Line]) {

@@ -4,7 +4,7 @@ import test_tabs { BrowserTab, css, open_tab }
 pub fn tab_with(list: Str) -> BrowserTab {
   tab = open_tab("/")
   tab.click("Paste a list")
-  tab.type("Your list", list)
+  tab.paste("Your list", list)
   tab.click("Tidy this list")
   tab
 }
@@ -16,3 +16,5 @@ pub fn cleaned(tab: BrowserTab) -> Text {
 }
 
 pub fn totals(tab: BrowserTab) -> Text { tab.texts(css("#totals"))[0] }
+
+pub fn row(id: Int) -> Text { css("[data-item='{id}']") }

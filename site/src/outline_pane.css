@@ -3,7 +3,12 @@
 .outline-pane > header input { flex: 1; min-width: 0; }
 
 .outline { flex: 1; min-height: 0; padding: 0 0.5rem 0.5rem; border: 0; background: none; }
-.outline :global([role="treeitem"]) { min-height: 2rem; border-radius: 0.4rem; }
+.outline :global([role="treeitem"]) { min-height: 2rem; border-radius: 0.4rem; user-select: none; }
+.outline .held { opacity: 0.4; }
+.outline .drop-target {
+  background: color-mix(in oklab, var(--primary) 14%, transparent);
+  box-shadow: inset 0 0 0 2px var(--primary);
+}
 
 .row-text { display: flex; flex: 1; align-items: center; gap: 0.5rem; min-width: 0; }
 .is-folder .name { font-weight: 600; }

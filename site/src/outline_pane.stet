@@ -4,6 +4,7 @@ import extra/tree_view
 import extra/viewers/trees
 import ./bookmark_views { SiteMark }
 import ./desk
+import ./drops
 import ./outline_items { items_for }
 import ./rules/clues { site_of }
 import ./rules/outline { top_id }
@@ -61,10 +62,31 @@ view Outline() {
     },
   )
 
-  <tree_view.Rows tree={@tree} label="Outline" class="outline">
+  task open_under_pointer {
+    restart on drops.target
+
+    id = drops.target else return
+    await sleep(900ms)
+    position = trees.find(@tree.shown, "{id}") else return
+    if @tree.row(position).is_open == false { @tree.toggle(position) }
+  }
+
+  <tree_view.Rows
+    tree={@tree}
+    label="Outline"
+    class="outline"
+    on.touchmove={if drops.held is not none { event.prevent_default() }}
+  >
     view row(it) {
       id = it.id.to_int() else return
-      <tree_view.TreeRow tree={@tree} row={it} data-item={it.id}>
+      <tree_view.TreeRow
+        tree={@tree}
+        row={it}
+        data-item={it.id}
+        class.held={drops.held == id}
+        class.drop-target={drops.target == id}
+        on.pointerdown={drops.press(id, event.handle)}
+      >
         <RowText id={id} row={it}/>
       </tree_view.TreeRow>
     }

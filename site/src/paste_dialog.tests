@@ -19,7 +19,8 @@ test "a paste that can't be used says why" {
   tab.type("Your list", "milk\neggs")
   expect tab.is_visible("No line has an address, such as https://example.com.")
   expect tab.is_disabled("Tidy this list")
-  tab.type("Your list", List.filled_by(21, n => "{" ".repeat(n)}F\n").join("") + "https://a.com")
+  tab.type("Your list", "")
+  tab.paste("Your list", List.filled_by(21, n => "{" ".repeat(n)}F\n").join("") + "https://a.com")
   expect tab.screen().contains("Folders can only be 20 deep.") and tab.is_disabled("Tidy this list")
 }
 

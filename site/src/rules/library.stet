@@ -28,6 +28,11 @@ pub fn Library.add_lines(edit self, lines: [Line]) {
   @next_id += lines.size
 }
 
+// What one change has added to the record.
+pub fn Library.removals_since(self, before: Library) -> List<Removal> {
+  @removals[min(before.removals.size, @removals.size)..]
+}
+
 pub spec fn holds(library: Library, bookmark: Bookmark) -> Bool {
   times_in(library.top, bookmark) > 0
 }
