@@ -4,7 +4,7 @@ import widgets/shortcuts
 import widgets/toasts
 import widgets/tooltips
 import ./paste_dialog
-import ./cleaned_panel { CleanedPanel }
+import ./workbench { Workbench }
 import ./desk
 import ./drops { DragCard }
 import ./outline_pane { OutlinePane }
@@ -58,7 +58,7 @@ view Page() {
         is_stacked={@is_narrow}
       >
         view pane(position) {
-          if position == 0 { <OutlinePane/> } else { <CleanedPanel/> }
+          if position == 0 { <OutlinePane/> } else { <Workbench/> }
         }
       </Panes>
     </main>

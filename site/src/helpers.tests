@@ -11,6 +11,7 @@ pub fn tab_with(list: Str) -> BrowserTab {
 
 // The cleaned list, as the person would copy it.
 pub fn cleaned(tab: BrowserTab) -> Text {
+  go_to(tab, "cleaned")
   tab.click("Copy code")
   (tab.copied() else "").trim_end()
 }
@@ -18,3 +19,5 @@ pub fn cleaned(tab: BrowserTab) -> Text {
 pub fn totals(tab: BrowserTab) -> Text { tab.texts(css("#totals"))[0] }
 
 pub fn row(id: Int) -> Text { css("[data-item='{id}']") }
+
+pub fn go_to(tab: BrowserTab, stage: Str) { tab.click(css("[data-stage='{stage}']")) }

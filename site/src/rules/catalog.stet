@@ -84,6 +84,12 @@ pub fn Catalog.is_within(self, folder: Int, outer: Int) -> Bool {
   @places.get(folder) is some(place) and place.trail.has(outer)
 }
 
+// A catch-all folder is no home, so the folders in one count as being at the top.
+pub fn Catalog.home_above(self, folder: Int) -> Int {
+  parent = @places[folder].parent()
+  if @places[parent].is_catch_all { top_id } else { parent }
+}
+
 pub fn Catalog.parent_of(self, id: Int) -> Int? {
   if @bookmarks.get(id) is some(filed) { filed.folder } else { @places.get(id)?.parent() }
 }

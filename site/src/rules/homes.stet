@@ -119,18 +119,12 @@ fn Evidence.rank_inside(self, outer: Int, clues: [Clue]) -> List<(Int, Int)> {
   for clue in clues {
     spread = @spreads.get(clue) else continue
     for folder, _ in spread.by_folder {
-      if spread.points_to(folder) and @home_above(folder) == outer { folders.add(folder) }
+      if spread.points_to(folder) and @catalog.home_above(folder) == outer { folders.add(folder) }
     }
   }
 
   ranked = folders.map(folder => (folder, points_of(@supporters_in(folder, clues))))
   ranked.sorted_by(((_, points)) => -points)
-}
-
-// A catch-all folder is no home, so what's in one competes with the folders at the top.
-fn Evidence.home_above(self, folder: Int) -> Int {
-  parent = @catalog.places[folder].parent()
-  if @catalog.places[parent].is_catch_all { top_id } else { parent }
 }
 
 // A clue points to a folder that has it at least twice, and has two thirds of all its uses.
