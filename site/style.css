@@ -42,3 +42,8 @@
   border-color: var(--primary);
   background: color-mix(in oklab, var(--primary) 6%, transparent);
 }
+
+/* A long list measures its rows, so the gap between its cards is padding. */
+.card-row { padding-bottom: 0.75rem; }
+
+.address { color: var(--muted-foreground); font: 0.75rem/1.5 ui-monospace, monospace; overflow-wrap: anywhere; }

@@ -13,3 +13,6 @@
   text-transform: uppercase;
 }
 .site-mark::before { content: attr(data-letter); }
+
+.whereabouts { display: inline-flex; align-items: center; gap: 0.3rem; color: var(--muted-foreground); font-size: 0.8rem; }
+del { background: light-dark(#fde3dc, #4d241b); color: light-dark(#9a2f16, #ffb9a6); }

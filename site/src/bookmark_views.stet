@@ -1,5 +1,9 @@
 // The small pieces that show a bookmark, wherever it appears.
+import icons { Icon }
+import ./desk
+import ./rules/address { Ignored, pieces_of }
 import ./rules/clues { site_of }
+import ./rules/outline { top_id }
 
 // Stands in for a site's icon, since fetching that would tell the site what has been saved.
 pub view SiteMark(address: Str) {
@@ -13,4 +17,21 @@ pub view SiteMark(address: Str) {
     data-letter={name.first_chars(1)}
     style.--hue={hue}
   ></span>
+}
+
+pub view Whereabouts(folder: Int) {
+  place = desk.index.places.get(folder) else return
+
+  <span class="whereabouts">
+    <Icon name={if folder == top_id { icons.inbox } else { icons.folder }} class="folder-icon"/>
+    if folder == top_id { "Not in a folder" } else { {place.path} }
+  </span>
+}
+
+pub view MarkedAddress(address: Str, ignored: Ignored) {
+  <span class="address">
+    for position, piece in pieces_of(address, ignored) key position {
+      if piece.is_ignored { <del>{piece.text}</del> } else { {piece.text} }
+    }
+  </span>
 }

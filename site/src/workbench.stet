@@ -2,12 +2,14 @@
 import widgets/tabs
 import ./cleaned_panel { CleanedPanel }
 import ./desk
+import ./duplicates_panel { DuplicatesPanel }
 import ./folders_panel { FoldersPanel }
 import ./paste_dialog
 
-table Stage | label: Str {
-  folders   | "Folders"
-  cleaned   | "Cleaned list"
+table Stage  | label: Str {
+  folders    | "Folders"
+  duplicates | "Duplicates"
+  cleaned    | "Cleaned list"
 }
 
 var stage = Stage.folders
@@ -15,6 +17,7 @@ var stage = Stage.folders
 fn count_for(tab: Stage) -> Int {
   match tab {
     :folders => folders_panel.job_count
+    :duplicates => duplicates_panel.groups.size
     :cleaned => 0
   }
 }
@@ -44,6 +47,7 @@ pub view Workbench() {
       <div class="stack">
         match @stage {
           :folders => <FoldersPanel/>
+          :duplicates => <DuplicatesPanel/>
           :cleaned => <CleanedPanel/>
         }
       </div>

@@ -107,3 +107,23 @@ pub proof fn untagged_addresses_stay_apart(first: Str, second: Str) {
   require not parts_of(second).parameters.any(it => is_tracking_tag(it))
   claim not is_same_link(first, second, Ignored {})
 }
+
+pub data Piece { text: Text, is_ignored: Bool = false }
+
+// The whole address, cut up for showing which of its parts don't count.
+pub fn pieces_of(address: Str, ignored: Ignored) -> List<Piece> {
+  parts = parts_of(address)
+  var pieces: List<Piece> = [
+    Piece { text: parts.scheme, is_ignored: ignored.scheme },
+    Piece { text: parts.www, is_ignored: ignored.www },
+    Piece { text: parts.page },
+    Piece { text: parts.last_slash, is_ignored: ignored.last_slash },
+  ]
+  for position, parameter in parts.parameters {
+    mark = if position == 0 { "?" } else { "&" }
+    pieces.push(Piece { text: "{mark}{parameter}", is_ignored: is_tracking_tag(parameter) })
+  }
+
+  if parts.fragment is some(name) { pieces.push(Piece { text: "#{name}" }) }
+  pieces.filter(piece => not piece.text.is_empty())
+}

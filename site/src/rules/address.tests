@@ -39,3 +39,14 @@ test "each switch ignores its own part" (ignored: Ignored) {
   expect is_same_link("https://a.com/x", "https://www.a.com/x", ignored) == ignored.www
   expect is_same_link("https://a.com/x?n=1", "https://a.com/x/?n=1", ignored) == ignored.last_slash
 }
+
+const scraps: List<Text> = [
+  "http://", "https://", "www.", "a.com", "/", "?", "&", "#", "gclid=1", "é",
+]
+
+type Scrap = Int where 0 <= it < 10
+
+test "an address is shown whole" (picks: List<Scrap>, ignored: Ignored) {
+  address = picks.map(pick => scraps[pick]).join("")
+  expect pieces_of(address, ignored).map(piece => piece.text).join("") == address
+}

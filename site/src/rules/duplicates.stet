@@ -6,6 +6,8 @@ pub data Group { copies: List<Filed> } where copies.size >= 2
 
 pub fn Group.id(self) -> Int { @copies[0].bookmark.id }
 
+pub fn Group.ids(self) -> List<Int> { @copies.map(filed => filed.bookmark.id) }
+
 pub fn groups_of(bookmarks: [Filed], ignored: Ignored) -> List<Group> {
   claim every group in result {
     every a in group.copies {

@@ -16,9 +16,7 @@ fn example() -> Catalog {
   )
 }
 
-fn ids(groups: [Group]) -> List<List<Int>> {
-  groups.map(group => group.copies.map(filed => filed.bookmark.id))
-}
+fn ids(groups: [Group]) -> List<List<Int>> { groups.map(group => group.ids()) }
 
 test "every copy of a link is in its group, and a link with one copy has no group" {
   bookmarks = example().bookmarks.values()

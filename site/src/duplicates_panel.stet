@@ -1,0 +1,97 @@
+// Shows each link that's saved more than once, and lets the person pick the copy to keep.
+import ./bookmark_views { MarkedAddress, Whereabouts }
+import ./desk
+import ./ignored_parts { IgnoredParts }
+import ./panel_views { AllDone, PanelHeading }
+import ./rules/duplicates { Group, groups_of }
+
+type Choice = keep(id: Int) | keep_all
+
+// These go by all of a group's ids, so a choice lapses once a copy has come or gone.
+var choices = Map<List<Int>, Choice>()
+
+pub live groups = groups_of(desk.index.bookmarks.values(), ignored_parts.ignored)
+live keepers = @groups.filter_map(group => keeper_of(group))
+
+live spare_count =
+  @groups.filter(group => keeper_of(group) is not none).sum(group => group.copies.size - 1)
+
+fn keeper_of(group: Group) -> Int? {
+  match @choices.get(group.ids()) {
+    some(:keep(id)) => id
+    some(:keep_all) => none
+    none => group.best(desk.index)
+  }
+}
+
+fn keep_only(ids: [Int]) { desk.apply(:keep_only(ids, ignored_parts.ignored)) }
+
+pub view DuplicatesPanel() {
+  <PanelHeading
+    title="The same link, in disguise"
+    about="These addresses match in every character, apart from the parts that are struck out."
+  >
+    if @spare_count > 0 {
+      <button class="primary" on.click={keep_only(@keepers)}>
+        "Remove {@spare_count.with_noun("spare copy", "spare copies")}"
+      </button>
+    }
+  </PanelHeading>
+  <IgnoredParts/>
+  if @groups.is_empty() { <AllDone text="No link is saved twice."/> }
+  <div>
+    for group in @groups key group.id() row_height 220 {
+      <div class="card-row"><Copies group={group}/></div>
+    }
+  </div>
+}
+
+view Copies(group: Group) {
+  keeper = keeper_of(group)
+  name = group.copies[0].bookmark.label()
+
+  <article class="card stack">
+    <fieldset aria-label="Copies of {name}">
+      for filed in group.copies key filed.bookmark.id {
+        bookmark = filed.bookmark
+        stays = keeper is none or keeper == bookmark.id
+        <label class="choice">
+          <input
+            type="radio"
+            name="copies-{group.id()}"
+            checked={keeper == bookmark.id}
+            on.change={@choices[group.ids()] = :keep(bookmark.id)}
+          />
+          <span class="copy">
+            <span class="top-line">
+              <strong>{bookmark.label()}</strong><Whereabouts folder={filed.folder}/>
+            </span>
+            <MarkedAddress address={bookmark.address} ignored={ignored_parts.ignored}/>
+          </span>
+          <span class="badge fate" class.success={stays}>
+            if stays { "Stays" } else { "Goes" }
+          </span>
+        </label>
+      }
+    </fieldset>
+    <footer class="card-footer">
+      <label class="keep-all">
+        <input
+          type="radio"
+          name="copies-{group.id()}"
+          aria-label="Keep them all: {name}"
+          checked={keeper is none}
+          on.change={@choices[group.ids()] = :keep_all}
+        />
+        "Keep them all"
+      </label>
+      <button
+        aria-label="Remove the rest: {name}"
+        disabled={keeper is none}
+        on.click={if keeper is some(id) { keep_only([id]) }}
+      >
+        "Remove the rest"
+      </button>
+    </footer>
+  </article>
+}

@@ -1,0 +1,68 @@
+import test_tabs { BrowserTab, css }
+import ./helpers { cleaned, go_to, tab_with }
+
+with test_tabs
+
+const list = """
+  Food
+    Tagged | https://a.com/soup?id=1&utm_source=mail
+    Plain | https://a.com/soup?id=1
+    Other soup | https://a.com/soup?id=2
+    Rye | https://b.com/rye
+  Shared | https://a.com/soup?fbclid=x&id=1
+  Rye again | https://b.com/rye
+  Insecure | http://b.com/rye
+  Wide | https://www.b.com/rye
+  Slashed | https://b.com/rye/
+  """
+
+fn opened() -> BrowserTab {
+  tab = tab_with(list)
+  go_to(tab, "duplicates")
+  tab
+}
+
+fn titles(tab: BrowserTab) -> Text {
+  cleaned(tab).lines().map(line => line.cut('|').0.trim()).join(", ")
+}
+
+test "each group shows its copies, where they are, what's ignored and which one stays" {
+  tab = opened()
+  expect tab.texts(css("[data-stage='duplicates'] + .badge")) == ["2"]
+  expect tab.texts(css(".copy strong")) == ["Tagged", "Plain", "Shared", "Rye", "Rye again"]
+  expect tab.texts(css(".whereabouts"))
+    == ["Food", "Food", "Not in a folder", "Food", "Not in a folder"]
+  expect tab.texts(css(".address del")) == ["&utm_source=mail", "?fbclid=x"]
+  expect tab.texts(css(".fate")) == ["Goes", "Stays", "Goes", "Stays", "Goes"]
+  tab.click("Remove 3 spare copies")
+  expect tab.is_visible("No link is saved twice.")
+  expect titles(tab) == "Food, Plain, Other soup, Rye, Insecure, Wide, Slashed"
+}
+
+test "the person can pick another copy, and settle just that group" {
+  tab = opened()
+  tab.click(css(".copy strong", text: "Shared"))
+  tab.click("Remove the rest: Tagged")
+  expect titles(tab) == "Food, Other soup, Rye, Shared, Rye again, Insecure, Wide, Slashed"
+}
+
+test "a group that's to be kept whole is left alone, even after a visit to another stage" {
+  tab = opened()
+  tab.click("Keep them all: Tagged")
+  go_to(tab, "folders")
+  go_to(tab, "duplicates")
+  tab.click("Remove 1 spare copy")
+  expect titles(tab) == "Food, Tagged, Plain, Other soup, Rye, Shared, Insecure, Wide, Slashed"
+}
+
+test "each switch brings in just its own disguise" {
+  (label, left) = each(
+    ("http or https", "Wide, Slashed"),
+    ("A leading www.", "Insecure, Slashed"),
+    ("A slash that ends the path", "Insecure, Wide"),
+  )
+  tab = opened()
+  tab.click(label)
+  tab.click("Remove 4 spare copies")
+  expect titles(tab) == "Food, Plain, Other soup, Rye, {left}"
+}
