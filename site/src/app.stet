@@ -6,6 +6,7 @@ import widgets/tooltips
 import ./paste_dialog
 import ./workbench { Workbench }
 import ./desk
+import ./item_dialogs { ItemDialogs }
 import ./drops { DragCard }
 import ./outline_pane { OutlinePane }
 
@@ -63,6 +64,7 @@ view Page() {
       </Panes>
     </main>
     <DragCard/>
+    <ItemDialogs/>
     <paste_dialog.PasteDialog/>
     <toasts.ToastList/>
     <tooltips.Tooltips/>

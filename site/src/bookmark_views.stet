@@ -1,7 +1,7 @@
 // The small pieces that show a bookmark, wherever it appears.
 import icons { Icon }
 import ./desk
-import ./rules/address { Ignored, pieces_of }
+import ./rules/address { Ignored, parts_of, pieces_of }
 import ./rules/clues { site_of }
 import ./rules/outline { top_id }
 
@@ -34,4 +34,13 @@ pub view MarkedAddress(address: Str, ignored: Ignored) {
       if piece.is_ignored { <del>{piece.text}</del> } else { {piece.text} }
     }
   </span>
+}
+
+// Only a web address becomes a link, since a pasted list may have scripts in it.
+pub view AddressLink(address: Str) {
+  if not parts_of(address).scheme.is_empty() and safe_href(address) is some(href) {
+    <a class="address" href={href} target="_blank" rel="noreferrer">{address}</a>
+  } else {
+    <span class="address">{address}</span>
+  }
 }

@@ -8,7 +8,9 @@ import ./drops
 import ./outline_items { items_for }
 import ./rules/clues { site_of }
 import ./rules/outline { top_id }
+import ./item_dialogs
 import ./selection
+import ./selection_bar { SelectionBar }
 
 live search = Text(selection.search.trim())
 live items = items_for(desk.current.top, desk.index, @search)
@@ -24,6 +26,14 @@ pub view OutlinePane() {
         value={selection.search}
         on.input={selection.set_search(value)}
       />
+      <button
+        class="ghost icon"
+        aria-label="New folder"
+        data-tip="New folder"
+        on.click={item_dialogs.ask(:add_folder, top_id)}
+      >
+        <Icon name={icons.folder_plus}/>
+      </button>
     </header>
     if @items.is_empty() {
       <p class="empty">
@@ -31,6 +41,7 @@ pub view OutlinePane() {
       </p>
     }
     <Outline/>
+    <SelectionBar/>
   </section>
 }
 
