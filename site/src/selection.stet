@@ -15,6 +15,12 @@ pub fn set_search(text: Str) { @search = text }
 
 pub fn select(row: Int?) { @chosen = row }
 
+// The search is dropped, since it might hide the row.
+pub fn show(row: Int) {
+  @search = ""
+  @chosen = row
+}
+
 pub fn clear() {
   @search = ""
   @chosen = none

@@ -2,6 +2,7 @@
 import widgets/tabs
 import ./cleaned_panel { CleanedPanel }
 import ./desk
+import ./strays_panel { StraysPanel }
 import ./duplicates_panel { DuplicatesPanel }
 import ./folders_panel { FoldersPanel }
 import ./paste_dialog
@@ -9,6 +10,7 @@ import ./paste_dialog
 table Stage  | label: Str {
   folders    | "Folders"
   duplicates | "Duplicates"
+  strays     | "Strays"
   cleaned    | "Cleaned list"
 }
 
@@ -18,6 +20,7 @@ fn count_for(tab: Stage) -> Int {
   match tab {
     :folders => folders_panel.job_count
     :duplicates => duplicates_panel.groups.size
+    :strays => desk.index.strays().size
     :cleaned => 0
   }
 }
@@ -48,6 +51,7 @@ pub view Workbench() {
         match @stage {
           :folders => <FoldersPanel/>
           :duplicates => <DuplicatesPanel/>
+          :strays => <StraysPanel/>
           :cleaned => <CleanedPanel/>
         }
       </div>

@@ -1,0 +1,105 @@
+// Offers a home for each stray that has one, and lists the rest.
+import ./bookmark_views { SiteMark }
+import ./desk
+import ./item_dialogs
+import ./panel_views { AllDone, PanelHeading }
+import ./rules/catalog { Catalog }
+import ./rules/changes { Move }
+import ./rules/homes { Evidence, Suggestion, Verdict }
+import ./rules/outline { Bookmark }
+import ./suggestion_card { SuggestionCard }
+
+data Case { stray: Bookmark, verdict: Verdict }
+
+// Each of these is a stray, and a folder that the person has turned down for it.
+var declined = Set<(Bookmark, Int)>()
+
+fn cases_in(index: Catalog) -> List<Case> {
+  evidence = Evidence.of(index)
+  index.strays().map(it => Case { stray: it.bookmark, verdict: evidence.verdict(it.bookmark) })
+}
+
+fn offer_for(case: Case) -> Suggestion? {
+  :home(suggestion) = case.verdict else return none
+  if @declined.has((case.stray, suggestion.folder)) { none } else { suggestion }
+}
+
+fn file(suggestions: [Suggestion]) {
+  desk.apply(:move(suggestions.map(it => Move { id: it.stray.id, folder: it.folder })))
+}
+
+table why_not(verdict: Verdict) -> Str {
+  :home(_) => "You turned the suggestion down"
+  :split   => "The evidence points to more than one folder"
+  :weak    => "Too little evidence"
+}
+
+pub view StraysPanel() {
+  live cases = cases_in(desk.index)
+  live offers = @cases.filter_map(case => offer_for(case))
+  live others = @cases.filter(case => offer_for(case) is none)
+
+  <PanelHeading
+    title="Homes for strays"
+    about="Each suggestion comes from bookmarks that you've already filed. Merging folders first makes the evidence clearer."
+  >
+    if @offers.size > 1 {
+      <button class="primary" on.click={file(@offers)}>
+        "File all {@offers.size.with_commas()}"
+      </button>
+    }
+  </PanelHeading>
+  <Method/>
+  if @cases.is_empty() { <AllDone text="Every bookmark has a home."/> }
+  <div>
+    for offer in @offers key offer.stray.id row_height 200 {
+      <div class="card-row">
+        <SuggestionCard
+          suggestion={offer}
+          on.accept={file([offer])}
+          on.decline={@declined.add((offer.stray, offer.folder))}
+        />
+      </div>
+    }
+    if not @others.is_empty() { <Unplaced cases={@others}/> }
+  </div>
+}
+
+view Method() {
+  <details>
+    <summary>"What counts as evidence?"</summary>
+    <p>
+      "A stray is in no folder, or in one such as “Unsorted” or “Bookmarks bar”. "
+      "One of its words, or its site, is a clue if a folder has it at least twice, "
+      "and has two thirds of all its filed uses. Sites such as YouTube that cover everything aren't clues."
+    </p>
+    <p>
+      "Each different link in the folder gives one point for a word and two for the site. "
+      "A suggestion takes two links, three points, and twice the points of any folder beside it."
+    </p>
+  </details>
+}
+
+view Unplaced(cases: List<Case>) {
+  <article class="card stack">
+    <h3>"No suggestion for {cases.size.with_noun("stray", "strays")}"</h3>
+    <ul>
+      for case in cases key case.stray.id row_height 56 {
+        <li class="unplaced">
+          <SiteMark address={case.stray.address}/>
+          <div>
+            <strong>{case.stray.label()}</strong>
+            <small class="muted">{why_not(case.verdict)}</small>
+          </div>
+          <button
+            class="small"
+            aria-label="Choose a folder for {case.stray.label()}"
+            on.click={item_dialogs.ask(:move, case.stray.id)}
+          >
+            "Choose a folder"
+          </button>
+        </li>
+      }
+    </ul>
+  </article>
+}

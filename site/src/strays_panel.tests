@@ -1,0 +1,85 @@
+import test_tabs { BrowserTab, css }
+import ./helpers { cleaned, go_to, row, tab_with, totals }
+
+with test_tabs
+
+const list = """
+  Food
+    Soups
+      Leek soup | https://a.com
+      Pea soup | https://b.com
+      Miso soup | https://c.com
+      Cold soups | https://d.com
+      Fish soup | https://e.com
+      Croutons | https://f.com
+  Trips
+    Lisbon | https://rail.com/1
+    Porto | https://rail.com/2
+  Onion Soup | https://g.com
+  Madrid | https://rail.com/3
+  Soup on trains | https://rail.com/4
+  Lisbon earthquake | https://h.com
+  """
+
+fn opened() -> BrowserTab {
+  tab = tab_with(list)
+  go_to(tab, "strays")
+  tab
+}
+
+test "each suggestion shows its folder and its supporters, and weak evidence gets none" {
+  tab = opened()
+  expect tab.texts(css("[data-stage='strays'] + .badge")) == ["4"]
+  expect tab.texts(css(".stray .title, .home")) == ["Onion Soup", "Food › Soups", "Madrid", "Trips"]
+  expect tab.texts(css(".because"))
+    == ["5 links there share “Soup”", "2 links there share “rail.com”"]
+  expect tab.texts(css(".supporter mark"))
+    == ["soup", "soup", "soup", "soups", "rail.com", "rail.com"]
+  tab.click("Show all 5")
+  expect tab.texts(css(".supporter .title"))
+    == ["Leek soup", "Pea soup", "Miso soup", "Cold soups", "Fish soup", "Lisbon", "Porto"]
+  expect tab.texts(css(".unplaced strong, .unplaced small")) == [
+    "Soup on trains",
+    "The evidence points to more than one folder",
+    "Lisbon earthquake",
+    "Too little evidence",
+  ]
+}
+
+test "a supporter can be shown in the outline, even during a search" {
+  tab = opened()
+  tab.type("Search the outline", "porto")
+  tab.click(css(".supporter .title", text: "Pea soup"))
+  expect tab.attribute(row(4), "aria-selected") == "true"
+}
+
+test "filing them all moves just those that have a suggestion" {
+  tab = opened()
+  tab.click("File all 2")
+  expect cleaned(tab).lines()[8..].join("\n") == """
+        Onion Soup | https://g.com
+    Trips
+      Lisbon | https://rail.com/1
+      Porto | https://rail.com/2
+      Madrid | https://rail.com/3
+    Soup on trains | https://rail.com/4
+    Lisbon earthquake | https://h.com
+    """
+}
+
+test "a suggestion can be taken, or turned down for a folder of one's own" {
+  tab = opened()
+  tab.click("File it: Madrid")
+  tab.click("Not there: Onion Soup")
+  expect tab.count(css(".suggestion")) == 0 and tab.is_visible("You turned the suggestion down")
+  tab.click("Choose a folder for Onion Soup")
+  tab.press("enter")
+  expect totals(tab) == "12 bookmarks, 3 folders, 2 strays"
+  expect cleaned(tab).lines()[8] == "  Onion Soup | https://g.com"
+}
+
+test "a list with no strays says so" {
+  tab = tab_with("A\n https://a.com")
+  go_to(tab, "strays")
+  expect tab.is_visible("Every bookmark has a home.")
+}
