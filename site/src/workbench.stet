@@ -2,6 +2,7 @@
 import widgets/tabs
 import ./cleaned_panel { CleanedPanel }
 import ./desk
+import ./record_panel { RecordPanel }
 import ./strays_panel { StraysPanel }
 import ./duplicates_panel { DuplicatesPanel }
 import ./folders_panel { FoldersPanel }
@@ -11,6 +12,7 @@ table Stage  | label: Str {
   folders    | "Folders"
   duplicates | "Duplicates"
   strays     | "Strays"
+  removals   | "Removals"
   cleaned    | "Cleaned list"
 }
 
@@ -21,6 +23,7 @@ fn count_for(tab: Stage) -> Int {
     :folders => folders_panel.job_count
     :duplicates => duplicates_panel.groups.size
     :strays => desk.index.strays().size
+    :removals => desk.current.removals.size
     :cleaned => 0
   }
 }
@@ -52,6 +55,7 @@ pub view Workbench() {
           :folders => <FoldersPanel/>
           :duplicates => <DuplicatesPanel/>
           :strays => <StraysPanel/>
+          :removals => <RecordPanel/>
           :cleaned => <CleanedPanel/>
         }
       </div>
