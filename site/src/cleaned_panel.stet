@@ -3,6 +3,7 @@ import browser
 import icons { Icon }
 import extra/code_view
 import ./desk
+import ./rules/browser_file
 import ./panel_views { PanelHeading }
 import ./record_panel { download_record }
 import ./rules/indented
@@ -19,6 +20,11 @@ pub view CleanedPanel() {
   <div class="row">
     <button class="primary" on.click={Files.download(File([@text], "bookmarks.txt"))}>
       <Icon name={icons.download}/>"Download the list"
+    </button>
+    <button
+      on.click={Files.download(File([browser_file.write(desk.current.top)], "bookmarks.html"))}
+    >
+      <Icon name={icons.globe}/>"Download for a browser to import"
     </button>
     <button disabled={desk.current.removals.is_empty()} on.click={download_record()}>
       <Icon name={icons.scroll_text}/>"Download the record"

@@ -1,7 +1,10 @@
 // Takes in a list, and says how it will be read before anything is changed.
+import icons { Icon }
+import uploads
 import extra/code_view
 import widgets/dialog
 import ./desk
+import ./rules/browser_file { is_browser_file }
 import ./rules/catalog { Catalog }
 import ./rules/indented
 import ./rules/lines { Line, nest }
@@ -20,11 +23,38 @@ var is_open = false
 
 // The draft outlasts the dialog, so that a slip of the mouse doesn't cost a long paste.
 var draft = ""
-live pasted = indented.read(@draft)
+var has_bad_file = false
+
+live pasted = indented.read(as_list(@draft))
 live preview = preview_of(@pasted)
 live is_usable = @preview is some(preview) and not preview.bookmarks.is_empty()
 
-pub fn open() { @is_open = true }
+pub fn open() {
+  @is_open = true
+  @has_bad_file = false
+}
+
+// A file goes after whatever is in the draft, so several browsers' files can be tidied together.
+action open_files(files: List<File>) {
+  queue if running
+
+  @has_bad_file = false
+  for file in files {
+    if await Files.read_text(file) is some(text) {
+      @draft = if @draft.is_blank() {
+        as_list(text)
+      } else {
+        "{as_list(@draft).trim_end()}\n{as_list(text)}"
+      }
+    } else {
+      @has_bad_file = true
+    }
+  }
+}
+
+fn as_list(text: Str) -> Text {
+  if is_browser_file(text) { indented.write(browser_file.read(text)) } else { text }
+}
 
 // Returns none if the folders are nested too deeply.
 fn preview_of(lines: [Line]) -> Catalog? {
@@ -51,14 +81,22 @@ pub view PasteDialog() {
       "Put a title and an address on each line. A line with no address is a folder, "
       "and holds the lines indented under it. Nothing leaves this browser."
     </p>
-    <code_view.CodeField
-      aria-label="Your list"
-      placeholder={sample_shape}
-      autofocus
-      value={edit @draft}
-    />
+    <uploads.DropZone on.files={open_files(value)}>
+      <code_view.CodeField
+        aria-label="Your list"
+        placeholder={sample_shape}
+        autofocus
+        value={edit @draft}
+      />
+    </uploads.DropZone>
+    if @has_bad_file {
+      <p class="alert danger" role="alert">"That file couldn't be read as text."</p>
+    }
     <Reading/>
     <footer class="row">
+      <uploads.FileButton accept=".html,.htm,.txt,.md" on.files={open_files(value)}>
+        <Icon name={icons.file_up}/>"Open a browser's export"
+      </uploads.FileButton>
       <button class="ghost end" on.click={@is_open = false}>"Cancel"</button>
       if not desk.is_example {
         <button disabled={not @is_usable} on.click={finish(true)}>"Add to my list"</button>

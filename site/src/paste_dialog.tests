@@ -1,5 +1,5 @@
-import test_tabs { open_tab }
-import ./helpers { cleaned, tab_with, totals }
+import test_tabs { css, open_tab }
+import ./helpers { cleaned, go_to, tab_with, totals }
 
 with test_tabs
 
@@ -45,4 +45,27 @@ test "a second list can be added to the first, or replace it" {
   tab.type("Your list", "B\n https://b.com")
   tab.click(button)
   expect totals(tab) == expected
+}
+
+test "a browser's export can be opened after what's typed, and one can be downloaded" {
+  tab = open_tab("/")
+  tab.add_file(
+    "export.html",
+    "text/html",
+    `<DL><DT><H3>A</H3><DL><DT><A HREF="https://a.com">Rye</A></DL></DL>`,
+  )
+  tab.add_file("photo.png", "image/png", [0xff, 0xfe, 0xfd])
+  tab.click("Paste a list")
+  tab.type("Your list", "https://b.com")
+  tab.drop_files(css(".drop-zone"), ["photo.png"])
+  expect tab.is_visible("That file couldn't be read as text.")
+  tab.drop_files(css(".drop-zone"), ["export.html"])
+  expect tab.value("Your list") == "https://b.com\nA\n  Rye | https://a.com\n"
+  tab.click("Tidy this list")
+  go_to(tab, "cleaned")
+  tab.click("Download for a browser to import")
+  expect tab.downloads()[0].text().lines()[4..].map(line => Text(line.trim())) == [
+    "<DL><p>", `<DT><A HREF="https://b.com"></A>`, "<DT><H3>A</H3>",
+    "<DL><p>", `<DT><A HREF="https://a.com">Rye</A>`, "</DL><p>", "</DL><p>",
+  ]
 }
