@@ -6,7 +6,8 @@ import ./lines { Line }
 const tab_width = 4
 const bullets: List<Text> = ["- ", "* ", "+ ", "• "]
 const separators: List<Text> = ["|", " -", " –", " —", ":", ","]
-const bare_schemes: List<Text> = ["about:", "data:", "magnet:", "mailto:", "place:", "tel:"]
+const bare_schemes: List<Text> = ["about:", "magnet:", "mailto:", "place:", "tel:"]
+const open_ended_schemes: List<Text> = ["javascript:", "data:", "file://"]
 const site_endings: List<Text> = [".com", ".org", ".net", ".edu", ".gov", ".io", ".dev", ".co.uk"]
 
 pub fn read(text: Str) -> List<Line> {
@@ -60,7 +61,8 @@ fn read_row(row: Str, has_children: Bool) -> (Text, Text?) {
   if read_quoted(row) is some(found) { return found }
   body = without_bullet(row)
   if read_markdown(body) is some((title, address)) { return (title, address) }
-  if read_bookmarklet(body) is some((title, address)) { return (title, address) }
+  if read_open_ended(body) is some((title, address)) { return (title, address) }
+  if read_columns(body) is some((title, address)) { return (title, address) }
 
   // A name such as "Amazon.com" is a folder if it has lines under it.
   word = find_address(body, not has_children) else return (body, none)
@@ -99,17 +101,36 @@ fn read_quoted(row: Str) -> (Text, Text?)? {
 
 fn read_markdown(body: Str) -> (Text, Text)? {
   inside = try (try body.strip_prefix("[")).strip_suffix(")")
-  (title, some(address)) = inside.cut_last_text("](") else return none
-  if address.is_empty() or address.has(' ') { return none }
+  (title, some(target)) = inside.cut_last_text("](") else return none
+  (address, _) = target.cut_text(` "`)
+  if address.is_empty() or address.contains(") (") { return none }
   (title, address)
 }
 
-// A bookmarklet's code may have spaces in it, so it runs to the end of the row.
-fn read_bookmarklet(body: Str) -> (Text, Text)? {
-  (before, some(code)) = body.cut_text("javascript:") else return none
-  starts_a_word = before.is_empty() or before.trim_end() != before
-  if not starts_a_word or code.is_empty() or code.starts_with(" ") { return none }
-  (title_around(before, ""), "javascript:{code}")
+// Code and the names of files often have spaces in them, so these run to the end of the row.
+fn read_open_ended(body: Str) -> (Text, Text)? {
+  found = open_ended_schemes.filter_map(scheme => {
+    (before, some(rest)) = body.cut_text(scheme) else return none
+    starts_a_word = before.is_empty() or before.trim_end() != before
+    is_prose = rest.is_empty() or (rest.starts_with(" ") and not before.ends_with("| "))
+    if starts_a_word and not is_prose { some(before.size) } else { none }
+  })
+
+  start = try found.min()
+  (title_around(body[..start], ""), body[start..])
+}
+
+// An address that has a column to itself keeps any spaces in it. Cutting two addresses short could
+// make them look like one.
+fn read_columns(body: Str) -> (Text, Text)? {
+  barred = body.replace("\t", " | ")
+  var columns = barred.split_text(" | ").map(it => Text(it.trim())).filter(it => not it.is_empty())
+  if columns.size < 2 { return none }
+  position = try columns.find_last_where(column => column.contains("://"))
+  address = columns.remove(position)
+  (scheme, _) = address.cut_text("://")
+  if not scheme.bytes.all(byte => byte is 'a'..='z') { return none }
+  (columns.join(" | "), address)
 }
 
 fn without_bullet(row: Str) -> Str {

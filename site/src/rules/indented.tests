@@ -36,6 +36,18 @@ test "unusual addresses are kept whole" {
   expect read("Odd | {address}") == [Line { indent: 0, title: "Odd", address }]
 }
 
+test "an address with a space in it isn't cut short" {
+  (row, address) = each(
+    ("Tax | https://a.com/My Files/2024.pdf", "https://a.com/My Files/2024.pdf"),
+    ("https://a.com/My Files/2024.pdf\tTax", "https://a.com/My Files/2024.pdf"),
+    (`[Tax](https://a.com/My Files/2024.pdf "A tooltip")`, "https://a.com/My Files/2024.pdf"),
+    ("Tax file:///My Files/2024.pdf", "file:///My Files/2024.pdf"),
+    ("Tax | javascript: void(1 | 2)", "javascript: void(1 | 2)"),
+    ("Tax data:text/html, <a href= javascript:go()>", "data:text/html, <a href= javascript:go()>"),
+  )
+  expect read(row) == [Line { indent: 0, title: "Tax", address }]
+}
+
 test "a line with no address is a folder" {
   name = each("Recipes", "Node.js", "TCP/IP", "To do: later")
   expect read(name) == [Line { indent: 0, title: name }]
