@@ -10,7 +10,7 @@ import ./wording { excuse, merge_effects, quoted }
 
 pub var held: Int? = none
 
-// The folder that the pointer is on, or that holds the bookmark it's on.
+// The folder that the pointer is aiming at.
 var under: Int? = none
 
 live drag =
@@ -39,7 +39,14 @@ fn lift(id: Int) {
 fn aim() {
   row = document.element_from_point(@drag.pointer.x, @drag.pointer.y)?.closest("[data-item]")
   id = row?.get_attribute("data-item")?.to_int()
-  @under = id.map(it => desk.index.bookmarks.get(it)?.folder else it)
+  @under = folder_at(id)
+}
+
+// A bookmark can be dropped among its new neighbors, but a merge has to be aimed at the folder
+// itself, so that a near miss doesn't dissolve a folder into its parent.
+fn folder_at(row: Int?) -> Int? {
+  filed = desk.index.bookmarks.get(try row) else return row
+  if desk.index.bookmarks.has(try @held) { filed.folder } else { none }
 }
 
 fn drop() {

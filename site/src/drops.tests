@@ -86,3 +86,22 @@ test "a finger lifts a folder by resting on it" {
   tab.finger_up()
   expect totals(tab) == "47 bookmarks, 15 folders, 15 strays"
 }
+
+test "a bookmark can be dropped beside another, but a folder that lands on one isn't merged" {
+  tab = tab_with("A\n  B\n  https://a.com\nhttps://b.com")
+  tab.click(row(1))
+  for id in [2, 4] {
+    hold_over(tab, id, 3)
+    tab.pointer_up()
+  }
+
+  expect cleaned(tab) == "A\n  B\n  https://a.com\n  https://b.com"
+}
+
+test "the outline scrolls while a folder is held at its edge" {
+  tab = tab_with(List.filled_by(30, n => "F{n}\n https://a.com/{n}\n").join(""))
+  hold_over(tab, 1, 3)
+  tab.point_at(css(".outline"), 120.0, tab.bounding_box(css(".outline")).height - 4.0)
+  wait(2s)
+  expect tab.bounding_box(row(59)).y < tab.bounding_box(css(".app")).height
+}

@@ -4,11 +4,12 @@ import ./desk
 import ./ignored_parts { IgnoredParts }
 import ./panel_views { AllDone, PanelHeading }
 import ./rules/duplicates { Group, groups_of }
+import ./rules/outline { Bookmark }
 
 type Choice = keep(id: Int) | keep_all
 
-// These go by all of a group's ids, so a choice lapses once a copy has come or gone.
-var choices = Map<List<Int>, Choice>()
+// These go by all of a group's bookmarks, so a choice lapses once a copy has come or gone.
+var choices = Map<List<Bookmark>, Choice>()
 
 pub live groups = groups_of(desk.index.bookmarks.values(), ignored_parts.ignored)
 live keepers = @groups.filter_map(group => keeper_of(group))
@@ -17,7 +18,7 @@ live spare_count =
   @groups.filter(group => keeper_of(group) is not none).sum(group => group.copies.size - 1)
 
 fn keeper_of(group: Group) -> Int? {
-  match @choices.get(group.ids()) {
+  match @choices.get(group.bookmarks()) {
     some(:keep(id)) => id
     some(:keep_all) => none
     none => group.best(desk.index)
@@ -60,7 +61,7 @@ view Copies(group: Group) {
             type="radio"
             name="copies-{group.id()}"
             checked={keeper == bookmark.id}
-            on.change={@choices[group.ids()] = :keep(bookmark.id)}
+            on.change={@choices[group.bookmarks()] = :keep(bookmark.id)}
           />
           <span class="copy">
             <span class="top-line">
@@ -81,7 +82,7 @@ view Copies(group: Group) {
           name="copies-{group.id()}"
           aria-label="Keep them all: {name}"
           checked={keeper is none}
-          on.change={@choices[group.ids()] = :keep_all}
+          on.change={@choices[group.bookmarks()] = :keep_all}
         />
         "Keep them all"
       </label>

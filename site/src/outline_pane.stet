@@ -47,11 +47,11 @@ pub view OutlinePane() {
 
 view Outline() {
   // A search opens every folder, and leaves alone those that the person had open before it.
-  var opened: List<Text>? = none
   var opened_in_search: (Text, List<Text>)? = none
 
   live open = if @search.is_empty() {
-    @opened else desk.index.places.values().filter(it => it.is_catch_all).map(it => "{it.id}")
+    selection.opened
+      else desk.index.places.values().filter(it => it.is_catch_all).map(it => "{it.id}")
   } else if @opened_in_search is some((searched, ids)) and searched == @search {
     ids
   } else {
@@ -67,7 +67,7 @@ view Outline() {
     selects_branches: true,
     on.select: selection.select(value.to_int()),
     on.open: if @search.is_empty() {
-      @opened = value
+      selection.set_opened(value)
     } else {
       @opened_in_search = (@search, value)
     },

@@ -1,5 +1,5 @@
 import test_tabs { css, open_tab }
-import ./helpers { cleaned, go_to, tab_with, totals }
+import ./helpers { cleaned, go_to, row, tab_with, totals }
 
 with test_tabs
 
@@ -68,4 +68,16 @@ test "a browser's export can be opened after what's typed, and one can be downlo
     "<DL><p>", `<DT><A HREF="https://b.com"></A>`, "<DT><H3>A</H3>",
     "<DL><p>", `<DT><A HREF="https://a.com">Rye</A>`, "</DL><p>", "</DL><p>",
   ]
+}
+
+test "a new list doesn't inherit the open folders or the choices of the last" {
+  tab = tab_with("A\n One https://a.com\n Two https://a.com")
+  tab.click(row(1))
+  go_to(tab, "duplicates")
+  tab.click("Keep them all: One")
+  tab.click("Paste a list")
+  tab.paste("Your list", "B\n Three https://b.com\n Four https://b.com")
+  tab.click("Replace my list")
+  expect tab.texts(css(".outline .name")) == ["B"]
+  expect tab.texts(css(".fate")) == ["Stays", "Goes"]
 }

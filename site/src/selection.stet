@@ -1,8 +1,11 @@
-// What the outline is showing: its search, and the row that's selected.
+// What the outline is showing: its search, its open folders and the row that's selected.
 import ./desk
 
 pub var search = ""
 var chosen: Int? = none
+
+// This is none until the person opens or closes a folder.
+pub var opened: List<Text>? = none
 
 // A row that has left the outline is no longer selected.
 pub live id: Int? = if @chosen is some(chosen) and desk.index.label(chosen) is not none {
@@ -12,6 +15,8 @@ pub live id: Int? = if @chosen is some(chosen) and desk.index.label(chosen) is n
 }
 
 pub fn set_search(text: Str) { @search = text }
+
+pub fn set_opened(ids: [Text]) { @opened = ids.list() }
 
 pub fn select(row: Int?) { @chosen = row }
 
@@ -24,4 +29,5 @@ pub fn show(row: Int) {
 pub fn clear() {
   @search = ""
   @chosen = none
+  @opened = none
 }

@@ -16,7 +16,9 @@ fn example() -> Catalog {
   )
 }
 
-fn ids(groups: [Group]) -> List<List<Int>> { groups.map(group => group.ids()) }
+fn ids(groups: [Group]) -> List<List<Int>> {
+  groups.map(group => group.bookmarks().map(it => it.id))
+}
 
 test "every copy of a link is in its group, and a link with one copy has no group" {
   bookmarks = example().bookmarks.values()
