@@ -47,3 +47,9 @@
 .card-row { padding-bottom: 0.75rem; }
 
 .address { color: var(--muted-foreground); font: 0.75rem/1.5 ui-monospace, monospace; overflow-wrap: anywhere; }
+
+.toasts { width: min(34rem, 100vw - 2rem); max-width: none; }
+
+@media (max-width: 860px) {
+  .toasts { --toasts-inset: auto 1rem 4rem auto; }
+}

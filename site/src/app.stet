@@ -6,6 +6,7 @@ import widgets/tooltips
 import ./paste_dialog
 import ./workbench { Workbench }
 import ./desk
+import ./selection
 import ./item_dialogs { ItemDialogs }
 import ./drops { DragCard }
 import ./outline_pane { OutlinePane }
@@ -13,11 +14,6 @@ import ./outline_pane { OutlinePane }
 const side_by_side: List<Pane> = [
   Pane { label: "Outline pane", size: 430, least: 280 },
   Pane { label: "Workbench", least: 420 },
-]
-
-const stacked: List<Pane> = [
-  Pane { label: "Outline pane", size: 300, least: 160, collapses: true },
-  Pane { label: "Workbench", least: 60 },
 ]
 
 const narrow_window = "(max-width: 860px)"
@@ -53,21 +49,35 @@ view Page() {
   >
     <TopBar/>
     <main>
-      <Panes
-        key={@is_narrow}
-        panes={if @is_narrow { stacked } else { side_by_side }}
-        is_stacked={@is_narrow}
-      >
-        view pane(position) {
-          if position == 0 { <OutlinePane/> } else { <Workbench/> }
-        }
-      </Panes>
+      if @is_narrow {
+        <OnePaneAtATime/>
+      } else {
+        <Panes panes={side_by_side}>
+          view pane(position) {
+            if position == 0 { <OutlinePane/> } else { <Workbench/> }
+          }
+        </Panes>
+      }
     </main>
     <DragCard/>
     <ItemDialogs/>
     <paste_dialog.PasteDialog/>
     <toasts.ToastList/>
     <tooltips.Tooltips/>
+  </div>
+}
+
+view OnePaneAtATime() {
+  <div class="one-pane">
+    if selection.is_in_front { <OutlinePane/> } else { <Workbench/> }
+    <nav class="segmented" aria-label="Panes">
+      <button aria-pressed={selection.is_in_front} on.click={selection.set_in_front(true)}>
+        <Icon name={icons.list_tree}/>"Browse"
+      </button>
+      <button aria-pressed={not selection.is_in_front} on.click={selection.set_in_front(false)}>
+        <Icon name={icons.sparkles}/>"Tidy"
+      </button>
+    </nav>
   </div>
 }
 

@@ -2,7 +2,7 @@
 import browser
 import fields
 import icons { Icon }
-import extra/data_table { DataTable }
+import extra/data_table
 import ./desk
 import ./panel_views { AllDone, PanelHeading }
 import ./rules/record { Removal }
@@ -48,23 +48,27 @@ view Removals() {
   ]
   live table = data_table.table(@entries, entry => "{entry.id}", @columns)
 
-  <DataTable table={@table} label="Removals">
-    view cell(entry, field) {
-      match field {
-        "title" => <Removed entry={entry}/>
-        "actions" => if entry.address is not none {
-          <button
-            class="small"
-            aria-label="Put back {entry.title}"
-            on.click={desk.apply(:put_back(entry.id))}
-          >
-            "Put back"
-          </button>
+  <div class="card stack">
+    <data_table.Search table={@table}/>
+    <data_table.Table table={@table} label="Removals">
+      view cell(entry, field) {
+        match field {
+          "title" => <Removed entry={entry}/>
+          "actions" => if entry.address is not none {
+            <button
+              class="small"
+              aria-label="Put back {entry.title}"
+              on.click={desk.apply(:put_back(entry.id))}
+            >
+              "Put back"
+            </button>
+          }
+          else => <span class="fact note">{@table.cell_text(entry, field)}</span>
         }
-        else => <span class="fact">{@table.cell_text(entry, field)}</span>
       }
-    }
-  </DataTable>
+    </data_table.Table>
+    <data_table.Footer table={@table}/>
+  </div>
 }
 
 view Removed(entry: Entry) {

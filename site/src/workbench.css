@@ -11,4 +11,6 @@
 
 @media (max-width: 560px) {
   .example, .stages, .stage { padding-inline: 0.75rem; }
+  .stages { justify-content: space-between; gap: 0; }
+  .stages :global([role="tab"]) { flex-direction: column; justify-content: start; gap: 0.15rem; height: auto; padding-bottom: 0.4rem; font-size: 0.8rem; }
 }

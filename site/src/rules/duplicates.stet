@@ -1,13 +1,13 @@
 // Finds the bookmarks that are one link in different disguises.
 import ./address { Ignored, Parts, is_same_link, is_tracking_tag, link_of, parts_of }
 import ./catalog { Catalog, Filed }
-import ./outline
+import ./outline { Bookmark }
 
 pub data Group { copies: List<Filed> } where copies.size >= 2
 
 pub fn Group.id(self) -> Int { @copies[0].bookmark.id }
 
-pub fn Group.bookmarks(self) -> List<outline.Bookmark> { @copies.map(filed => filed.bookmark) }
+pub fn Group.bookmarks(self) -> List<Bookmark> { @copies.map(filed => filed.bookmark) }
 
 pub fn groups_of(bookmarks: [Filed], ignored: Ignored) -> List<Group> {
   claim every group in result {
