@@ -1,5 +1,5 @@
 import test_tabs { css, open_tab, wait }
-import ./helpers { go_to }
+import ./helpers { cleaned, go_to, tab_with, totals }
 
 with test_tabs
 
@@ -29,4 +29,37 @@ test "clicking about at random breaks nothing" {
   tab = open_tab("/")
   go_to(tab, each("folders", "duplicates", "strays"))
   tab.run_random_steps(50)
+}
+
+// Twenty subjects have three folders each. Of the 2,000 strays, half are tagged copies.
+fn years_of_links() -> Text {
+  var list = ""
+  for folder in 0..60 {
+    subject = folder % 20
+    list.add("Subject{subject} ({folder / 20 + 1})\n")
+    for n in folder * 50..folder * 50 + 50 {
+      list.add("  Notes on subject{subject}, chapter w{n} | https://site{subject}.com/{n}\n")
+    }
+  }
+
+  for n in 0..1000 {
+    list.add("Shared w{n} | https://site{n / 50}.com/{n}?utm_source=mail\n")
+    list.add("Further notes on subject{n % 20} | https://elsewhere.com/{n}\n")
+  }
+
+  list
+}
+
+test "five thousand bookmarks can be tidied" {
+  set_time_limit(120s)
+  tab = tab_with(years_of_links())
+  expect totals(tab) == "5,000 bookmarks, 60 folders, 2,000 strays"
+  for subject in 0..20 { tab.click("Merge these folders like Subject{subject} (1)") }
+  go_to(tab, "duplicates")
+  tab.click("Remove 1,000 spare copies")
+  go_to(tab, "strays")
+  tab.click("File all 1,000")
+  tab.reload()
+  expect totals(tab) == "4,000 bookmarks, 20 folders, 0 strays"
+  expect cleaned(tab).lines().size == 4020
 }

@@ -11,7 +11,7 @@ pub view SelectionBar() {
 
   if id == top_id { return }
 
-  place = desk.index.places.get(id)
+  place = copy desk.index.places.get(id)
 
   <section class="selection" aria-label="Selected">
     <div class="about">
