@@ -3,11 +3,17 @@ import browser
 import icons { Icon }
 import extra/code_view
 import ./desk
+import ./selection
 import ./rules/browser_file
 import ./panel_views { PanelHeading }
 import ./record_panel { download_record }
 import ./rules/indented
 import ./rules/lines { flatten }
+
+fn start_over() {
+  desk.erase()
+  selection.clear()
+}
 
 pub view CleanedPanel() {
   live text = indented.write(flatten(desk.current.top))
@@ -29,6 +35,9 @@ pub view CleanedPanel() {
     <button disabled={desk.current.removals.is_empty()} on.click={download_record()}>
       <Icon name={icons.scroll_text}/>"Download the record"
     </button>
+    if not desk.is_example {
+      <button class="ghost end" on.click={start_over()}>"Clear my list"</button>
+    }
   </div>
   <code_view.Code text={@text} title="bookmarks.txt" line_numbers={false}/>
 }

@@ -27,6 +27,7 @@ var history = undo.History<Work>.new(max_steps: 50)
 
 pub live current = @saved.value.library
 pub live is_example = @saved.value.is_example
+pub live is_unreadable = @saved.is_unreadable
 pub live index = Catalog.of(@current.top)
 pub live can_undo = @history.can_undo()
 pub live can_redo = @history.can_redo()
@@ -58,6 +59,8 @@ pub fn add(lines: [Line]) {
   library.add_lines(lines)
   commit(Work { library }, "Added to your list.")
 }
+
+pub fn erase() { commit(example(), "Cleared your list and its record.") }
 
 fn commit(work: Work, news: Text) {
   @history.record(@saved.value)

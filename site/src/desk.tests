@@ -1,5 +1,5 @@
 import test_tabs { open_tab }
-import ./helpers { cleaned, tab_with, totals }
+import ./helpers { cleaned, go_to, tab_with, totals }
 
 with test_tabs
 
@@ -42,4 +42,30 @@ test "two tabs share the list, and one can't undo the other's work" {
   second.click("Add to my list")
   expect first.is_disabled("Undo") and not first.is_visible("Undo that")
   expect cleaned(first) == "https://a.com\nhttps://b.com\nhttps://c.com"
+}
+
+test "a list can be cleared from the browser, and a slip undone" {
+  tab = tab_with("https://private.com")
+  go_to(tab, "cleaned")
+  tab.click("Clear my list")
+  expect totals(tab) == example_totals
+  expect tab.stored(:unsent, "work") is some(text) and not text.contains("private.com")
+  tab.click("Undo that")
+  expect cleaned(tab) == "https://private.com"
+}
+
+test "a saved list that can't be read is reported" {
+  tab = open_tab("/")
+  tab.store(:unsent, "work", "nonsense")
+  expect tab.is_visible("Your saved list couldn't be read.")
+}
+
+test "a list that's too large to save can still be tidied and taken away" {
+  tab = open_tab("/")
+  tab.set_storage_full(true)
+  tab.click("Paste a list")
+  tab.paste("Your list", "A\n https://a.com\nA\n https://b.com")
+  tab.click("Tidy this list")
+  tab.click("Merge these folders like A")
+  expect cleaned(tab) == "A\n  https://a.com\n  https://b.com"
 }

@@ -32,6 +32,7 @@ pub view Workbench() {
   <section class="workbench" aria-label="Tidying">
     if desk.is_example {
       <p class="example">
+        if desk.is_unreadable { <strong>"Your saved list couldn't be read. "</strong> }
         "These bookmarks are made up, for you to try things on. "
         <button class="link" on.click={paste_dialog.open()}>"Paste your own"</button>
       </p>
