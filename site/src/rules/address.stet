@@ -54,7 +54,6 @@ fn split_query(query: Str) -> List<Text> {
 
   parameters = query.split('&').list().map(part => Text(part))
   prove parameters == query.parts('&')
-  proof parts_rejoin(query, query.parts('&'), "&")
   parameters
 }
 

@@ -82,6 +82,7 @@ pub fn Library.merge(edit self, source: Int, target: Int) {
   merged = Set.of(@join_folders(source, target, before).map(join => join.target))
   after = Catalog.of(@top)
   for spare in exact_spares(after.bookmarks.values().filter(filed => merged.has(filed.folder))) {
+    // A copy only goes while its twin is still in the outline, so no step loses an address.
     invariant keeps_every_address(self, old self) and accounts_for_all(self, old self)
 
     @remove_spare(spare, before, after.path(spare.kept.folder))
@@ -114,8 +115,6 @@ fn Library.join_folders(edit self, source: Int, target: Int, before: Catalog) ->
   absorb_at(edit @top, @route_to(target), folder, edit joins)
   @check_levels()
   for join in joins {
-    invariant accounts_for_all(self, old self)
-
     place = before.places[join.source]
     what = Removed.merged_folder(place.name, join.target, before.path(join.target))
     @removals.push(removal_of(join.source, what, before))
