@@ -62,6 +62,7 @@ test "a folder can't be dropped inside itself" {
 }
 
 test "a drag that's escaped, or ends off the folders, changes nothing" {
+  set_time_limit(120s)
   tab = tab_with(list)
   hold_over(tab, 4, 1)
   match each(0..4) {

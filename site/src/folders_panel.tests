@@ -35,3 +35,14 @@ test "a double click doesn't also merge the card that slides under the pointer" 
   tab.double_click("Merge these folders like A")
   expect totals(tab) == "4 bookmarks, 3 folders, 0 strays"
 }
+
+test "each bar is as long as its count, and has the color of the folder that it came from" {
+  tab = tab_with("A\n https://a.com\nA\n https://b.com\n https://c.com\n https://d.com")
+  bars = tab.bounding_boxes(css(".bar .share"))
+  expect (bars[1].width / bars[0].width).to_fixed(1) == "3.0"
+  for (n, hue) in [(1, "--hue: 185"), (2, "--hue: 60")] {
+    for part in [".choice", ".bar .share"] {
+      expect (tab.attribute(css("{part}:nth-of-type({n})"), "style") else "").contains(hue)
+    }
+  }
+}

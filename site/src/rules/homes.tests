@@ -78,3 +78,14 @@ test "copies of one link count once" {
 test "strays are no evidence for each other" {
   expect verdict_for("Lisbon", outline: filed.replace("Travel", "Unsorted")) == "weak"
 }
+
+test "exactly two thirds of the uses is enough, and so is exactly twice a rival's points" {
+  two_of_three = "A\n https://a.com/1\n https://a.com/2\nB\n https://a.com/3"
+  expect verdict_for("", address: "https://a.com/9", outline: two_of_three) == "A: 2 3"
+  four_to_two = "A\n https://a.com/1\n https://a.com/2\nB\n Rye https://b.com\n Rye https://c.com"
+  expect verdict_for("Rye", address: "https://a.com/9", outline: four_to_two) == "A: 2 3"
+}
+
+test "words that each occur once don't add up to evidence" {
+  expect verdict_for("Trams, hotels and beaches") == "weak"
+}

@@ -90,3 +90,9 @@ test "keeping one copy removes the others wherever they are, and leaves other li
     "Cooking: Same link as https://a.com/soup, kept in Cooking › BAKING",
   ]
 }
+
+test "a merge leaves alone the copies in folders that it didn't join" {
+  var library = library_of("A\nB\nC\n  https://a.com\n  https://a.com")
+  library.merge(1, 2)
+  expect listed(library) == "B\nC\n  https://a.com\n  https://a.com"
+}
