@@ -50,6 +50,6 @@
 
 .toasts { width: min(34rem, 100vw - 2rem); max-width: none; }
 
-@media (max-width: 860px) {
+@media (max-width: 980px) {
   .toasts { --toasts-inset: auto 1rem 4rem auto; }
 }

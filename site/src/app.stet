@@ -13,10 +13,10 @@ import ./outline_pane { OutlinePane }
 
 const side_by_side: List<Pane> = [
   Pane { label: "Outline pane", size: 430, least: 280 },
-  Pane { label: "Workbench", least: 420 },
+  Pane { label: "Workbench", least: 690 },
 ]
 
-const narrow_window = "(max-width: 860px)"
+const narrow_window = "(max-width: 980px)"
 
 type Shortcut = undo | redo | search
 

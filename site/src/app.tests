@@ -63,3 +63,13 @@ test "five thousand bookmarks can be tidied" {
   expect totals(tab) == "4,000 bookmarks, 20 folders, 0 strays"
   expect cleaned(tab).lines().size == 4020
 }
+
+test "in a small window, the outline gives way so that the record isn't cut off" {
+  tab = open_tab("/")
+  tab.resize(990, 800)
+  tab.click("Merge these folders like Recipes")
+  go_to(tab, "removals")
+  (button, card) = (tab.bounding_box("Put back Red lentil soup"), tab.bounding_box(css(".card")))
+  expect button.x + button.width <= card.x + card.width <= 990.0
+  expect not tab.overflows_horizontally(css(".stages"))
+}
