@@ -3,13 +3,13 @@ import extra/panes { Pane, Panes }
 import widgets/shortcuts
 import widgets/toasts
 import widgets/tooltips
-import ./paste_dialog
-import ./workbench { Workbench }
 import ./desk
-import ./selection
-import ./item_dialogs { ItemDialogs }
 import ./drops { DragCard }
+import ./item_dialogs { ItemDialogs }
 import ./outline_pane { OutlinePane }
+import ./paste_dialog
+import ./selection
+import ./workbench { Workbench }
 
 const side_by_side: List<Pane> = [
   Pane { label: "Outline pane", size: 430, least: 280 },

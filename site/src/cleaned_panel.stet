@@ -3,12 +3,12 @@ import browser
 import icons { Icon }
 import extra/code_view
 import ./desk
-import ./selection
-import ./rules/browser_file
 import ./panel_views { PanelHeading }
 import ./record_panel { download_record }
+import ./rules/browser_file
 import ./rules/indented
 import ./rules/lines { flatten }
+import ./selection
 
 fn start_over() {
   desk.erase()

@@ -5,10 +5,10 @@ import extra/undo
 import widgets/toasts
 import ./rules/catalog { Catalog }
 import ./rules/changes { Change, changed }
-import ./wording
 import ./rules/indented
 import ./rules/library { Library }
 import ./rules/lines { Line }
+import ./wording
 
 const example_text: Str = embed "example.txt"
 

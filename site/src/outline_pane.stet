@@ -5,10 +5,10 @@ import extra/viewers/trees
 import ./bookmark_views { SiteMark }
 import ./desk
 import ./drops
+import ./item_dialogs
 import ./outline_items { items_for }
 import ./rules/clues { site_of }
 import ./rules/outline { top_id }
-import ./item_dialogs
 import ./selection
 import ./selection_bar { SelectionBar }
 

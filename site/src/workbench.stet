@@ -2,11 +2,11 @@
 import widgets/tabs
 import ./cleaned_panel { CleanedPanel }
 import ./desk
-import ./record_panel { RecordPanel }
-import ./strays_panel { StraysPanel }
 import ./duplicates_panel { DuplicatesPanel }
 import ./folders_panel { FoldersPanel }
 import ./paste_dialog
+import ./record_panel { RecordPanel }
+import ./strays_panel { StraysPanel }
 
 table Stage  | label: Str {
   folders    | "Folders"
