@@ -46,11 +46,13 @@ Ctrl+Z undoes a step, Ctrl+Shift+Z redoes it, Escape cancels a drag, and `/` sea
 ## The rules, and how they're kept
 
 The rules are in site/src/rules, which has no vars or views. Every edit goes through `changed` in
-changes.stet.
+changes.stet. Loading a list, or adding one, isn't an edit, and is only tested.
 
 **Merging never loses a distinct address.**
 - Proved: after a merge, every address that was in the outline is still in it, byte for byte. The
   same holds for moving, renaming, adding a folder and putting a bookmark back.
+- Checked on every call: when a copy is dropped, here or under Duplicates, the one that stays is
+  looked up, and the whole edit is refused if it's missing. The proofs rest on that check.
 - Only tested: that a sensible merge is accepted, that the right subfolders join, and that each
   bookmark lands in the right one.
 
