@@ -66,3 +66,16 @@ test "each switch brings in just its own disguise" {
   tab.click("Remove 4 spare copies")
   expect titles(tab) == "Food, Plain, Other soup, Rye, {left}"
 }
+
+test "the page lists the tracking tags, and ignores each one that it lists" {
+  names = """
+    utm_… fbclid gclid dclid gbraid wbraid msclkid yclid twclid ttclid igshid mc_cid mc_eid mkt_tok
+    _hsenc _hsmi _ga _gl
+    """.words().list()
+  untagged = "https://a.com/?p=1\nhttps://a.com/?p=2"
+  tab = tab_with(untagged + names.map(name => "\nhttps://a.com/?p=1&{name}=x").join(""))
+  go_to(tab, "duplicates")
+  expect tab.texts(css(".tags code")).join(" ") == names.join(" ")
+  tab.click("Remove 18 spare copies")
+  expect cleaned(tab) == untagged
+}

@@ -65,7 +65,21 @@ fn cut_suffix(text: Str, suffix: Str) -> (Str, Str) {
   if text.strip_suffix(suffix) is some(rest) { (rest, suffix) } else { (text, "") }
 }
 
+// The claims have their own copy of the list, so that a slip in `tracking_names` is caught.
+spec fn is_listed_name(name: Str) -> Bool {
+  name.starts_with("utm_")
+    or name is "fbclid" | "gclid" | "dclid" | "gbraid" | "wbraid" | "msclkid" | "yclid" | "twclid"
+    or name is "ttclid" | "igshid" | "mc_cid" | "mc_eid" | "mkt_tok" | "_hsenc" | "_hsmi"
+    or name is "_ga" | "_gl"
+}
+
+spec fn is_listed_tag(parameter: Str) -> Bool {
+  is_listed_name(parameter.cut('=').0) and not parameter.has(';') and not parameter.has('?')
+}
+
 pub fn is_tracking_tag(parameter: Str) -> Bool {
+  claim result == is_listed_tag(parameter)
+
   // Some servers read a ";" or a second "?" as the start of another parameter, which may matter.
   if parameter.has(';') or parameter.has('?') { return false }
   (name, _) = parameter.cut('=')
@@ -91,8 +105,8 @@ pub fn is_same_link(first: Str, second: Str, ignored: Ignored) -> Bool {
 spec fn differ_only_in(ignored: Ignored, a: Parts, b: Parts) -> Bool {
   a.page == b.page
     and a.fragment == b.fragment
-    and a.parameters.filter(it => not is_tracking_tag(it))
-      == b.parameters.filter(it => not is_tracking_tag(it))
+    and a.parameters.filter(it => not is_listed_tag(it))
+      == b.parameters.filter(it => not is_listed_tag(it))
     and (a.scheme == b.scheme or (ignored.scheme and a.scheme != "" and b.scheme != ""))
     and (a.www == b.www or ignored.www)
     and (a.last_slash == b.last_slash or ignored.last_slash)
@@ -102,9 +116,16 @@ spec fn differ_only_in(ignored: Ignored, a: Parts, b: Parts) -> Bool {
 // enough to keep two addresses apart.
 pub proof fn untagged_addresses_stay_apart(first: Str, second: Str) {
   require first != second
-  require not parts_of(first).parameters.any(it => is_tracking_tag(it))
-  require not parts_of(second).parameters.any(it => is_tracking_tag(it))
+  require not parts_of(first).parameters.any(it => is_listed_tag(it))
+  require not parts_of(second).parameters.any(it => is_listed_tag(it))
   claim not is_same_link(first, second, Ignored {})
+}
+
+// Nor does a tag hide what's beside it. Any other parameter of one address is in the other too.
+pub proof fn other_parameters_count(first: Str, second: Str, ignored: Ignored, parameter: Text) {
+  require parts_of(first).parameters.has(parameter) and not is_listed_tag(parameter)
+  require not parts_of(second).parameters.has(parameter)
+  claim not is_same_link(first, second, ignored)
 }
 
 pub data Piece { text: Text, is_ignored: Bool = false }

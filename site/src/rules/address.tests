@@ -34,6 +34,18 @@ test "any other difference keeps two addresses apart, whatever is switched on" {
   expect not is_same_link(soup, other, all_ignored)
 }
 
+// This still fails if such a name is added both to the code's list and to the claims'.
+test "a parameter that sites use to choose the page is never ignored" {
+  letters = "abcdefghijklmnopqrstuvwxyz".char_list().map(letter => "{letter}")
+  words = """
+    id ids cid gid pid sid tid uid page page_id post article item product sku list index query search
+    ref si source campaign medium content term tag lang hl gl ga url key token utm UTM_source GCLID
+    """
+  for name in letters + words.words().list().map(word => Text(word)) {
+    expect not is_same_link("https://a.com/?{name}=1", "https://a.com/?{name}=2", all_ignored)
+  }
+}
+
 test "each switch ignores its own part" (ignored: Ignored) {
   expect is_same_link("https://a.com/x", "http://a.com/x", ignored) == ignored.scheme
   expect is_same_link("https://a.com/x", "https://www.a.com/x", ignored) == ignored.www
