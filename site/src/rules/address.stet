@@ -38,8 +38,18 @@ pub fn parts_of(address: Str) -> Parts {
   claim result.www == "" or result.www == "www."
   claim result.last_slash == "" or result.last_slash == "/"
 
+  // A parameter ends at the next "&" or "#", so ignoring one never hides what follows it.
+  claim every it in result.parameters { not it.has('&') and not it.has('#') }
+  claim not result.page.has('#')
+  claim if is_code(address) { result.parameters.is_empty() } else { not result.page.has('?') }
+
   (before_fragment, fragment) = address.cut('#')
-  (location, query) = before_fragment.cut('?')
+  (location, query) = if is_code(address) {
+    (before_fragment, none)
+  } else {
+    before_fragment.cut('?')
+  }
+
   web_scheme = if location.starts_with("http://") { "http://" } else { "https://" }
   (scheme, after_scheme) = cut_prefix(location, web_scheme)
   (www, after_www) = cut_prefix(after_scheme, "www.")
@@ -49,8 +59,15 @@ pub fn parts_of(address: Str) -> Parts {
   Parts { scheme, www, page, last_slash, parameters, fragment }
 }
 
+// A script or a whole document has no query, so nothing in it is a tag, whatever it looks like.
+pub fn is_code(address: Str) -> Bool {
+  (scheme, some(_)) = address.cut(':') else return false
+  scheme.equals_no_case_ascii("javascript") or scheme.equals_no_case_ascii("data")
+}
+
 fn split_query(query: Str) -> List<Text> {
   claim not result.is_empty() and result.join("&") == query
+  claim every it in result { not it.has('&') and (query.has('#') or not it.has('#')) }
 
   parameters = query.split('&').list().map(part => Text(part))
   prove parameters == query.parts('&')

@@ -1,3 +1,5 @@
+import sim
+
 const soup = "https://example.com/soup?id=1&page=2#method"
 
 test "tracking tags are ignored wherever they stand" {
@@ -46,6 +48,15 @@ test "a parameter that sites use to choose the page is never ignored" {
   }
 }
 
+test "what looks like a tag inside a script or a document counts" {
+  start = each(
+    "javascript:open('https://a.com/?utm_source=bar','",
+    "JavaScript:open('https://a.com/?utm_source=bar','",
+    `data:text/html,<a href="https://a.com/?gclid=1">`,
+  )
+  expect not is_same_link("{start}one", "{start}two", all_ignored)
+}
+
 test "each switch ignores its own part" (ignored: Ignored) {
   expect is_same_link("https://a.com/x", "http://a.com/x", ignored) == ignored.scheme
   expect is_same_link("https://a.com/x", "https://www.a.com/x", ignored) == ignored.www
@@ -61,4 +72,51 @@ type Scrap = Int where 0 <= it < 10
 test "an address is shown whole" (picks: List<Scrap>, ignored: Ignored) {
   address = picks.map(pick => scraps[pick]).join("")
   expect pieces_of(address, ignored).map(piece => piece.text).join("") == address
+}
+
+// An address, beside the parts that it was built from. `counted` has those that no switch ignores.
+data Built { address: Text, scheme: Text, www: Text, last_slash: Text, counted: List<Text> }
+
+fn built(page: Str, parameters: [Text], fragment: Str) -> Built {
+  scheme = sim.one_of(["https://", "http://"])
+  (www, last_slash) = (sim.one_of(["", "www."]), sim.one_of(["", "/"]))
+  var tagged = parameters.list()
+  for _ in 0..Sim.below(3) {
+    tagged.insert(Sim.below(tagged.size + 1), sim.one_of(["utm_term=a=b", "gclid", "_ga=1/"]))
+  }
+
+  query = if tagged.is_empty() { "" } else { "?{tagged.join("&")}" }
+  address = "{scheme}{www}{page}{last_slash}{query}{fragment}"
+  Built { address, scheme, www, last_slash, counted: [Text(page), Text(fragment)] + parameters }
+}
+
+test "two addresses are one link exactly when they were built from the same parts" (
+  ignored: Ignored,
+) {
+  pages = ["a.com", "a.com/x", "a.com/X", "a.com/www.x", "a.com/x&gclid=1", "www2.a.com"]
+  queries: List<List<Text>> = [
+    [],
+    [""],
+    ["p=1"],
+    ["p=2"],
+    ["p=1", "q=/"],
+    ["q=/", "p=1"],
+    ["p=1", "p=1"],
+  ]
+  fragments = ["", "#", "#x", "#x/", "#x?gclid=1", "#x&gclid=1"]
+  (page, query, fragment) = (sim.one_of(pages), sim.one_of(queries), sim.one_of(fragments))
+  a = built(page, query, fragment)
+  others = [
+    built(page, query, fragment),
+    built(sim.one_of(pages), query, fragment),
+    built(page, sim.one_of(queries), fragment),
+    built(page, query, sim.one_of(fragments)),
+  ]
+  for b in others {
+    is_alike = a.counted == b.counted
+      and (ignored.scheme or a.scheme == b.scheme)
+      and (ignored.www or a.www == b.www)
+      and (ignored.last_slash or a.last_slash == b.last_slash)
+    expect is_same_link(a.address, b.address, ignored) == is_alike
+  }
 }
