@@ -1,7 +1,7 @@
 // What a bookmark has that might say where it belongs.
 import ./address { parts_of }
 import ./outline { Bookmark }
-import ./words { runs_of, stem_of, stems_of }
+import ./words { runs_of, singular, stem_of, stems_of }
 
 // These sites cover every subject, so neither they nor their names in a title are clues.
 const general_sites: List<Text> = [
@@ -9,6 +9,8 @@ const general_sites: List<Text> = [
   "medium", "nytimes", "pinterest", "reddit", "theguardian", "tiktok", "twitter", "vimeo",
   "wikipedia", "x", "youtu", "youtube",
 ]
+
+const general_stems: List<Text> = general_sites.map(name => singular(name))
 
 pub type Clue = site(Text) | word(stem: Text)
 
@@ -32,7 +34,7 @@ pub fn clues_of(bookmark: Bookmark) -> List<Clue> {
   }
 
   for stem in stems_of(wording_of(bookmark)) {
-    if not general_sites.has(stem) { clues.push(:word(stem)) }
+    if not general_stems.has(stem) { clues.push(:word(stem)) }
   }
 
   clues

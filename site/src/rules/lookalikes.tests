@@ -12,3 +12,11 @@ expect found_in("Python\n Books\nHistory\n Books\nTaxes 2023\nTaxes 2024\nC\nC++
 
 expect empty_folders(Catalog.of(library_of("A\n B\nC\n D\n https://a.com").top)).map(it => it.path)
   == ["A", "C › D"]
+
+test "only these words are padding in a folder's name" {
+  expected = ["my", "old", "more", "other", "misc", "copy", "imported", "stuff", "-"]
+  expect paddings.join(" ") == expected.join(" ")
+  for word in expected {
+    expect found_in("Soup\nSoup {word}") == ["Soup, Soup {word}"]
+  }
+}
