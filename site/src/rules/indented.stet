@@ -9,9 +9,17 @@ const separators: List<Text> = ["|", " -", " –", " —", ":", ","]
 const bare_schemes: List<Text> = ["about:", "magnet:", "mailto:", "place:", "tel:"]
 const open_ended_schemes: List<Text> = ["javascript:", "data:", "file://"]
 const site_endings: List<Text> = [".com", ".org", ".net", ".edu", ".gov", ".io", ".dev", ".co.uk"]
+const path_marks = ascii_set("/?#")
+const punctuation = ascii_set(`.,:;!?"')`)
+
+const scheme_bytes =
+  ascii_set_where(c => c is 'a'..='z' | 'A'..='Z' | '0'..='9' | '+' | '-' | '.' | ':')
+
+// The ways to look like an address, the surest first: "https://a.com", "a.com/soup" and "a.com".
+type Form = full | bare_page | bare_site
 
 pub fn read(text: Str) -> List<Line> {
-  rows = text.lines().filter(row => not row.is_blank())
+  rows = text.replace("\r", "\n").lines().filter(row => not row.is_blank())
   var lines = List<Line>()
   for at, row in rows {
     indent = indent_of(row)
@@ -61,32 +69,43 @@ fn read_row(row: Str, has_children: Bool) -> (Text, Text?) {
   if read_quoted(row) is some(found) { return found }
   body = without_bullet(row)
   if read_markdown(body) is some((title, address)) { return (title, address) }
-  if read_open_ended(body) is some((title, address)) { return (title, address) }
-  if read_columns(body) is some((title, address)) { return (title, address) }
+
+  // A script or a file that starts a later column may have bars of its own.
+  starts = open_ended_starts(body)
+  if starts.first_where(start => starts_a_column(body, start)) is some(start) {
+    return read_to_end(body, start)
+  }
+
+  if read_columns(body, :full) is some((title, address)) { return (title, address) }
+  if starts.first() is some(start) { return read_to_end(body, start) }
+  if read_words(body, :full) is some((title, address)) { return (title, address) }
+  if read_columns(body, :bare_page) is some((title, address)) { return (title, address) }
 
   // A name such as "Amazon.com" is a folder if it has lines under it.
-  word = find_address(body, not has_children) else return (body, none)
+  if has_children { return (body, none) }
+  if read_words(body, :bare_page) is some((title, address)) { return (title, address) }
+  if read_columns(body, :bare_site) is some((title, address)) { return (title, address) }
+  if read_words(body, :bare_site) is some((title, address)) { return (title, address) }
+  (body, none)
+}
+
+// A title may mention an address too, so the last one on the row counts.
+fn read_words(body: Str, form: Form) -> (Text, Text)? {
+  words = unicode.words(body).map(word => Text(without_title(word)))
+  word = try words.last_where(it => form_of(unwrapped(it)) == form)
   (before, after) = body.cut_last_text(word)
   (title_around(before, after else ""), unwrapped(word))
 }
 
-// A title may mention an address too, so the last one on the row counts.
-fn find_address(body: Str, allows_bare_site: Bool) -> Text? {
-  words = unicode.words(body)
-  if words.last_where(word => has_scheme(unwrapped(word))) is some(word) {
-    return without_title(word)
-  }
-
-  if not allows_bare_site { return none }
-  Text(try words.last_where(word => is_bare_site(unwrapped(word))))
-}
-
-// The end of a title may be stuck to its address, as in "soup,https://…".
+// The end of a title may be stuck to its address, as in "soup,https://…". But in
+// "a.com?n=1,https://…" the address began before the comma.
 fn without_title(word: Str) -> Str {
   (start, some(_)) = word.cut_text("://") else return word
-  if start.has('/') { return word }
   mark = start.bytes.find_last_where(byte => byte is ',' | '|' | ']') else return word
-  word[mark + 1..]
+  (site, path) = start[..mark].cut_in(path_marks)
+  is_address =
+    has_bare_scheme(unwrapped(word)) or (path is not none and (site.has('.') or site.has(':')))
+  if is_address { word } else { word[mark + 1..] }
 }
 
 // A row that would be misread is written as ["title", "address"], or ["name"] for a folder.
@@ -107,30 +126,65 @@ fn read_markdown(body: Str) -> (Text, Text)? {
   (title, address)
 }
 
-// Code and the names of files often have spaces in them, so these run to the end of the row.
-fn read_open_ended(body: Str) -> (Text, Text)? {
-  found = open_ended_schemes.filter_map(scheme => {
-    (before, some(rest)) = body.cut_text(scheme) else return none
-    starts_a_word = before.is_empty() or before.trim_end() != before
-    is_prose = rest.is_empty() or (rest.starts_with(" ") and not before.ends_with("| "))
-    if starts_a_word and not is_prose { some(before.size) } else { none }
-  })
+// Code and the names of files often have spaces in them, so these run to the end of the row. In
+// "Big data: a primer", the space shows that nothing starts there.
+fn open_ended_starts(body: Str) -> List<Int> {
+  var starts = List<Int>()
+  for scheme in open_ended_schemes {
+    for start in positions_of(scheme, body) {
+      (before, rest) = (body[..start], body[start + scheme.size..])
+      starts_a_word = before.is_empty() or before.trim_end() != before
+      allows_space = ends_a_column(before) and scheme != "file://"
+      is_prose = rest.is_empty() or (rest.trim_start() != rest and not allows_space)
+      if starts_a_word and not is_prose { starts.push(start) }
+    }
+  }
 
-  start = try found.min()
-  (title_around(body[..start], ""), body[start..])
+  starts.sorted()
+}
+
+fn starts_a_column(body: Str, start: Int) -> Bool {
+  (_, some(rest)) = body[start..].cut(':') else return false
+  ends_a_column(body[..start]) and rest.trim_start() == rest
+}
+
+fn ends_a_column(text: Str) -> Bool { text.trim_end().ends_with("|") or text.ends_with("\t") }
+
+fn read_to_end(body: Str, start: Int) -> (Text, Text?) {
+  (title_around(body[..start], ""), Text(body[start..]))
+}
+
+fn positions_of(part: Str, text: Str) -> List<Int> {
+  var positions = List<Int>(), next = 0
+  while text.bytes[next..].find_bytes(part) is some(offset) {
+    positions.push(next + offset)
+    next += offset + part.size
+  }
+
+  positions
 }
 
 // An address that has a column to itself keeps any spaces in it. Cutting two addresses short could
 // make them look like one.
-fn read_columns(body: Str) -> (Text, Text)? {
-  barred = body.replace("\t", " | ")
+fn read_columns(body: Str, form: Form) -> (Text, Text)? {
+  barred = " {body.replace("\t", " | ")} "
   var columns = barred.split_text(" | ").map(it => Text(it.trim())).filter(it => not it.is_empty())
   if columns.size < 2 { return none }
-  position = try columns.find_last_where(column => column.contains("://"))
-  address = columns.remove(position)
-  (scheme, _) = address.cut_text("://")
-  if not scheme.bytes.all(byte => byte is 'a'..='z') { return none }
-  (columns.join(" | "), address)
+  address = columns.remove(try columns.find_last_where(it => starts_as(form, unwrapped(it))))
+  (columns.join(" | "), unwrapped(address))
+}
+
+// A site's name has no spaces, so "Amazon.com gift cards" is a title.
+fn starts_as(form: Form, text: Str) -> Bool {
+  (word, rest) = text.cut(' ')
+  if form_of(word) != form { return false }
+  match form {
+    :full => has_bare_scheme(word)
+      or word.cut_text("://").0.bytes.all(byte => scheme_bytes.has(byte))
+      or is_bare_site(word)
+    :bare_page => true
+    :bare_site => rest is none
+  }
 }
 
 fn without_bullet(row: Str) -> Str {
@@ -149,12 +203,24 @@ fn unwrapped(word: Str) -> Str {
   word
 }
 
-fn has_scheme(word: Str) -> Bool {
-  word.contains("://") or bare_schemes.any(scheme => word.starts_with(scheme) and word != scheme)
+fn form_of(word: Str) -> Form? {
+  if has_bare_scheme(word) or has_site_after_scheme(word) { return :full }
+  if not is_bare_site(word) { return none }
+  if word.cut_in(path_marks).1 is not none { :bare_page } else { :bare_site }
+}
+
+// A title such as "Why https://?" only names a scheme.
+fn has_site_after_scheme(word: Str) -> Bool {
+  (_, some(rest)) = word.cut_text("://") else return false
+  not rest.trim_chars(punctuation).is_empty()
+}
+
+fn has_bare_scheme(word: Str) -> Bool {
+  bare_schemes.any(scheme => word.starts_with(scheme) and word != scheme)
 }
 
 fn is_bare_site(word: Str) -> Bool {
-  (site, _) = word.cut_in(ascii_set("/?#"))
+  (site, _) = word.cut_in(path_marks)
   site.starts_with("www.") or site_endings.any(ending => site.ends_with(ending) and site != ending)
 }
 

@@ -48,6 +48,64 @@ test "an address with a space in it isn't cut short" {
   expect read(row) == [Line { indent: 0, title: "Tax", address }]
 }
 
+fn only_row(row: Str) -> (Text, Text?) {
+  [line] = read(row) else panic("that isn't one row")
+  (line.title, line.address)
+}
+
+test "an address of any kind keeps its spaces in a column" {
+  for start in [
+    "www.a.de", "a.com", "HTTPS://a.com", "s3://a", "chrome-extension://a", "mailto:a",
+  ] {
+    address = "{start}/My Files/1.pdf"
+    for row in ["Tax | {address}", "Tax | <{address}>", "| Tax | {address} |"] {
+      expect only_row(row) == ("Tax", address)
+    }
+  }
+}
+
+test "a title isn't taken for an address, nor part of an address for a title" {
+  (row, title, address) = each(
+    ("Big data:a primer | https://a.com", "Big data:a primer", "https://a.com"),
+    (
+      "Books | javascript: a primer | https://a.com",
+      "Books | javascript: a primer",
+      "https://a.com",
+    ),
+    ("On javascript: a demo javascript:go()", "On javascript: a demo", "javascript:go()"),
+    ("Tax\tjavascript: go()", "Tax", "javascript: go()"),
+    ("Tax | https://a.com/?q=big data:1", "Tax", "https://a.com/?q=big data:1"),
+    ("file:///a.pdf | Tax", "Tax", "file:///a.pdf"),
+    ("https://a.com Why https://?", "Why https://?", "https://a.com"),
+    ("AC/DC,https://a.com", "AC/DC", "https://a.com"),
+    ("a.com?n=1,https://b.com", "", "a.com?n=1,https://b.com"),
+    ("localhost:80/1,https://b.com", "", "localhost:80/1,https://b.com"),
+    ("magnet:?xt=1,udp://b.com", "", "magnet:?xt=1,udp://b.com"),
+  )
+  expect only_row(row) == (title, address)
+}
+
+test "of several addresses the surest counts, then one with its own column, and then the last" {
+  (row, title, address) = each(
+    ("www.a.com/1 | Amazon.com", "Amazon.com", "www.a.com/1"),
+    ("a.com/1 Buy at Amazon.com", "Buy at Amazon.com", "a.com/1"),
+    ("Soup | www.b.de/ https://a.com", "Soup | www.b.de/", "https://a.com"),
+    ("Soup | www.b.de/ data:x", "Soup | www.b.de/", "data:x"),
+    ("https://a.com | About https://b.com", "About https://b.com", "https://a.com"),
+    ("https://a.com | Why javascript:void(0)", "Why javascript:void(0)", "https://a.com"),
+    ("a.com | Amazon.com gift cards", "Amazon.com gift cards", "a.com"),
+    ("https://b.com | https://a.com", "https://b.com", "https://a.com"),
+    ("About https://b.com https://a.com", "About https://b.com", "https://a.com"),
+  )
+  expect only_row(row) == (title, address)
+}
+
+// This row can be read in two ways. The longer address can't be mistaken for another.
+expect only_row("https://a.com/x - Leek | pie") == ("pie", "https://a.com/x - Leek")
+
+expect read("Soup | a.com/1\n  Pie | a.com/2")[0].address == "a.com/1"
+expect tidied("A https://a.com\rB https://b.com") == "A | https://a.com\nB | https://b.com\n"
+
 test "a line with no address is a folder" {
   name = each("Recipes", "Node.js", "TCP/IP", "To do: later")
   expect read(name) == [Line { indent: 0, title: name }]

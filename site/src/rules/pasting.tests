@@ -1,0 +1,129 @@
+// Builds rows from a known title and address, without the writer, and checks what's read from them.
+import sim
+import ./address { Ignored }
+import ./catalog { Catalog }
+import ./changes { changed }
+import ./duplicates { groups_of }
+import ./helpers { library_of }
+import ./indented
+
+// In a pattern, T stands for the title and A for the address. An address that's set off from its
+// title may have spaces in it.
+table Layout    | pattern: Str | is_set_off: Bool {
+  alone         | "A"          | false
+  spaced        | "T A"        | false
+  dashed        | "T — A"      | false
+  colon         | "T: A"       | false
+  angled        | "T <A>"      | false
+  bracketed     | "T (A)"      | false
+  address_first | "A - T"      | false
+  barred        | "T | A"      | true
+  tabbed        | "T\tA"       | true
+  barred_angled | "T | <A>"    | true
+  barred_first  | "A | T"      | true
+  tabbed_first  | "A\tT"       | true
+  table_row     | "| T | A |"  | true
+}
+
+const title_words: List<Text> = [
+  "soup", "Crème", "|", "-", "[PDF]", "(old)", ":)", `"best"`, "TCP/IP", "Node.js", "why?", "a,b",
+  "at Amazon.com", "big data:", "metadata:x", "on javascript:", "https://", "file://", "://",
+]
+
+const full_starts: List<Text> = [
+  "https://a.com/", "http://www.a.de:8080/", "HTTPS://A.COM/", "s3://a/", "chrome-extension://a/",
+  "view-source:https://a.com/", "about:a", "magnet:?", "mailto:a@a.com?", "place:a", "tel:1",
+]
+
+const bare_starts: List<Text> = [
+  "www.a.de/", "a.com/", "a.org?", "a.net#", "a.edu/", "a.gov/", "a.io/", "a.dev/", "a.co.uk/",
+]
+
+const address_scraps: List<Text> = [
+  "x",
+  "X",
+  "é",
+  "x/",
+  "?n=1",
+  "&",
+  "#",
+  "%20",
+  ".",
+  ",",
+  ":",
+  "-",
+  "|x",
+  "_(y)",
+  "[1]",
+  "'",
+  `"`,
+]
+
+const spaced_scraps: List<Text> = [" x", "  x", " - x", " (2)", ` "y"x`, " b.com"]
+
+// After a bare site, one of these is a second and surer address. indented.tests has those rows.
+const second_addresses: List<Text> = [
+  " data:x", " https://b.com", ",https://b.com", "=https://b.com",
+]
+
+fn drawn(scraps: [Text], gap: Str = "") -> Text {
+  List.filled_by(Sim.below(4), _ => "{gap}{sim.one_of(scraps)}").join("")
+}
+
+fn drawn_title(layout: Layout) -> Text {
+  if layout == :alone { return "" }
+
+  // "A - Leek | pie" is the very row that `barred_first` makes from the address "A - Leek".
+  words = title_words.filter(word => word != "|" or layout != :address_first)
+  "Leek{drawn(words, gap: " ")} pie"
+}
+
+// Returns the two halves of an address.
+fn drawn_halves(layout: Layout) -> (Text, Text) {
+  start = sim.one_of(full_starts + bare_starts)
+  var scraps = address_scraps + spaced_scraps
+  if full_starts.has(start) or not layout.is_set_off { scraps += second_addresses }
+  if not layout.is_set_off { scraps.retain(scrap => not scrap.has(' ')) }
+  (start + drawn(scraps), drawn(scraps))
+}
+
+fn row_of(layout: Layout, title: Str, address: Str) -> Text {
+  parts = layout.pattern.split_text("A").map(part => part.replace("T", title))
+  "{sim.one_of(["", "- ", "* ", "+ ", "• "])}{parts.join(address)}"
+}
+
+fn bookmarks_in(list: Str) -> List<(Text, Text)> {
+  Catalog.of(library_of(list).top).bookmarks
+    .map((_, it) => (it.bookmark.title, it.bookmark.address))
+}
+
+test "the address that was pasted is the address in the outline" (layouts: List<Layout>) {
+  for layout in layouts {
+    title = drawn_title(layout)
+    (start, end) = drawn_halves(layout)
+    address = start + end
+    expect bookmarks_in(row_of(layout, title, address)) == [(title, address)]
+  }
+}
+
+test "a script or a file runs to the end of its row" (layouts: List<Layout>) {
+  for layout in layouts.filter(it => it is :spaced | :dashed | :colon | :barred | :tabbed) {
+    title = drawn_title(layout)
+    start = sim.one_of(["javascript:go", "data:text/html,", "file:///a"])
+    address = start + drawn(address_scraps + spaced_scraps + second_addresses + [" | x", "\tx"])
+    expect bookmarks_in(row_of(layout, title, address)) == [(title, address)]
+  }
+}
+
+test "rows whose addresses differ in one character are never taken for copies" (
+  layouts: List<Layout>,
+) {
+  for layout in layouts {
+    title = drawn_title(layout)
+    (start, end) = drawn_halves(layout)
+    rows = ["1", "2"].map(digit => row_of(layout, title, "{start}{digit}{end}"))
+    merged = changed(library_of("A\n {rows[0]}\nB\n {rows[1]}"), :merge([3], 1))
+    kept = Catalog.of(merged.top).bookmarks.values()
+    expect kept.size == 2 and groups_of(kept, Ignored {}).is_empty()
+  }
+}
