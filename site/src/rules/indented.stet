@@ -1,6 +1,7 @@
 // Reads and writes the indented list that people paste.
 import json
 import unicode
+import ./address { is_code }
 import ./lines { Line }
 
 const tab_width = 4
@@ -118,12 +119,58 @@ fn read_quoted(row: Str) -> (Text, Text?)? {
   }
 }
 
+// Reads [title](address "tooltip"). Whatever follows the link is kept in its title.
 fn read_markdown(body: Str) -> (Text, Text)? {
-  inside = try (try body.strip_prefix("[")).strip_suffix(")")
-  (title, some(target)) = inside.cut_last_text("](") else return none
-  (address, _) = target.cut_text(` "`)
-  if address.is_empty() or address.contains(") (") { return none }
-  (title, address)
+  (title, rest) = try cut_markdown_title(try body.strip_prefix("["))
+  (target, note) = try cut_markdown_target(rest)
+  address = unwrapped(without_tooltip(target))
+  if address.is_empty() or (not note.is_empty() and not starts_as_address(address)) { return none }
+  (if note.is_empty() { Text(title) } else { title_around(title, note) }, address)
+}
+
+// An address may have "](" in it too, and a title may have a bracket with no partner.
+fn cut_markdown_title(inside: Str) -> (Str, Str)? {
+  ends = positions_of("](", inside)
+  end = if first_unopened(inside, '[', ']') is some(at) and ends.has(at) {
+    at
+  } else {
+    try ends.first_where(it => starts_as_address(inside[it + 2..].trim_prefix("<")))
+  }
+
+  (inside[..end], inside[end + 2..])
+}
+
+fn cut_markdown_target(rest: Str) -> (Str, Str)? {
+  if first_unopened(rest, '(', ')') is some(end) {
+    note = rest[end + 1..]
+    is_cut_short = note.ends_with(")") and first_unopened(note, '(', ')') is not none
+    if not is_cut_short { return (rest[..end], note) }
+  }
+
+  (try rest.strip_suffix(")"), "")
+}
+
+fn first_unopened(text: Str, opening: u8, closing: u8) -> Int? {
+  var depth = 0
+  for at, byte in text.bytes {
+    if byte == opening { depth += 1 }
+    if byte == closing { depth -= 1 }
+    if depth < 0 { return at }
+  }
+
+  none
+}
+
+// A script may well end with a string of its own.
+fn without_tooltip(target: Str) -> Str {
+  if is_code(target) { return target }
+  unclosed = target.strip_suffix(`"`) else return target
+  (address, some(tooltip)) = unclosed.cut_last_text(` "`) else return target
+  if tooltip.replace(`\"`, "").has('"') { target } else { address }
+}
+
+fn starts_as_address(text: Str) -> Bool {
+  is_code(text) or Form.all.any(form => starts_as(form, text))
 }
 
 // Code and the names of files often have spaces in them, so these run to the end of the row. In

@@ -100,6 +100,26 @@ test "of several addresses the surest counts, then one with its own column, and 
   expect only_row(row) == (title, address)
 }
 
+test "a Markdown link ends at its own brackets" {
+  (row, title, address) = each(
+    ("[Tax](https://a.com/x[1](2))", "Tax", "https://a.com/x[1](2)"),
+    ("[PDF] Tax | https://a.com/x[1](2)", "[PDF] Tax", "https://a.com/x[1](2)"),
+    ("[Tax](https://a.com) - a note (old)", "Tax a note (old)", "https://a.com"),
+    ("[Tax](https://a.com/My Files/1): a note", "Tax a note", "https://a.com/My Files/1"),
+    ("[Tax](https://a.com/1) 2.pdf)", "Tax", "https://a.com/1) 2.pdf"),
+    ("[Tax](https://a.com/(1)", "Tax", "https://a.com/(1"),
+    ("[Tax :]](https://a.com/1 2)", "Tax :]", "https://a.com/1 2"),
+    ("[![Tax](https://b.com)](https://a.com)", "![Tax](https://b.com)", "https://a.com"),
+    ("[Tax](a.de/1)", "Tax", "a.de/1"),
+    ("[Tax](old) https://a.com", "[Tax](old)", "https://a.com"),
+    (`[Tax](https://a.com/?q=a "b" c)`, "Tax", `https://a.com/?q=a "b" c`),
+    (`[Tax](https://a.com/?q=a "b"c")`, "Tax", `https://a.com/?q=a "b"c"`),
+    (`[Tax](https://a.com "A \"tip\"")`, "Tax", "https://a.com"),
+    (`[Tax](javascript:name = "a")`, "Tax", `javascript:name = "a"`),
+  )
+  expect only_row(row) == (title, address)
+}
+
 // This row can be read in two ways. The longer address can't be mistaken for another.
 expect only_row("https://a.com/x - Leek | pie") == ("pie", "https://a.com/x - Leek")
 

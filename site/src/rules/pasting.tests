@@ -9,20 +9,23 @@ import ./indented
 
 // In a pattern, T stands for the title and A for the address. An address that's set off from its
 // title may have spaces in it.
-table Layout    | pattern: Str | is_set_off: Bool {
-  alone         | "A"          | false
-  spaced        | "T A"        | false
-  dashed        | "T — A"      | false
-  colon         | "T: A"       | false
-  angled        | "T <A>"      | false
-  bracketed     | "T (A)"      | false
-  address_first | "A - T"      | false
-  barred        | "T | A"      | true
-  tabbed        | "T\tA"       | true
-  barred_angled | "T | <A>"    | true
-  barred_first  | "A | T"      | true
-  tabbed_first  | "A\tT"       | true
-  table_row     | "| T | A |"  | true
+table Layout       | pattern: Str     | is_set_off: Bool {
+  alone            | "A"              | false
+  spaced           | "T A"            | false
+  dashed           | "T — A"          | false
+  colon            | "T: A"           | false
+  angled           | "T <A>"          | false
+  bracketed        | "T (A)"          | false
+  address_first    | "A - T"          | false
+  barred           | "T | A"          | true
+  tabbed           | "T\tA"           | true
+  barred_angled    | "T | <A>"        | true
+  barred_first     | "A | T"          | true
+  tabbed_first     | "A\tT"           | true
+  table_row        | "| T | A |"      | true
+  markdown         | "[T](A)"         | true
+  markdown_angled  | "[T](<A>)"       | true
+  markdown_tooltip | `[T](A "a tip")` | true
 }
 
 const title_words: List<Text> = [
@@ -125,5 +128,22 @@ test "rows whose addresses differ in one character are never taken for copies" (
     merged = changed(library_of("A\n {rows[0]}\nB\n {rows[1]}"), :merge([3], 1))
     kept = Catalog.of(merged.top).bookmarks.values()
     expect kept.size == 2 and groups_of(kept, Ignored {}).is_empty()
+  }
+}
+
+fn letters_of(text: Str) -> List<Char> {
+  text.char_list().filter(it => it is 'a'..='z' | 'A'..='Z' | '0'..='9' | 'é' | '/' | '?').sorted()
+}
+
+// Only the marks that set an address off may go. Quotes are left out, since a tooltip goes too.
+test "however odd a row is, its address is a piece of it, and no word is lost" (sizes: List<u8>) {
+  marks: List<Text> = [" ", " | ", "\t", "[", "](", "(", ")", "<", ">", "javascript:", "\u{a0}"]
+  scraps = (title_words + full_starts + bare_starts + address_scraps).filter(it => not it.has('"'))
+  for size in sizes {
+    row = List.filled_by(Int(size) % 8 + 1, _ => sim.one_of(marks) + drawn(scraps)).join("")
+    for line in indented.read(row) {
+      address = line.address else ""
+      expect row.contains(address) and letters_of(line.title + address) == letters_of(row)
+    }
   }
 }
