@@ -16,8 +16,9 @@ const punctuation = ascii_set(`.,:;!?"')`)
 const scheme_bytes =
   ascii_set_where(c => c is 'a'..='z' | 'A'..='Z' | '0'..='9' | '+' | '-' | '.' | ':')
 
-// The ways to look like an address, the surest first: "https://a.com", "a.com/soup" and "a.com".
-type Form = full | bare_page | bare_site
+// The ways to look like an address, the surest first: "https://a.com", "about:config", "a.com/soup"
+// and "a.com".
+type Form = full | bare_scheme | bare_page | bare_site
 
 pub fn read(text: Str) -> List<Line> {
   rows = text.replace("\r", "\n").lines().filter(row => not row.is_blank())
@@ -77,16 +78,15 @@ fn read_row(row: Str, has_children: Bool) -> (Text, Text?) {
     return read_to_end(body, start)
   }
 
-  if read_columns(body, :full) is some((title, address)) { return (title, address) }
-  if starts.first() is some(start) { return read_to_end(body, start) }
-  if read_words(body, :full) is some((title, address)) { return (title, address) }
-  if read_columns(body, :bare_page) is some((title, address)) { return (title, address) }
+  for form in Form.all {
+    if read_columns(body, form) is some((title, address)) { return (title, address) }
+    if form == :full and starts.first() is some(start) { return read_to_end(body, start) }
 
-  // A name such as "Amazon.com" is a folder if it has lines under it.
-  if has_children { return (body, none) }
-  if read_words(body, :bare_page) is some((title, address)) { return (title, address) }
-  if read_columns(body, :bare_site) is some((title, address)) { return (title, address) }
-  if read_words(body, :bare_site) is some((title, address)) { return (title, address) }
+    // A name such as "Amazon.com" or "reddit.com/r/bread" is a folder if it has lines under it.
+    if form == :bare_page and has_children { break }
+    if read_words(body, form) is some((title, address)) { return (title, address) }
+  }
+
   (body, none)
 }
 
@@ -226,10 +226,10 @@ fn starts_as(form: Form, text: Str) -> Bool {
   (word, rest) = text.cut(' ')
   if form_of(word) != form { return false }
   match form {
-    :full => has_bare_scheme(word)
-      or word.cut_text("://").0.bytes.all(byte => scheme_bytes.has(byte))
+    :full => word.cut_text("://").0.bytes.all(byte => scheme_bytes.has(byte))
+      or has_bare_scheme(word)
       or is_bare_site(word)
-    :bare_page => true
+    :bare_scheme | :bare_page => true
     :bare_site => rest is none
   }
 }
@@ -251,7 +251,8 @@ fn unwrapped(word: Str) -> Str {
 }
 
 fn form_of(word: Str) -> Form? {
-  if has_bare_scheme(word) or has_site_after_scheme(word) { return :full }
+  if has_site_after_scheme(word) { return :full }
+  if has_bare_scheme(word) { return :bare_scheme }
   if not is_bare_site(word) { return none }
   if word.cut_in(path_marks).1 is not none { :bare_page } else { :bare_site }
 }

@@ -93,6 +93,8 @@ test "of several addresses the surest counts, then one with its own column, and 
     ("Soup | www.b.de/ data:x", "Soup | www.b.de/", "data:x"),
     ("https://a.com | About https://b.com", "About https://b.com", "https://a.com"),
     ("https://a.com | Why javascript:void(0)", "Why javascript:void(0)", "https://a.com"),
+    ("https://a.com | about:config tips", "about:config tips", "https://a.com"),
+    ("about:config tips | Blog https://a.com", "about:config tips | Blog", "https://a.com"),
     ("a.com | Amazon.com gift cards", "Amazon.com gift cards", "a.com"),
     ("https://b.com | https://a.com", "https://b.com", "https://a.com"),
     ("About https://b.com https://a.com", "About https://b.com", "https://a.com"),
@@ -132,6 +134,7 @@ test "a line with no address is a folder" {
 }
 
 expect read("Amazon.com\n  https://amazon.com/kettle")[0].address is none
+expect read("reddit.com/r/bread\n  https://a.com")[0].address is none
 
 test "indents may be tabs or spaces, and needn't be even" {
   expect tidied(

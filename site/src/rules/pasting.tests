@@ -35,11 +35,12 @@ const title_words: List<Text> = [
 
 const full_starts: List<Text> = [
   "https://a.com/", "http://www.a.de:8080/", "HTTPS://A.COM/", "s3://a/", "chrome-extension://a/",
-  "view-source:https://a.com/", "about:a", "magnet:?", "mailto:a@a.com?", "place:a", "tel:1",
+  "view-source:https://a.com/",
 ]
 
 const bare_starts: List<Text> = [
   "www.a.de/", "a.com/", "a.org?", "a.net#", "a.edu/", "a.gov/", "a.io/", "a.dev/", "a.co.uk/",
+  "about:a", "magnet:?", "mailto:a@a.com?", "place:a", "tel:1",
 ]
 
 const address_scraps: List<Text> = [
@@ -64,7 +65,7 @@ const address_scraps: List<Text> = [
 
 const spaced_scraps: List<Text> = [" x", "  x", " - x", " (2)", ` "y"x`, " b.com"]
 
-// After a bare site, one of these is a second and surer address. indented.tests has those rows.
+// After a bare start, one of these is a second and surer address. indented.tests has those rows.
 const second_addresses: List<Text> = [
   " data:x", " https://b.com", ",https://b.com", "=https://b.com",
 ]
