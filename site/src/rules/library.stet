@@ -4,7 +4,7 @@ import json { Json }
 import ./address { Ignored, is_same_link }
 import ./catalog { Catalog }
 import ./duplicates { Spare, exact_spares, spares_for }
-import ./lines { Line, nest }
+import ./lines { Line, nest, times_on_lines }
 import ./merging { Join, absorb_at }
 import ./outline { Bookmark, Folder, max_levels, times_in, top_id }
 import ./record { Removal, Removed, successor }
@@ -20,10 +20,25 @@ pub type Library {
 pub Library is Json
 
 pub fn Library.of(lines: [Line]) -> Library {
+  claim if succeeds { result.removals.is_empty() }
+  claim if succeeds {
+    every it: Bookmark {
+      times_in(result.top, it) == times_on_lines(lines, 1, 0, lines.size, it)
+    }
+  }
+
   Library { top: nest(lines, 1), next_id: lines.size + 1 }
 }
 
 pub fn Library.add_lines(edit self, lines: [Line]) {
+  claim identical(@removals, old @removals)
+  claim if succeeds {
+    every it: Bookmark {
+      times_in(@top, it)
+        == times_in(old @top, it) + times_on_lines(lines, old @next_id, 0, lines.size, it)
+    }
+  }
+
   @top.items.append(nest(lines, @next_id).items)
   @next_id += lines.size
 }
