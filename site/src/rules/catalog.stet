@@ -1,6 +1,6 @@
 // Where everything in an outline is, laid out flat for searching and showing.
 import text_search
-import ./outline { Bookmark, Folder, top_id }
+import ./outline { Bookmark, Folder, times_in, times_in_item, top_id }
 
 // Folders with these names say nothing about what's in them.
 const catch_all_names: List<Text> = [
@@ -26,6 +26,15 @@ pub data Filed { bookmark: Bookmark, folder: Int }
 pub data Catalog { places: Map<Int, Place> = Map(), bookmarks: Map<Int, Filed> = Map() }
 
 pub fn Catalog.of(top: Folder) -> Catalog {
+  // The catalog makes up no bookmark, and has an entry for each one's id.
+  claim every id, filed in result.bookmarks {
+    filed.bookmark.id == id and times_in(top, filed.bookmark) > 0
+  }
+
+  claim every it: Bookmark {
+    if times_in(top, it) > 0 { result.bookmarks.has(it.id) }
+  }
+
   var catalog = Catalog {}
   _ = catalog.add(top, Place {
     id: top_id,
@@ -39,9 +48,23 @@ pub fn Catalog.of(top: Folder) -> Catalog {
 
 // Returns how many bookmarks the folder holds.
 fn Catalog.add(edit self, folder: Folder, place: Place) -> Int {
+  claim every id, filed in @bookmarks {
+    (old @bookmarks).get(id) == filed
+      or (filed.bookmark.id == id and times_in(folder, filed.bookmark) > 0)
+  }
+
+  claim every it: Bookmark {
+    if times_in(folder, it) > 0 or (old @bookmarks).has(it.id) { @bookmarks.has(it.id) }
+  }
+
   @places[place.id] = place
   var count = 0
-  for item in folder.items {
+  for at, item in folder.items {
+    invariant every it: Bookmark {
+      is_done = folder.items[..at].sum(done => times_in_item(done, it)) > 0
+      if is_done or (old @bookmarks).has(it.id) { @bookmarks.has(it.id) }
+    }
+
     match item {
       :bookmark(bookmark) => {
         @bookmarks[bookmark.id] = Filed { bookmark, folder: place.id }

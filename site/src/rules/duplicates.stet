@@ -18,8 +18,26 @@ pub fn groups_of(bookmarks: [Filed], ignored: Ignored) -> List<Group> {
     }
   }
 
+  claim every group in result {
+    every filed in group.copies { bookmarks.has(filed) }
+  }
+
+  // No copy is missed.
+  claim every a in bookmarks {
+    every b in bookmarks {
+      if a != b and is_same_link(a.bookmark.address, b.bookmark.address, ignored) {
+        any group in result { group.copies.has(a) and group.copies.has(b) }
+      }
+    }
+  }
+
+  found = by_link(bookmarks, ignored)
   var groups = List<Group>()
-  for _, copies in by_link(bookmarks, ignored) {
+  for _, copies in found {
+    invariant every link, done in found {
+      _rest.has(link) or done.size < 2 or any group in groups { group.copies == done }
+    }
+
     if copies.size >= 2 { groups.push(Group { copies }) }
   }
 
@@ -28,7 +46,13 @@ pub fn groups_of(bookmarks: [Filed], ignored: Ignored) -> List<Group> {
 
 fn by_link(bookmarks: [Filed], ignored: Ignored) -> Map<Parts, List<Filed>> {
   claim every link, copies in result {
-    every filed in copies { link_of(filed.bookmark.address, ignored) == link }
+    every filed in copies {
+      link_of(filed.bookmark.address, ignored) == link and bookmarks.has(filed)
+    }
+  }
+
+  claim every filed in bookmarks {
+    result.get(link_of(filed.bookmark.address, ignored)) is some(copies) and copies.has(filed)
   }
 
   var found = Map<Parts, List<Filed>>()

@@ -1,5 +1,5 @@
 // Suggests a folder for a stray, from the words and sites of the bookmarks that are already filed.
-import ./address { Parts, all_ignored, is_same_link, link_of }
+import ./address { Ignored, Parts, all_ignored, is_same_link, link_of }
 import ./catalog { Catalog, Filed }
 import ./clues { Clue, clues_of, points_for }
 import ./outline { Bookmark, top_id }
@@ -17,7 +17,7 @@ pub type Suggestion {
 }
   // Weak evidence yields no suggestion. These numbers are written out, so that a slip in the
   // constants above is caught.
-  claim @supporters.size >= 2 and points_of(@supporters) >= 3
+  claim @supporters.size >= 2 and worth(@supporters) >= 3
   claim every supporter in @supporters { is_like(@stray, supporter) }
   claim are_different_links(@supporters)
 
@@ -37,7 +37,7 @@ spec fn are_different_links(supporters: [Supporter]) -> Bool {
       not is_same_link(
         supporters[earlier].filed.bookmark.address,
         supporters[later].filed.bookmark.address,
-        all_ignored,
+        Ignored { scheme: true, www: true, last_slash: true },
       )
     }
   }
@@ -45,11 +45,19 @@ spec fn are_different_links(supporters: [Supporter]) -> Bool {
 
 spec fn are_filed_in(catalog: Catalog, folder: Int, supporters: [Supporter]) -> Bool {
   every it in supporters {
-    catalog.bookmarks.values().has(it.filed) and catalog.is_within(it.filed.folder, folder)
+    catalog.bookmarks.values().has(it.filed)
+      and not catalog.is_stray(it.filed)
+      and catalog.is_within(it.filed.folder, folder)
   }
 }
 
+spec fn worth(supporters: [Supporter]) -> Int {
+  supporters.sum(it => it.shared.sum(clue => if clue is :site(_) { 2 } else { 1 }))
+}
+
 pub fn points_of(supporters: [Supporter]) -> Int {
+  claim result == worth(supporters)
+
   supporters.sum(supporter => supporter.shared.sum(clue => points_for(clue)))
 }
 
@@ -62,8 +70,11 @@ type Spread { witnesses: List<Int> = [], by_folder: Map<Int, Int> = Map() }
 
 pub type Evidence { catalog: Catalog, witnesses: List<Witness>, spreads: Map<Clue, Spread> }
   claim every witness in @witnesses { @catalog.bookmarks.values().has(witness.filed) }
+  claim every witness in @witnesses { not @catalog.is_stray(witness.filed) }
 
 pub fn Evidence.of(catalog: Catalog) -> Evidence {
+  claim identical(result.catalog, catalog)
+
   var witnesses = List<Witness>(), seen = Set<(Int, Parts)>()
   for filed in catalog.bookmarks.values() {
     link = link_of(filed.bookmark.address, all_ignored)
