@@ -70,7 +70,7 @@ view Method() {
     <summary>"What counts as evidence?"</summary>
     <p>
       "A stray is in no folder, or in one such as “Unsorted” or “Bookmarks bar”. "
-      "One of its words, or its site, is a clue if a folder has it at least twice, "
+      "One of its words, or its site, is a clue if a folder has it in two different links, "
       "and has two thirds of all its filed uses. Sites such as YouTube that cover everything aren't clues."
     </p>
     <p>

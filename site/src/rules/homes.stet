@@ -66,7 +66,10 @@ type Witness { filed: Filed, link: Parts, clues: List<Clue> }
   claim @clues == clues_of(@filed.bookmark)
 
 // The positions of the witnesses that have a clue, and how many of them each folder holds.
-type Spread { witnesses: List<Int> = [], by_folder: Map<Int, Int> = Map() }
+type Spread { witnesses: List<Int> = [], by_folder: Map<Int, Tally> = Map() }
+
+// `first` is the position of the folder's first such witness. The others may all be its copies.
+type Tally { first: Int, count: Int = 0, has_two_links: Bool = false }
 
 pub type Evidence { catalog: Catalog, witnesses: List<Witness>, spreads: Map<Clue, Spread> }
   claim every witness in @witnesses { @catalog.bookmarks.values().has(witness.filed) }
@@ -94,7 +97,11 @@ fn spreads_of(witnesses: [Witness], catalog: Catalog) -> Map<Clue, Spread> {
     for clue in witness.clues {
       edit spread = spreads.get_or_insert(clue, Spread {})
       spread.witnesses.push(position)
-      for folder in homes { spread.by_folder.increment(folder) }
+      for folder in homes {
+        edit tally = spread.by_folder.get_or_insert(folder, Tally { first: position })
+        tally.count += 1
+        tally.has_two_links = tally.has_two_links or witness.link != witnesses[tally.first].link
+      }
     }
   }
 
@@ -138,10 +145,11 @@ fn Evidence.rank_inside(self, outer: Int, clues: [Clue]) -> List<(Int, Int)> {
   ranked.sorted_by(((_, points)) => -points)
 }
 
-// A clue points to a folder that has it at least twice, and has two thirds of all its uses.
+// A clue points to a folder where two different links have it, and that has two thirds of all its
+// uses.
 fn Spread.points_to(self, folder: Int) -> Bool {
-  inside = @by_folder.get(folder) else 0
-  inside >= 2 and 3 * inside >= 2 * @witnesses.size
+  inside = @by_folder.get(folder) else return false
+  inside.has_two_links and 3 * inside.count >= 2 * @witnesses.size
 }
 
 fn Evidence.supporters_in(self, folder: Int, clues: [Clue]) -> List<Supporter> {

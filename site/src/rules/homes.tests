@@ -89,3 +89,9 @@ test "exactly two thirds of the uses is enough, and so is exactly twice a rival'
 test "words that each occur once don't add up to evidence" {
   expect verdict_for("Trams, hotels and beaches") == "weak"
 }
+
+test "nor do they when each link was saved in two subfolders" {
+  links = "  Trams https://a.com\n  Hotels https://b.com\n  Beaches https://c.com\n"
+  expect verdict_for("Trams, hotels and beaches", outline: "Trips\n A\n{links} B\n{links}")
+    == "weak"
+}
