@@ -8,8 +8,19 @@ import ./drops { DragCard }
 import ./item_dialogs { ItemDialogs }
 import ./outline_pane { OutlinePane }
 import ./paste_dialog
+import ./rules/changes
+import ./rules/library { Library }
 import ./selection
 import ./workbench { Workbench }
+
+// An edit that's refused may be half done, so no handler goes around `changed`, which edits a copy.
+claim never uses Library.merge except [changes.changed]
+claim never uses Library.keep_only except [changes.changed]
+claim never uses Library.move except [changes.changed]
+claim never uses Library.rename except [changes.changed]
+claim never uses Library.add_folder except [changes.changed]
+claim never uses Library.delete except [changes.changed]
+claim never uses Library.put_back except [changes.changed]
 
 const side_by_side: List<Pane> = [
   Pane { label: "Outline pane", size: 430, least: 280 },

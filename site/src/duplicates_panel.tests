@@ -71,11 +71,27 @@ test "the page lists the tracking tags, and ignores each one that it lists" {
   names = """
     utm_… fbclid gclid dclid gbraid wbraid msclkid yclid twclid ttclid igshid mc_cid mc_eid mkt_tok
     _hsenc _hsmi _ga _gl
-    """.words().list()
+    """.words()
+    .list()
   untagged = "https://a.com/?p=1\nhttps://a.com/?p=2"
   tab = tab_with(untagged + names.map(name => "\nhttps://a.com/?p=1&{name}=x").join(""))
   go_to(tab, "duplicates")
   expect tab.texts(css(".tags code")).join(" ") == names.join(" ")
   tab.click("Remove 18 spare copies")
   expect cleaned(tab) == untagged
+}
+
+test "the switches add up, strike out just their own parts, and outlast a reload" {
+  tab = tab_with("https://b.com/rye?p=1#top\nhttp://www.b.com/rye/?p=1#top")
+  go_to(tab, "duplicates")
+  for label in ["http or https", "A leading www.", "A slash that ends the path"] {
+    expect tab.is_visible("No link is saved twice.")
+    tab.click(label)
+  }
+
+  tab.reload()
+  go_to(tab, "duplicates")
+  expect tab.texts(css(".address del")) == ["https://", "http://", "www.", "/"]
+  tab.click("http or https")
+  expect tab.is_visible("No link is saved twice.") and tab.is_checked("A leading www.")
 }

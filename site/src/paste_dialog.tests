@@ -81,3 +81,19 @@ test "a new list doesn't inherit the open folders or the choices of the last" {
   expect tab.texts(css(".outline .name")) == ["B"]
   expect tab.texts(css(".fate")) == ["Stays", "Goes"]
 }
+
+test "rows that are easy to misread keep their own addresses through a merge" {
+  rows = ["Tax | www.a.com/My Files/N", "a.com/N | Amazon.com", "https://b.com/N Why https://?"]
+  folders = ["1", "2"].map(n => "A\n {rows.join("\n ").replace("N", n)}")
+  tab = tab_with(folders.join("\n"))
+  tab.click("Merge these folders like A")
+  expect cleaned(tab) == """
+    A
+      Tax | www.a.com/My Files/1
+      Amazon.com | a.com/1
+      Why https://? | https://b.com/1
+      Tax | www.a.com/My Files/2
+      Amazon.com | a.com/2
+      Why https://? | https://b.com/2
+    """
+}

@@ -12,7 +12,11 @@ const opening = """
 
 pub fn is_browser_file(text: Str) -> Bool {
   start = text.trim_prefix("\u{feff}").trim_start().first_bytes(20).lower_ascii()
-  ["<!doctype", "<html", "<meta", "<dl>"].any(tag => start.starts_with(tag))
+  if not ["<!doctype", "<html", "<meta", "<dl>"].any(tag => start.starts_with(tag)) { return false }
+
+  // A plain list may start with a title such as "<meta>: The metadata element".
+  whole = text.lower_ascii()
+  whole.contains("</a>") or whole.contains("</dl>")
 }
 
 pub fn read(text: Str) -> List<Line> {

@@ -1,5 +1,6 @@
+import sim
 import ./indented
-import ./lines { nest }
+import ./lines { flatten, nest }
 
 const exported = """
   <!DOCTYPE NETSCAPE-Bookmark-file-1>
@@ -31,4 +32,51 @@ test "markup in a title or an address is written as text, and read back" {
     Line { indent: 0, title: "", address: "https://a.com" },
   ]
   expect read(write(nest(lines, 1))) == lines
+}
+
+test "a list isn't a browser's file just because its first title is a tag" {
+  tag = each("<!DOCTYPE html>", "<html>", "<meta>", "<dl>")
+  expect not is_browser_file("{tag}: HTML reference | https://a.com\nSoup | https://b.com")
+  expect is_browser_file("\u{feff} {tag}<A HREF=x>Soup</A>") and is_browser_file("{tag}<DL></DL>")
+}
+
+fn odd_text() -> Text {
+  scraps = [
+    "é",
+    " ",
+    "\t",
+    "\n",
+    " | ",
+    "- ",
+    "[",
+    "](",
+    ")",
+    `"`,
+    `["`,
+    "'",
+    "<A>",
+    "&",
+    "&amp;",
+    "&copy=1",
+    "https://a.com",
+    "b.com",
+    "/",
+    "data:x",
+    "tel:1",
+  ]
+  List.filled_by(Sim.below(5), _ => Text(sim.one_of(scraps))).join("")
+}
+
+test "any outline comes back from either download" (rows: List<Bool>) {
+  var lines = List<Line>(), deepest = 0
+  for is_folder in rows {
+    indent = deepest - Sim.below(deepest + 1)
+    address: Text? = if is_folder { none } else { odd_text() }
+    lines.push(Line { indent, title: odd_text().trim(), address })
+    deepest = if is_folder { min(indent + 1, 5) } else { indent }
+  }
+
+  top = nest(lines, 1)
+  expect is_browser_file(write(top)) and read(write(top)) == lines
+  expect nest(indented.read(indented.write(flatten(top))), 1) == top
 }
