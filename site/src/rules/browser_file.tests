@@ -24,6 +24,8 @@ expect is_browser_file(exported) and not is_browser_file("<https://a.com>")
 expect indented.write(read(exported))
   == "Bookmarks bar\n  Empty\n  Mac & cheese | https://a.com/?x=1&copy=2&y=3\nhttps://b.com\n"
 
+expect read("<DL><DT><H3>\n  Soups\n</H3></DL>") == [Line { indent: 0, title: "Soups" }]
+
 test "markup in a title or an address is written as text, and read back" {
   odd = `</A><script>"&amp;" é`
   lines: List<Line> = [

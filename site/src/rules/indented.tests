@@ -11,6 +11,7 @@ test "a bookmark can be written in any of the usual ways" {
     "Leek soup,https://a.com/soup_(leek)",
     "Leek soup|https://a.com/soup_(leek)",
     "• Leek soup — <https://a.com/soup_(leek)>",
+    `Leek soup – "https://a.com/soup_(leek)"`,
     "Leek soup (https://a.com/soup_(leek))",
     "- [Leek soup](https://a.com/soup_(leek))",
     "https://a.com/soup_(leek) - Leek soup\r\n",
@@ -54,9 +55,11 @@ fn only_row(row: Str) -> (Text, Text?) {
 }
 
 test "an address of any kind keeps its spaces in a column" {
-  for start in [
-    "www.a.de", "a.com", "HTTPS://a.com", "s3://a", "chrome-extension://a", "mailto:a",
-  ] {
+  starts = """
+    www.a.de a.com HTTPS://a.com s3://a chrome-extension://a git+ssh://a iris.beep://a mailto:a
+    magnet:?tr=udp://a a.com/out?to=https://b.com
+    """
+  for start in starts.words() {
     address = "{start}/My Files/1.pdf"
     for row in ["Tax | {address}", "Tax | <{address}>", "| Tax | {address} |"] {
       expect only_row(row) == ("Tax", address)
@@ -111,6 +114,7 @@ test "a Markdown link ends at its own brackets" {
     ("[Tax](https://a.com/1) 2.pdf)", "Tax", "https://a.com/1) 2.pdf"),
     ("[Tax](https://a.com/(1)", "Tax", "https://a.com/(1"),
     ("[Tax :]](https://a.com/1 2)", "Tax :]", "https://a.com/1 2"),
+    ("[Tax :]](<https://a.com/1 2>)", "Tax :]", "https://a.com/1 2"),
     ("[![Tax](https://b.com)](https://a.com)", "![Tax](https://b.com)", "https://a.com"),
     ("[Tax](a.de/1)", "Tax", "a.de/1"),
     ("[Tax](old) https://a.com", "[Tax](old)", "https://a.com"),
@@ -129,7 +133,15 @@ expect read("Soup | a.com/1\n  Pie | a.com/2")[0].address == "a.com/1"
 expect tidied("A https://a.com\rB https://b.com") == "A | https://a.com\nB | https://b.com\n"
 
 test "a line with no address is a folder" {
-  name = each("Recipes", "Node.js", "TCP/IP", "To do: later")
+  name = each(
+    "Recipes",
+    "Node.js",
+    "TCP/IP",
+    "To do: later",
+    "All about: soup",
+    "The .com boom",
+    "re:Invent",
+  )
   expect read(name) == [Line { indent: 0, title: name }]
 }
 
@@ -140,6 +152,10 @@ test "indents may be tabs or spaces, and needn't be even" {
   expect tidied(
     "   A\n\tB\n\n\t\thttps://b.com\n    https://a.com\n  https://top.com\n       https://also.com"
   ) == "A\n  B\n    https://b.com\n  https://a.com\nhttps://top.com\nhttps://also.com\n"
+}
+
+test "any kind of space indents by one, and a tab goes to the next multiple of four" {
+  expect read("\u{a0}A\n\u{3000} B\n  \tC\n\t D").map(line => line.indent) == [1, 2, 4, 5]
 }
 
 test "folders can be twenty deep, and no deeper" {
