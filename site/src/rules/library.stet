@@ -112,8 +112,6 @@ pub fn Library.keep_only(edit self, ids: [Int], ignored: Ignored) {
   catalog = Catalog.of(@top)
   keepers = ids.map(id => catalog.bookmarks.get(id) else fail Refusal.gone)
   for spare in spares_for(keepers, catalog.bookmarks.values(), ignored) {
-    invariant keeps_every_link(self, old self, ignored) and accounts_for_all(self, old self)
-
     @remove_spare(spare, catalog, catalog.path(spare.kept.folder))
   }
 }

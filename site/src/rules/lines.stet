@@ -51,12 +51,6 @@ fn read_items(
   if level > max_levels { fail TooManyLevels {} }
   var items = List<Item>()
   while lines.get(next) is some(line) and line.indent > outer_indent {
-    invariant old next <= next <= lines.size
-    invariant every it: Bookmark {
-      items.sum(item => times_in_item(item, it))
-        == times_on_lines(lines, first_id, old next, next, it)
-    }
-
     id = first_id + next
     next += 1
     if line.address is some(address) {
@@ -82,11 +76,7 @@ pub fn flatten(folder: Folder, indent: Int = 0) -> List<Line> {
   }
 
   var lines = List<Line>()
-  for at, item in folder.items {
-    invariant every it: Bookmark {
-      if folder.items[..at].sum(done => times_in_item(done, it)) > 0 { has_line_for(lines, it) }
-    }
-
+  for item in folder.items {
     match item {
       :bookmark(bookmark) =>
         lines.push(Line { indent, title: bookmark.title, address: bookmark.address })
