@@ -33,56 +33,79 @@ Ctrl+Z undoes a step, Ctrl+Shift+Z redoes it, Escape cancels a drag, and `/` sea
 
 - **Which parts are ignorable?** Always, the tracking tags that the Duplicates tab lists. Three
   switches, all off at first, add http or https, a leading `www.`, and a slash that ends the path.
-  Letter case, the order of parameters and anything after `#` always count.
+  Letter case, the order of parameters and anything after `#` always count, and so does all that
+  looks like a tag inside a `javascript:` or `data:` address.
 - **What does a merge drop?** Only an address that's exactly the same as an earlier one in the same
   merged folder. Tagged copies are left for you to choose between.
 - **What's a stray?** A bookmark in no folder, or only in catch-all folders such as "Unsorted" and
   "Bookmarks bar". Those folders are never suggested.
-- **What's weak evidence?** A word or a site is a clue for a folder that has it at least twice, and
-  has two thirds of its filed uses. Each different link there gives one point for a word and two for
-  the site. A suggestion takes two links, three points, and twice the points of any folder beside
-  it. Filler words and sites such as YouTube aren't clues. The word lists are English.
+- **What's weak evidence?** A word or a site is a clue for a folder that has it in two different
+  links, and has two thirds of its filed uses. A link is one use in each folder that it's saved in.
+  Each different link there gives one point for a word and two for the site. A suggestion takes two
+  links, three points, and twice the points of any folder beside it. Filler words and sites such as
+  YouTube aren't clues. The word lists are English.
+- **Where does an address with a space end?** It's kept whole if ` | ` or a tab sets it off from its
+  title, or it's in a Markdown link. Otherwise a script or a file runs to the end of the row, and any
+  other address ends at the space, with the rest in its title. So `https://a.com/My Files/1` and
+  `https://a.com/My Files/2`, each alone on its row, are read as one address with two titles.
 
 ## The rules, and how they're kept
 
-The rules are in site/src/rules, which has no vars or views. Every edit goes through `changed` in
-changes.stet. Loading a list, or adding one, isn't an edit, and is only tested.
+The rules are in site/src/rules, which has no vars or views. The compiler checks that every edit goes
+through `changed` in changes.stet. A proof covers the calls that return, and not one that panics.
+
+**The address that you paste is the address in the outline.**
+- Proved: once rows have been read into lines, loading or adding them puts each line's bookmark in the
+  outline once, with its title and address, and no others. Adding keeps the old bookmarks and the
+  record. Each bookmark in the outline has a line from which the cleaned list is written.
+- Only tested: reading a row into a line, writing either download, and which folder a line goes in.
+  pasting.tests builds rows from drawn titles and addresses in 16 layouts. It checks that both come
+  back, and that two addresses that differ by one character survive a merge and aren't grouped.
 
 **Merging never loses a distinct address.**
 - Proved: after a merge, every address that was in the outline is still in it, byte for byte. The
   same holds for moving, renaming, adding a folder and putting a bookmark back.
 - Checked on every call: when a copy is dropped, here or under Duplicates, the one that stays is
   looked up, and the whole edit is refused if it's missing. The proofs rest on that check.
-- Only tested: that a sensible merge is accepted, that the right subfolders join, and that each
-  bookmark lands in the right one.
+- Only tested: that a sensible edit is accepted, that the right subfolders join, that each bookmark
+  lands in the right one, and that a deletion takes just what was chosen. changes_model.tests compares
+  these with a plain model.
 
 **Addresses that differ beyond the ignorable parts are never duplicates.**
-- Proved: an address is cut into parts without losing a byte, and two are the same link exactly when
-  those parts agree, apart from tracking tags and what's switched on. With no tags and no switches,
-  any difference keeps them apart. All the copies in a group are the same link, and removing copies
-  leaves at least one of every link.
-- Only tested: which parameters count as tracking tags, and that every copy is found.
+- Proved: an address is cut into parts without losing a byte, and no parameter runs past an `&` or a
+  `#`. Two addresses are the same link exactly when those parts agree, apart from tracking tags and
+  what's switched on. The tags are exactly those in a list that the claims keep apart from the code's.
+  With no tags and no switches, any difference keeps two addresses apart.
+- Proved: all the copies in a group are the same link, any two bookmarks in the catalog that are the
+  same link share a group, and removing copies leaves at least one of every link.
+- Only tested: that the page shows that list of tags, that it has no common parameter such as `p` or
+  `id`, that a `www.`, a last slash or a script is recognized, and that the copy you pick stays.
 
 **A suggestion shows its support, and weak evidence yields none.**
-- Proved: a suggestion has at least two supporters and three points, and no two supporters are the
-  same link. Each is a bookmark that the outline's catalog has inside the suggested folder, and both
-  it and the stray have every clue that it's credited with.
-- Only tested: making that catalog, reading clues from titles and addresses, what each clue is
-  worth, the two-thirds rule, and choosing between folders.
+- Proved: a suggestion has at least two supporters and three points, at two for a site and one for a
+  word, and no two supporters are the same link. Each is a bookmark that the catalog has inside the
+  suggested folder and doesn't count as a stray, and both it and the stray have every clue that it's
+  credited with. Every bookmark in the catalog is in the outline.
+- Only tested: which folder the catalog has each bookmark in, that no two items share an id, reading
+  clues from titles and addresses, when a clue points to a folder, and choosing between folders.
+  homes_model.tests compares each verdict with a plain model. The fillers, general sites and catch-all
+  names are written out again in tests, which try every entry.
 
 **Every removal is recorded.**
 - Proved: after any edit, each bookmark is in the outline or the record as many times as before.
-- Only tested: that removed folders are recorded, and the place and reason given for each removal.
+- Only tested, against the model of edits: that removed folders are recorded, and the place and reason
+  given for each removal.
 
-All the rest is only tested, including reading and writing lists, dragging, undo, saving, and
-everything that the page draws. One page test tidies 5,000 bookmarks.
+All the rest is only tested, including dragging, undo, saving, and everything that the page draws. One
+page test tidies 5,000 bookmarks.
 
 ## Other things that you may notice
 
-- A line with no address is a folder. If a line has several addresses, one is the bookmark's and the
-  rest stay in its title.
-- A web address with a space in it needs ` | ` or a tab to set it off from its title. Otherwise it
-  ends at the space.
+- A line with no address is a folder. An address with no scheme has to start with `www.`, or have a
+  site that ends in .com, .org, .net, .edu, .gov, .io, .dev or .co.uk.
+- If a line has several addresses, one is the bookmark's and the rest stay in its title. A Markdown
+  link that starts the line comes first. Then come a script or an address with `://`, one such as
+  `mailto:…`, a bare site with a path, and a bare site. Within a kind, one that starts a column wins.
 - A row of the cleaned list that would be misread is written as `["title", "address"]`.
 - Only titles, addresses and folders are kept from a browser's file, and not dates, icons or tags.
 - Folders can be 20 deep, and only one that has no bookmarks can be deleted.
