@@ -202,10 +202,10 @@ fn read_to_end(body: Str, start: Int) -> (Text, Text?) {
 }
 
 fn positions_of(part: Str, text: Str) -> List<Int> {
-  var positions = List<Int>(), next = 0
-  while text.bytes[next..].find_bytes(part) is some(offset) {
-    positions.push(next + offset)
-    next += offset + part.size
+  var positions = List<Int>(), rest = text
+  while rest.cut_text(part).1 is some(after) {
+    positions.push(text.size - after.size - part.size)
+    rest = after
   }
 
   positions
