@@ -96,3 +96,15 @@ test "a merge leaves alone the copies in folders that it didn't join" {
   library.merge(1, 2)
   expect listed(library) == "B\nC\n  https://a.com\n  https://a.com"
 }
+
+test "a merge keeps both of two rows that were read as one address" {
+  row = each(
+    "https://a.com/My Files/N",
+    "https://a.com/?q=tax 202N",
+    "Tax | www.a.com/N https://b.com",
+    "Tax https://a.com/N via https://b.com",
+  )
+  var library = library_of("A\n {row.replace("N", "1")}\nB\n {row.replace("N", "2")}")
+  library.merge(3, 1)
+  expect Catalog.of(library.top).bookmarks.keys() == [2, 4]
+}
