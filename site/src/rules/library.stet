@@ -68,11 +68,14 @@ pub spec fn has_same_bookmarks(after: Library, before: Library) -> Bool {
   every it: Bookmark { holds(after, it) == holds(before, it) }
 }
 
-// Each address that was in the outline is still there, byte for byte.
+// Each address that was in the outline is still there, byte for byte, under each title that it had.
+// A title may hold a second address, or the rest of one that had a space in it.
 pub spec fn keeps_every_address(after: Library, before: Library) -> Bool {
   every it: Bookmark {
     if holds(before, it) {
-      any kept: Bookmark { holds(after, kept) and kept.address == it.address }
+      any kept: Bookmark {
+        holds(after, kept) and kept.address == it.address and kept.title == it.title
+      }
     }
   }
 }
