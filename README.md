@@ -35,8 +35,8 @@ Ctrl+Z undoes a step, Ctrl+Shift+Z redoes it, Escape cancels a drag, and `/` sea
   switches, all off at first, add http or https, a leading `www.`, and a slash that ends the path.
   Letter case, the order of parameters and anything after `#` always count, and so does all that
   looks like a tag inside a `javascript:` or `data:` address.
-- **What does a merge drop?** Only an address that's exactly the same as an earlier one in the same
-  merged folder. Tagged copies are left for you to choose between.
+- **What does a merge drop?** Only a bookmark whose title and address are exactly those of an earlier
+  one in the same merged folder. Copies with tags or other titles are left for you to choose between.
 - **What's a stray?** A bookmark in no folder, or only in catch-all folders such as "Unsorted" and
   "Bookmarks bar". Those folders are never suggested.
 - **What's weak evidence?** A word or a site is a clue for a folder that has it in two different
@@ -63,8 +63,9 @@ through `changed` in changes.stet. A proof covers the calls that return, and not
   back, and that two addresses that differ by one character survive a merge and aren't grouped.
 
 **Merging never loses a distinct address.**
-- Proved: after a merge, every address that was in the outline is still in it, byte for byte. The
-  same holds for moving, renaming, adding a folder and putting a bookmark back.
+- Proved: after a merge, every address that was in the outline is still in it, byte for byte, under
+  each title that it had. The same holds for moving, renaming or adding a folder, and for moving a
+  bookmark or putting one back.
 - Checked on every call: when a copy is dropped, here or under Duplicates, the one that stays is
   looked up, and the whole edit is refused if it's missing. The proofs rest on that check.
 - Only tested: that a sensible edit is accepted, that the right subfolders join, that each bookmark

@@ -26,16 +26,17 @@ test "a folder that's dropped on another is merged, as the card said it would be
   tab = tab_with(list)
   hold_over(tab, 4, 1)
   expect tab.texts(css(".drag-card > *"))
-    == ["Cooking", "Merge into “Recipes”", "1 subfolder joined, 2 exact copies dropped."]
+    == ["Cooking", "Merge into “Recipes”", "1 subfolder joined, 1 exact copy dropped."]
   expect tab.texts(css(".drop-target .name")) == ["Recipes"]
   tab.pointer_up()
   expect tab.is_visible(
-    "Merged “Cooking” into “Recipes”. 1 subfolder joined, 2 exact copies dropped."
+    "Merged “Cooking” into “Recipes”. 1 subfolder joined, 1 exact copy dropped."
   )
   expect cleaned(tab) == """
     Recipes
       Bread
         Rye | https://a.com/rye
+        Rye again | https://a.com/rye
         Spelt | https://a.com/spelt
     Soup | https://b.com
     """

@@ -9,7 +9,7 @@ fn tidied() -> BrowserTab {
     Food
       Rye | https://a.com
     Old food
-      Rye again | https://a.com
+      Rye | https://a.com
     Empty
     Shared rye | https://a.com?gclid=1
     Junk | https://b.com
@@ -41,7 +41,7 @@ test "the record says what went, from where and why" {
     "Empty",
     "Top level",
     "Empty folder deleted",
-    "Rye again",
+    "Rye",
     "https://a.com",
     "Old food",
     "Exact copy of one kept in Food",
@@ -61,16 +61,16 @@ test "the tally adds up, and the list and the record can be downloaded" {
   expect files.map(file => file.name) == ["bookmarks.txt", "removals.txt"]
   expect files[0].text() == "Food\n  Rye | https://a.com\nhttps://c.com\nhttps://d.com\n"
   expect files[1].text().split_text("\n\n").map(entry => Text(entry.lines()[0]))
-    == ["Old food", "Rye again", "Empty", "Shared rye", "Junk"]
+    == ["Old food", "Rye", "Empty", "Shared rye", "Junk"]
 }
 
 test "a bookmark can be put back, even after a reload" {
   tab = tidied()
   tab.reload()
   go_to(tab, "removals")
-  tab.click("Put back Rye again")
+  tab.click("Put back Rye")
   expect tab.texts(css("strong.fact")) == ["Junk", "Shared rye", "Empty", "Old food"]
-  expect cleaned(tab).lines()[2] == "  Rye again | https://a.com"
+  expect cleaned(tab).lines()[2] == "  Rye | https://a.com"
 }
 
 test "an undone removal leaves the record" {

@@ -73,7 +73,8 @@ fn Model.merged(self, source: Int, target: Int) -> Model? {
   after.pour(source, target, self)
   joined = after.record[@record.size..].filter_map(gone => gone.merged_into)
   for row in after.below(0) {
-    first = after.inside(row.parent).first_where(other => other.address == row.address)
+    first = after.inside(row.parent)
+      .first_where(other => other.address == row.address and other.title == row.title)
     if row.address is not none and joined.has(row.parent) and first != row {
       after.remove(row.id, self, "Exact copy of one kept in {after.path(row.parent)}")
     }

@@ -93,15 +93,18 @@ pub fn spares_for(keepers: [Filed], bookmarks: [Filed], ignored: Ignored) -> Lis
   spares
 }
 
-// The bookmarks that have the very same address as an earlier one in their own folder.
+// The bookmarks that have the very same title and address as an earlier one in their own folder.
 pub fn exact_spares(bookmarks: [Filed]) -> List<Spare> {
   claim every spare in result { spare.kept.bookmark.address == spare.extra.bookmark.address }
+  claim every spare in result { spare.kept.bookmark.title == spare.extra.bookmark.title }
 
-  var firsts = Map<(Int, Text), Filed>(), spares = List<Spare>()
+  var firsts = Map<(Int, Text, Text), Filed>(), spares = List<Spare>()
   for extra in bookmarks {
-    invariant every spot, first in firsts { first.bookmark.address == spot.1 }
+    invariant every spot, first in firsts {
+      first.bookmark.address == spot.1 and first.bookmark.title == spot.2
+    }
 
-    spot = (extra.folder, Text(extra.bookmark.address))
+    spot = (extra.folder, Text(extra.bookmark.address), Text(extra.bookmark.title))
     if firsts.get(spot) is some(kept) {
       spares.push(Spare { extra, kept })
     } else {

@@ -10,7 +10,7 @@ const kitchens = """
   Cooking
     BAKING
       bread
-        Rye again | https://a.com/rye
+        Rye | https://a.com/rye
         Spelt | https://a.com/spelt
       Soup | https://a.com/soup
     Salads
@@ -44,7 +44,7 @@ test "a merge joins subfolders at every level, and drops only exact copies that 
       Was in: Cooking › BAKING
       Why: Folder merged into Recipes › Baking › Bread
 
-    Rye again
+    Rye
       Address: https://a.com/rye
       Was in: Cooking › BAKING › bread
       Why: Exact copy of one kept in Recipes › Baking › Bread
