@@ -95,3 +95,14 @@ test "the switches add up, strike out just their own parts, and outlast a reload
   tab.click("http or https")
   expect tab.is_visible("No link is saved twice.") and tab.is_checked("A leading www.")
 }
+
+test "rows that may be different pages stay, unless the person picks one" {
+  tab = tab_with("https://a.com/Tax 2023.pdf\nhttps://a.com/Tax 2024.pdf\nb.com\nb.com")
+  go_to(tab, "duplicates")
+  expect tab.texts(css(".fate")) == ["Stays", "Stays", "Stays", "Goes"]
+  expect tab.count(css(".doubt")) == 1
+  tab.click("Remove 1 spare copy")
+  tab.click(css(".copy strong", text: "2024.pdf"))
+  tab.click("Remove the rest: 2023.pdf")
+  expect titles(tab) == "2024.pdf, b.com"
+}
