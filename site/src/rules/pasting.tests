@@ -132,6 +132,24 @@ test "rows whose addresses differ in one character are never taken for copies" (
   }
 }
 
+// These rows can be read in two ways, and what tells a pair apart may end up in their titles.
+test "nor is one marked to go when its path has a space, or a second address follows it" (
+  layouts: List<Layout>,
+) {
+  scraps = address_scraps + spaced_scraps + second_addresses
+  for layout in layouts {
+    title = drawn_title(layout)
+    start = "{sim.one_of(full_starts + bare_starts)}x{drawn(scraps)}"
+    end = drawn(scraps) + sim.one_of([" x/y", " x.pdf", " x?n=y", " https://b.com"])
+    rows = ["1", "2"].map(digit => row_of(layout, title, "{start}{digit}{end}"))
+    catalog = Catalog.of(library_of(rows.join("\n")).top)
+    for group in groups_of(catalog.bookmarks.values(), Ignored {}) {
+      keeper: Int? = group.best(catalog)
+      expect keeper is none
+    }
+  }
+}
+
 fn letters_of(text: Str) -> List<Char> {
   text.char_list().filter(it => it is 'a'..='z' | 'A'..='Z' | '0'..='9' | 'é' | '/' | '?').sorted()
 }
