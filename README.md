@@ -47,7 +47,10 @@ Ctrl+Z undoes a step, Ctrl+Shift+Z redoes it, Escape cancels a drag, and `/` sea
 - **Where does an address with a space end?** It's kept whole if ` | ` or a tab sets it off from its
   title, or it's in a Markdown link. Otherwise a script or a file runs to the end of the row, and any
   other address ends at the space, with the rest in its title. So `https://a.com/My Files/1` and
-  `https://a.com/My Files/2`, each alone on its row, are read as one address with two titles.
+  `https://a.com/My Files/2`, each alone on its row, are read as one address with two titles. A merge
+  keeps both. Under Duplicates they stay unless you pick one, as do any copies whose titles differ
+  where one has a `/`, `.`, `:` or `?` inside a word. That misses `https://a.com/?q=leek soup` and
+  `https://a.com/?q=leek pie`, which look just like one address with the titles "soup" and "pie".
 
 ## The rules, and how they're kept
 

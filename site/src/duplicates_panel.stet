@@ -75,6 +75,12 @@ view Copies(group: Group) {
         </label>
       }
     </fieldset>
+    if group.is_doubtful() {
+      <p class="doubt muted">
+        "A title here may hold part of an address, so these could be different pages. "
+        "They all stay unless you pick one."
+      </p>
+    }
     <footer class="card-footer">
       <label class="keep-all">
         <input

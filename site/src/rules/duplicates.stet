@@ -1,7 +1,9 @@
 // Finds the bookmarks that are one link in different disguises.
-import ./address { Ignored, Parts, is_same_link, is_tracking_tag, link_of, parts_of }
+import ./address { Ignored, Parts, all_ignored, is_same_link, is_tracking_tag, link_of, parts_of }
 import ./catalog { Catalog, Filed }
 import ./outline { Bookmark }
+
+const address_marks = ascii_set("/.:?")
 
 pub data Group { copies: List<Filed> } where copies.size >= 2
 
@@ -63,8 +65,28 @@ fn by_link(bookmarks: [Filed], ignored: Ignored) -> Map<Parts, List<Filed>> {
   found
 }
 
-// The copy to keep unless the person picks another. Being filed matters most, since that took work.
-pub fn Group.best(self, catalog: Catalog) -> Int {
+// A pasted row leaves a second address, or the rest of one that has a space, in its title. So if
+// such titles differ, these may be different pages after all.
+pub fn Group.is_doubtful(self) -> Bool {
+  @copies.any(filed => filed.bookmark.title != @copies[0].bookmark.title)
+    and @copies.any(filed => may_have_address_in_title(filed.bookmark))
+}
+
+fn may_have_address_in_title(bookmark: Bookmark) -> Bool {
+  // A browser names a page that has no title after its address.
+  is_own = ["", "https://"].any(
+    scheme => is_same_link("{scheme}{bookmark.title}", bookmark.address, all_ignored)
+  )
+  not is_own
+    and bookmark.title.words()
+      .list()
+      .any(word => word.trim_end_chars(address_marks).cut_in(address_marks).1 is not none)
+}
+
+// The copy to keep unless the person picks another, or none if they have to pick. Being filed
+// matters most, since that took work.
+pub fn Group.best(self, catalog: Catalog) -> Int? {
+  if @is_doubtful() { return none }
   best = @copies.min_by(filed => {
     parts = parts_of(filed.bookmark.address)
     tags = parts.parameters.count(parameter => is_tracking_tag(parameter))

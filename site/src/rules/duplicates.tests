@@ -1,4 +1,3 @@
-import ./address { all_ignored }
 import ./helpers { library_of }
 
 fn example() -> Catalog {
@@ -31,4 +30,16 @@ test "the best copy is filed, untagged, secure and has a title" {
   catalog = example()
   expect groups_of(catalog.bookmarks.values(), all_ignored).map(group => group.best(catalog))
     == [5, 8]
+}
+
+test "plain titles raise no doubt, and nor do equal ones, or a link that's named after itself" {
+  (first, second) = each(
+    ("Soup: why not? Try it... / Eats", "Soup"),
+    ("TCP/IP", "TCP/IP"),
+    ("https://www.a.com/soup", "Soup"),
+    ("a.com/soup", "Soup"),
+  )
+  rows = [first, second].map(title => "[{title}](https://www.a.com/soup)")
+  catalog = Catalog.of(library_of(rows.join("\n")).top)
+  expect groups_of(catalog.bookmarks.values(), Ignored {})[0].best(catalog) == 1
 }
