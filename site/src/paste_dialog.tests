@@ -97,3 +97,14 @@ test "rows that are easy to misread keep their own addresses through a merge" {
       Why https://? | https://b.com/2
     """
 }
+
+test "no row is lost beside a browser's file, or beside what only looks like one" {
+  file = `<DL><DT><A HREF="https://a.com">Rye</A></DL>`
+  tagged = "<meta> element | https://a.com\nLink | javascript:write('<a href=x>y</a>')"
+  (text, expected) = each(
+    ("{file}\nSoup | https://b.com", "Rye | https://a.com\nSoup | https://b.com"),
+    ("Soup | https://b.com\n{file}", "Soup | https://b.com\nRye | https://a.com"),
+    (tagged, tagged),
+  )
+  expect cleaned(tab_with(text)) == expected
+}
