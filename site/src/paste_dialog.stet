@@ -4,7 +4,7 @@ import uploads
 import extra/code_view
 import widgets/dialog
 import ./desk
-import ./rules/browser_file { is_browser_file }
+import ./rules/browser_file { as_list }
 import ./rules/catalog { Catalog }
 import ./rules/indented
 import ./rules/lines { Line, nest }
@@ -50,10 +50,6 @@ action open_files(files: List<File>) {
       @has_bad_file = true
     }
   }
-}
-
-fn as_list(text: Str) -> Text {
-  if is_browser_file(text) { indented.write(browser_file.read(text)) } else { text }
 }
 
 // Returns none if the folders are nested too deeply.

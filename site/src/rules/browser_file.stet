@@ -1,5 +1,6 @@
 // Reads and writes the HTML file in which browsers export and import their bookmarks.
 import html
+import ./indented
 import ./lines { Line }
 import ./outline { Folder }
 
@@ -10,7 +11,11 @@ const opening = """
   <H1>Bookmarks</H1>
   """
 
-pub fn is_browser_file(text: Str) -> Bool {
+pub fn as_list(text: Str) -> Text {
+  if is_browser_file(text) { indented.write(read(text)) } else { text }
+}
+
+fn is_browser_file(text: Str) -> Bool {
   start = text.trim_prefix("\u{feff}").trim_start().first_bytes(20).lower_ascii()
   if not ["<!doctype", "<html", "<meta", "<dl>"].any(tag => start.starts_with(tag)) { return false }
 

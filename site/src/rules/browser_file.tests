@@ -1,5 +1,4 @@
 import sim
-import ./indented
 import ./lines { flatten, nest }
 
 const exported = """
@@ -81,4 +80,75 @@ test "any outline comes back from either download" (rows: List<Bool>) {
   top = nest(lines, 1)
   expect is_browser_file(write(top)) and read(write(top)) == lines
   expect nest(indented.read(indented.write(flatten(top))), 1) == top
+}
+
+const chrome_file = """
+  <!DOCTYPE NETSCAPE-Bookmark-file-1>
+  <!-- This is an automatically generated file.
+       It will be read and overwritten.
+       DO NOT EDIT! -->
+  <TITLE>Bookmarks</TITLE>
+  <DL><p>
+      <DT><H3>Chrome</H3>
+      <DL><p>
+          <DT><A HREF="https://a.com/1">Rye</A>
+      </DL><p>
+  </DL><p>
+  """
+
+const firefox_file = """
+  <!DOCTYPE NETSCAPE-Bookmark-file-1>
+  <meta http-equiv="Content-Security-Policy"
+        content="default-src 'self'; img-src data: *"></meta>
+  <H1>Bookmarks Menu</H1>
+
+  <DL><p>
+      <DT><A HREF="https://a.com/2" ICON_URI="https://a.com/favicon.ico">Leek</A>
+      <DD>A note
+  from https://b.com
+      <HR>    <DT><A HREF="https://a.com/3">Pie</A>
+  </DL>
+  """
+
+const safari_file = """
+  <!DOCTYPE NETSCAPE-Bookmark-file-1>
+  \t<HTML>
+  \t<DT><H3 FOLDED>Safari</H3>
+  \t<DL><p>
+  \t</DL><p>
+  \t<DT><A HREF="https://a.com/4">Jam</A>
+  </HTML>
+  """
+
+// Something that may be pasted, and the rows that it stands for.
+fn drawn_paste() -> (Text, Text) {
+  rows: List<Text> = [
+    "Soups",
+    "  Leek | https://b.com",
+    "<https://b.com>",
+    "<meta> element <https://b.com>",
+    "<!DOCTYPE html> explained | https://b.com",
+    "<dl> and </dl> | https://b.com",
+    "Link | javascript:write('<html><a href=x>y</a>')",
+    "Page | data:text/html,<a href=x>y</a></html>",
+  ]
+  files: List<(Text, Text)> = [
+    (chrome_file, "Chrome\n  Rye | https://a.com/1"),
+    ("\u{feff}{chrome_file.replace("\n", "\r\n")}", "Chrome\n  Rye | https://a.com/1"),
+    (chrome_file.cut_text("</DL>").0, "Chrome\n  Rye | https://a.com/1"),
+    (firefox_file, "Leek | https://a.com/2\nPie | https://a.com/3"),
+    (safari_file, "Safari\nJam | https://a.com/4"),
+  ]
+  sim.one_of(rows.map(row => (row, row)) + files)
+}
+
+test "rows and files can be pasted together, in any order" (gaps: List<Bool>) {
+  var pasted = "", expected = ""
+  for has_gap in gaps {
+    (text, rows) = drawn_paste()
+    pasted.add(if has_gap { "{text}\n\n" } else { "{text}\n" })
+    expected.add("{rows}\n")
+  }
+
+  expect indented.read(as_list(pasted)) == indented.read(expected)
 }
