@@ -111,6 +111,7 @@ page test tidies 5,000 bookmarks.
   link that starts the line comes first. Then come a script or an address with `://`, one such as
   `mailto:…`, a bare site with a path, and a bare site. Within a kind, one that starts a column wins.
 - A row of the cleaned list that would be misread is written as `["title", "address"]`.
+- Rows and browsers' files can be pasted together, in any order.
 - Only titles, addresses and folders are kept from a browser's file, and not dates, icons or tags.
 - Folders can be 20 deep, and only one that has no bookmarks can be deleted.
 - The list, its record and the switches outlast a reload. The 50 steps of undo don't, and nor do

@@ -1,5 +1,6 @@
 // Reads and writes the HTML file in which browsers export and import their bookmarks.
 import html
+import unicode
 import ./indented
 import ./lines { Line }
 import ./outline { Folder }
@@ -11,20 +12,63 @@ const opening = """
   <H1>Bookmarks</H1>
   """
 
+// Turns each browser's file in a paste into rows of a list, and leaves the other rows as they are.
 pub fn as_list(text: Str) -> Text {
-  if is_browser_file(text) { indented.write(read(text)) } else { text }
+  rows = text.split_inclusive('\n')
+  var list = "", start = 0
+  while start < rows.size {
+    end = start + if starts_a_file(rows[start]) { rows_in_file(rows[start..]) } else { 1 }
+    part = rows[start..end].join("")
+    is_file = starts_a_file(rows[start]) and has_entries(part)
+    list.add(if is_file { indented.write(read(part)) } else { part })
+    start = end
+  }
+
+  list
 }
 
-fn is_browser_file(text: Str) -> Bool {
-  start = text.trim_prefix("\u{feff}").trim_start().first_bytes(20).lower_ascii()
-  if not ["<!doctype", "<html", "<meta", "<dl>"].any(tag => start.starts_with(tag)) { return false }
-
-  // A plain list may start with a title such as "<meta>: The metadata element".
-  whole = text.lower_ascii()
-  whole.contains("</a>") or whole.contains("</dl>")
+fn starts_a_file(row: Str) -> Bool {
+  ["<!doctype", "<html", "<meta", "<dl>"].any(tag => starts_with_tag(row, tag)) and is_markup(row)
 }
 
-pub fn read(text: Str) -> List<Line> {
+fn starts_with_tag(row: Str, tag: Str) -> Bool {
+  unicode.trim(row).first_bytes(tag.size).equals_no_case_ascii(tag)
+}
+
+// A row of a list may start with a tag too, as in "<meta> element <https://a.com>".
+fn is_markup(row: Str) -> Bool {
+  indented.is_in_angles(row)
+    and not html.tokens(row)
+      .any(it => it is :start(tag) and (tag.name.has(':') or tag.name.has('.')))
+}
+
+fn has_entries(part: Str) -> Bool {
+  lower = part.lower_ascii()
+  lower.contains("</a>") or lower.contains("</dl>")
+}
+
+// A file has notes and comments between its tags, so only a plain row that comes after its lists
+// are closed shows that it's over. One that was cut short ends at its last row of markup.
+fn rows_in_file(rows: [Str]) -> Int {
+  var count = 1, opened = 0, closed = 0
+  for at, row in rows {
+    if at > 0 and starts_with_tag(row, "<!doctype") { break }
+    if is_markup(row) {
+      count = at + 1
+    } else if 0 < opened <= closed and not row.is_blank() {
+      break
+    }
+
+    for token in html.tokenizer(row) {
+      if token is :start(tag) and tag.name is "dl" | "html" { opened += 1 }
+      if token is :end("dl" | "html") { closed += 1 }
+    }
+  }
+
+  count
+}
+
+fn read(text: Str) -> List<Line> {
   var lines = List<Line>(), indent = 0, is_in_title = false
   for token in html.tokenizer(text) {
     match token {

@@ -18,9 +18,9 @@ const exported = """
   </DL><p>
   """
 
-expect is_browser_file(exported) and not is_browser_file("<https://a.com>")
+expect as_list("<https://a.com>") == "<https://a.com>"
 
-expect indented.write(read(exported))
+expect as_list(exported)
   == "Bookmarks bar\n  Empty\n  Mac & cheese | https://a.com/?x=1&copy=2&y=3\nhttps://b.com\n"
 
 expect read("<DL><DT><H3>\n  Soups\n</H3></DL>") == [Line { indent: 0, title: "Soups" }]
@@ -37,8 +37,10 @@ test "markup in a title or an address is written as text, and read back" {
 
 test "a list isn't a browser's file just because its first title is a tag" {
   tag = each("<!DOCTYPE html>", "<html>", "<meta>", "<dl>")
-  expect not is_browser_file("{tag}: HTML reference | https://a.com\nSoup | https://b.com")
-  expect is_browser_file("\u{feff} {tag}<A HREF=x>Soup</A>") and is_browser_file("{tag}<DL></DL>")
+  list = "{tag}: HTML reference | https://a.com\nSoup | https://b.com"
+  expect as_list(list) == list
+  expect as_list("\u{feff} {tag}<A HREF=x>Soup</A>") == "[\"Soup\",\"x\"]\n"
+  expect as_list("{tag}<DL></DL>") == ""
 }
 
 fn odd_text() -> Text {
@@ -56,6 +58,7 @@ fn odd_text() -> Text {
     `["`,
     "'",
     "<A>",
+    "<dl></dl>",
     "&",
     "&amp;",
     "&copy=1",
@@ -78,8 +81,10 @@ test "any outline comes back from either download" (rows: List<Bool>) {
   }
 
   top = nest(lines, 1)
-  expect is_browser_file(write(top)) and read(write(top)) == lines
-  expect nest(indented.read(indented.write(flatten(top))), 1) == top
+  expect read(write(top)) == lines
+  for download in [write(top), indented.write(flatten(top))] {
+    expect nest(indented.read(as_list(download)), 1) == top
+  }
 }
 
 const chrome_file = """
@@ -103,7 +108,7 @@ const firefox_file = """
   <H1>Bookmarks Menu</H1>
 
   <DL><p>
-      <DT><A HREF="https://a.com/2" ICON_URI="https://a.com/favicon.ico">Leek</A>
+      <DT><A HREF="javascript:write('</html>')" ICON_URI="https://a.com/favicon.ico">Leek</A>
       <DD>A note
   from https://b.com
       <HR>    <DT><A HREF="https://a.com/3">Pie</A>
@@ -136,7 +141,7 @@ fn drawn_paste() -> (Text, Text) {
     (chrome_file, "Chrome\n  Rye | https://a.com/1"),
     ("\u{feff}{chrome_file.replace("\n", "\r\n")}", "Chrome\n  Rye | https://a.com/1"),
     (chrome_file.cut_text("</DL>").0, "Chrome\n  Rye | https://a.com/1"),
-    (firefox_file, "Leek | https://a.com/2\nPie | https://a.com/3"),
+    (firefox_file, "Leek | javascript:write('</html>')\nPie | https://a.com/3"),
     (safari_file, "Safari\nJam | https://a.com/4"),
   ]
   sim.one_of(rows.map(row => (row, row)) + files)
