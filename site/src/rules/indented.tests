@@ -182,3 +182,17 @@ test "whatever is written is read back" (title: List<Scrap>, address: List<Scrap
 
   expect read(write([line])) == [line]
 }
+
+test "the marks around an address aren't part of it, and nor is a title that's stuck to it" {
+  (row, title, address) = each(
+    ("Tax <https://a.com/My Files/1>", "Tax", "https://a.com/My Files/1"),
+    (`Tax "file:///My Files/1"`, "Tax", "file:///My Files/1"),
+    ("Tax (https://a.com/1), old", "Tax old", "https://a.com/1"),
+    ("Tax(https://a.com/x_(1))", "Tax", "https://a.com/x_(1)"),
+    ("See [Tax](https://a.com/1), old", "See [Tax] old", "https://a.com/1"),
+    ("Tax (https://a.com/1 or so)", "Tax ( or so)", "https://a.com/1"),
+    ("Tax—https://a.com/1", "Tax—", "https://a.com/1"),
+    ("税：https://a.com/1", "税：", "https://a.com/1"),
+  )
+  expect only_row(row) == (title, address)
+}
