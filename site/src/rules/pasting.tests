@@ -165,3 +165,16 @@ test "however odd a row is, its address is a piece of it, and no word is lost" (
     }
   }
 }
+
+test "an address starts at its scheme and ends at its closing mark, whatever is stuck to them" (
+  sizes: List<u8>,
+) {
+  scraps = address_scraps.filter(it => it != `"`)
+  for _ in sizes {
+    (opening, closing) = sim.one_of([("<", ">"), (`"`, `"`), ("(", ")"), ("—", " "), ("：", " ")])
+    spaced = if opening is "<" | `"` { drawn(scraps, gap: " x") } else { "" }
+    address = sim.one_of(full_starts) + drawn(scraps) + spaced
+    (before, after) = (sim.one_of(["", "Leek", "Leek ", "A [b]"]), sim.one_of(["", ".", ", pie"]))
+    expect bookmarks_in("{before}{opening}{address}{closing}{after}").map(it => it.1) == [address]
+  }
+}
