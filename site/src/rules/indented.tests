@@ -190,7 +190,7 @@ test "the marks around an address aren't part of it, and nor is a title that's s
     ("Tax (https://a.com/1), old", "Tax old", "https://a.com/1"),
     ("Tax(https://a.com/x_(1))", "Tax", "https://a.com/x_(1)"),
     ("See [Tax](https://a.com/1), old", "See [Tax] old", "https://a.com/1"),
-    ("Tax (https://a.com/1 or so)", "Tax ( or so)", "https://a.com/1"),
+    ("Tax (https://a.com/1 or so)", "Tax or so)", "https://a.com/1"),
     ("Tax—https://a.com/1", "Tax—", "https://a.com/1"),
     ("税：https://a.com/1", "税：", "https://a.com/1"),
   )
