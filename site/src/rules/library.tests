@@ -108,3 +108,9 @@ test "a merge keeps both of two rows that were read as one address" {
   library.merge(3, 1)
   expect Catalog.of(library.top).bookmarks.keys() == [2, 4]
 }
+
+test "a merge keeps two short links that differ only in letter case" {
+  var library = library_of("A\n Song | youtu.be/AbC\nB\n Song | youtu.be/abc")
+  library.merge(3, 1)
+  expect listed(library) == "A\n  Song | youtu.be/AbC\n  Song | youtu.be/abc"
+}
