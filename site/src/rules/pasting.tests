@@ -178,3 +178,18 @@ test "an address starts at its scheme and ends at its closing mark, whatever is 
     expect bookmarks_in("{before}{opening}{address}{closing}{after}").map(it => it.1) == [address]
   }
 }
+
+test "a row with any site's address is a bookmark, in any letter case" (layouts: List<Layout>) {
+  letters = "abcdefghijklmnopqrstuvwxyz".char_list()
+  for layout in layouts {
+    ending = List.filled_by(2 + Sim.below(3), _ => "{sim.one_of(letters)}").join("")
+    starts: List<Text> = [
+      "a.{ending}/", "b-2.é.{ending}?", "a.{ending}:81/", "10.0.0.1/", "localhost:3000/",
+      "javascript:go('https://b.com')", "javascript:go()",
+    ]
+    start = sim.one_of(starts + full_starts + bare_starts)
+    scraps = if layout.is_set_off { address_scraps + spaced_scraps } else { address_scraps }
+    address = sim.one_of([start, start.upper_ascii()]) + drawn(scraps)
+    expect bookmarks_in(row_of(layout, "Leek", address)).map(it => it.1) == [address]
+  }
+}
