@@ -105,11 +105,13 @@ page test tidies 5,000 bookmarks.
 
 ## Other things that you may notice
 
-- A line with no address is a folder. An address with no scheme has to start with `www.`, or have a
-  site that ends in .com, .org, .net, .edu, .gov, .io, .dev or .co.uk.
+- A line with no address is a folder. So is one such as `Amazon.com` or `reddit.com/r/bread` that has
+  lines under it. A scheme with no `//` is only known if it's about, data, javascript, magnet, mailto,
+  place or tel, so `spotify:track:1` is a folder too, unless it's in a Markdown link or a browser's file.
 - If a line has several addresses, one is the bookmark's and the rest stay in its title. A Markdown
   link that starts the line comes first. Then come a script or an address with `://`, one such as
-  `mailto:…`, a bare site with a path, and a bare site. Within a kind, one that starts a column wins.
+  `mailto:…`, a bare site with a path, and a bare site. Within a kind, one that starts a column
+  usually wins, and then a site that starts with `www.` or has a common ending such as .com.
 - A row of the cleaned list that would be misread is written as `["title", "address"]`.
 - Rows and browsers' files can be pasted together, in any order.
 - Only titles, addresses and folders are kept from a browser's file, and not dates, icons or tags.

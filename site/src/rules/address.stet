@@ -10,6 +10,8 @@ pub const tracking_names: List<Text> = [
   "mc_cid", "mc_eid", "mkt_tok", "_hsenc", "_hsmi", "_ga", "_gl",
 ]
 
+pub const path_marks = ascii_set("/?#")
+
 // Tracking tags are always ignored. These parts are ignored only if the person asks.
 pub data Ignored { scheme: Bool = false, www: Bool = false, last_slash: Bool = false }
 pub Ignored is Json
@@ -63,6 +65,18 @@ pub fn parts_of(address: Str) -> Parts {
 pub fn is_code(address: Str) -> Bool {
   (scheme, some(_)) = address.cut(':') else return false
   scheme.equals_no_case_ascii("javascript") or scheme.equals_no_case_ascii("data")
+}
+
+// Whether an address has a site and no scheme, as "a.de/soup", "10.0.0.1" and "localhost:81" do.
+pub fn starts_with_site(address: Str) -> Bool {
+  (site, port) = address.cut_in(path_marks).0.cut(':')
+  if port is some(number) and number.parse_digits(10) is none { return false }
+  if site.equals_no_case_ascii("localhost") { return site != address }
+  names = site.split('.').list()
+  if names.size < 2 or names.has("") { return false }
+  ending = names[names.size - 1]
+  (ending.size >= 2 and ending.bytes.all(byte => byte is 'a'..='z' | 'A'..='Z'))
+    or (names.size == 4 and names.all(name => name.parse_digits(10) is not none))
 }
 
 fn split_query(query: Str) -> List<Text> {

@@ -1,7 +1,7 @@
 // Reads and writes the indented list that people paste.
 import json
 import unicode
-import ./address { is_code }
+import ./address { is_code, path_marks, starts_with_site }
 import ./lines { Line }
 
 const tab_width = 4
@@ -11,15 +11,14 @@ const wrappers: List<(Text, Text)> = [("<", ">"), ("(", ")"), (`"`, `"`)]
 const bare_schemes: List<Text> = ["about:", "magnet:", "mailto:", "place:", "tel:"]
 const open_ended_schemes: List<Text> = ["javascript:", "data:", "file://"]
 const site_endings: List<Text> = [".com", ".org", ".net", ".edu", ".gov", ".io", ".dev", ".co.uk"]
-const path_marks = ascii_set("/?#")
 const punctuation = ascii_set(`.,:;!?"')`)
 
 const scheme_bytes =
   ascii_set_where(c => c is 'a'..='z' | 'A'..='Z' | '0'..='9' | '+' | '-' | '.' | ':')
 
-// The ways to look like an address, the surest first: "https://a.com", "about:config", "a.com/soup"
-// and "a.com".
-type Form = full | bare_scheme | bare_page | bare_site
+// The ways to look like an address, the surest first: "https://a.com", "about:config",
+// "a.com/soup", "a.de/soup" or "ABOUT:config", "a.com" and "a.de".
+type Form = full | bare_scheme | bare_page | unlisted_page | bare_site | unlisted_site
 
 pub fn read(text: Str) -> List<Line> {
   rows = text.replace("\r", "\n").lines().filter(row => not row.is_blank())
@@ -92,6 +91,12 @@ fn read_row(row: Str, has_children: Bool) -> (Text, Text?) {
 
     // A name such as "Amazon.com" or "reddit.com/r/bread" is a folder if it has lines under it.
     if form == :bare_page and has_children { break }
+
+    // A page that has its own column comes before one that's mentioned, whatever their endings.
+    if form == :bare_page and read_columns(body, :unlisted_page) is some((title, address)) {
+      return (title, address)
+    }
+
     if read_words(body, form) is some((title, address)) { return (title, address) }
   }
 
@@ -261,8 +266,9 @@ fn starts_as(form: Form, text: Str) -> Bool {
     :full => word.cut_text("://").0.bytes.all(byte => scheme_bytes.has(byte))
       or has_bare_scheme(word)
       or is_bare_site(word)
-    :bare_scheme | :bare_page => true
-    :bare_site => rest is none
+      or is_unlisted_page(word)
+    :bare_scheme | :bare_page | :unlisted_page => true
+    :bare_site | :unlisted_site => rest is none
   }
 }
 
@@ -285,8 +291,14 @@ fn unwrapped(word: Str) -> Str {
 fn form_of(word: Str) -> Form? {
   if has_site_after_scheme(word) { return :full }
   if has_bare_scheme(word) { return :bare_scheme }
-  if not is_bare_site(word) { return none }
-  if word.cut_in(path_marks).1 is not none { :bare_page } else { :bare_site }
+  if is_bare_site(word) {
+    return if has_path(word) { :bare_page } else { :bare_site }
+  }
+
+  if is_unlisted_page(word) { return :unlisted_page }
+
+  // With a capital, as in "Node.js", it's likelier a name.
+  if starts_with_site(word) and word == word.lower_ascii() { :unlisted_site } else { none }
 }
 
 // A title such as "Why https://?" only names a scheme.
@@ -303,6 +315,14 @@ fn is_bare_site(word: Str) -> Bool {
   (site, _) = word.cut_in(path_marks)
   site.starts_with("www.") or site_endings.any(ending => site.ends_with(ending) and site != ending)
 }
+
+fn is_unlisted_page(word: Str) -> Bool {
+  (has_path(word) and starts_with_site(word))
+    or has_bare_scheme(word.lower_ascii())
+    or (is_code(word) and word.cut(':').1 != "")
+}
+
+fn has_path(word: Str) -> Bool { word.cut_in(path_marks).1 is not none }
 
 // Joins the words on each side of an address, without the marks that set them off from it.
 fn title_around(before: Str, after: Str) -> Text {

@@ -141,11 +141,20 @@ test "a line with no address is a folder" {
     "All about: soup",
     "The .com boom",
     "re:Invent",
+    "ASP.NET",
+    "Python 3.12",
+    "Soups, e.g. leek",
+    "JavaScript: books",
+    "wait...what",
   )
   expect read(name) == [Line { indent: 0, title: name }]
 }
 
 expect read("Amazon.com\n  https://amazon.com/kettle")[0].address is none
+expect read("node.js\n  https://a.com")[0].address is none
+expect only_row("spiegel.de | node.js news") == ("node.js news", "spiegel.de")
+expect only_row("a.com/1 | node.js/deno") == ("node.js/deno", "a.com/1")
+expect only_row("Amazon.com | amzn.to/1") == ("Amazon.com", "amzn.to/1")
 expect read("reddit.com/r/bread\n  https://a.com")[0].address is none
 
 test "indents may be tabs or spaces, and needn't be even" {

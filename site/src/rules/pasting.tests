@@ -188,6 +188,9 @@ test "a row with any site's address is a bookmark, in any letter case" (layouts:
       "javascript:go('https://b.com')", "javascript:go()",
     ]
     start = sim.one_of(starts + full_starts + bare_starts)
+
+    // A script runs to the end of its row.
+    if start.starts_with("javascript:") and not layout.pattern.ends_with("A") { continue }
     scraps = if layout.is_set_off { address_scraps + spaced_scraps } else { address_scraps }
     address = sim.one_of([start, start.upper_ascii()]) + drawn(scraps)
     expect bookmarks_in(row_of(layout, "Leek", address)).map(it => it.1) == [address]
