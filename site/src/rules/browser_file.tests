@@ -157,3 +157,8 @@ test "rows and files can be pasted together, in any order" (gaps: List<Bool>) {
 
   expect indented.read(as_list(pasted)) == indented.read(expected)
 }
+
+test "a browser is given a scheme for an address that was pasted without one" {
+  file = write(nest(indented.read("Soup | www.a.com/soup"), 1))
+  expect file.contains(`<A HREF="http://www.a.com/soup">Soup</A>`)
+}
