@@ -1,6 +1,8 @@
 // Builds rows from a known title and address, without the writer, and checks what's read from them.
 import sim
+import url
 import ./address { Ignored }
+import ./browser_file
 import ./catalog { Catalog }
 import ./changes { changed }
 import ./duplicates { groups_of }
@@ -194,5 +196,23 @@ test "a row with any site's address is a bookmark, in any letter case" (layouts:
     scraps = if layout.is_set_off { address_scraps + spaced_scraps } else { address_scraps }
     address = sim.one_of([start, start.upper_ascii()]) + drawn(scraps)
     expect bookmarks_in(row_of(layout, "Leek", address)).map(it => it.1) == [address]
+  }
+}
+
+fn downloaded(address: Str) -> Text {
+  bookmarks_in(browser_file.as_list(browser_file.write(library_of(address).top)))[0].1
+}
+
+test "a browser gets each address whole, with the site that it was pasted with" (sizes: List<u8>) {
+  sites: List<Text> = ["www.a.de", "a.com", "A.COM", "youtu.be", "10.0.0.1", "localhost"]
+  with_scheme =
+    full_starts + bare_starts.filter(it => it.has(':')) + ["javascript:a.b", "file:///a"]
+  for _ in sizes {
+    (site, end) = (sim.one_of(sites), drawn(["x", "/", "?to=https://b.com"]))
+    bare = "{site}{sim.one_of(["/", "?", "#", ":81/"])}{end}"
+    expect url.parse(downloaded(bare))?.normalized_host() == site.lower_ascii()
+    expect downloaded(bare).ends_with(bare)
+    full = sim.one_of(with_scheme) + end
+    expect downloaded(full) == full
   }
 }
