@@ -115,6 +115,7 @@ page test tidies 5,000 bookmarks.
 - A row of the cleaned list that would be misread is written as `["title", "address"]`.
 - Rows and browsers' files can be pasted together, in any order.
 - Only titles, addresses and folders are kept from a browser's file, and not dates, icons or tags.
+- In the download for a browser, a bare site gets `http://` in front. The text download is unchanged.
 - Folders can be 20 deep, and only one that has no bookmarks can be deleted.
 - The list, its record and the switches outlast a reload. The 50 steps of undo don't, and nor do
   "Keep them all" and "Not there". A change in another tab also clears undo.

@@ -1,6 +1,7 @@
 // Reads and writes the HTML file in which browsers export and import their bookmarks.
 import html
 import unicode
+import ./address { starts_with_site }
 import ./indented
 import ./lines { Line }
 import ./outline { Folder }
@@ -96,12 +97,19 @@ fn write_folder(folder: Folder, margin: Str) -> Text {
   var text = "{margin}<DL><p>\n"
   for item in folder.items {
     text.add(match item {
-      :bookmark(it) => "{inner}<DT><A HREF=\"{escaped(it.address)}\">{escaped(it.title)}</A>\n"
+      :bookmark(it) =>
+        "{inner}<DT><A HREF=\"{escaped(with_scheme(it.address))}\">{escaped(it.title)}</A>\n"
       :folder(it) => "{inner}<DT><H3>{escaped(it.name)}</H3>\n{write_folder(it, inner)}"
     })
   }
 
   "{text}{margin}</DL><p>\n"
+}
+
+// A browser takes "a.com/soup" for a relative path. Not every site has https, and those that do
+// send visitors on to it.
+fn with_scheme(address: Str) -> Text {
+  if starts_with_site(address) { "http://{address}" } else { address }
 }
 
 fn escaped(text: Str) -> Text {

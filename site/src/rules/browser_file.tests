@@ -81,10 +81,10 @@ test "any outline comes back from either download" (rows: List<Bool>) {
   }
 
   top = nest(lines, 1)
-  expect read(write(top)) == lines
-  for download in [write(top), indented.write(flatten(top))] {
-    expect nest(indented.read(as_list(download)), 1) == top
-  }
+  for_browser = lines.map(line => Line { ..line, address: line.address.map(it => with_scheme(it)) })
+  expect read(write(top)) == for_browser
+  expect nest(indented.read(as_list(write(top))), 1) == nest(for_browser, 1)
+  expect nest(indented.read(as_list(indented.write(flatten(top)))), 1) == top
 }
 
 const chrome_file = """
