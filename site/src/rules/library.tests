@@ -114,3 +114,9 @@ test "a merge keeps two short links that differ only in letter case" {
   library.merge(3, 1)
   expect listed(library) == "A\n  Song | youtu.be/AbC\n  Song | youtu.be/abc"
 }
+
+test "subfolders join however their accents were typed, but an accent still counts" {
+  var library = library_of("A\n Crème\nB\n CRE\u{300}ME\n Creme")
+  library.merge(3, 1)
+  expect listed(library) == "A\n  Crème\n  Creme"
+}
