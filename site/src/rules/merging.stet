@@ -39,7 +39,6 @@ pub fn absorb_at(edit top: Folder, route: [Int], source: Folder, edit joins: Lis
 }
 
 fn namesake_in(folder: Folder, name: Str) -> Int? {
-  folder.items.find_where(
-    item => item is :folder(child) and unicode.equals_no_case(child.name, name)
-  )
+  wanted = unicode.name_key(name)
+  folder.items.find_where(item => item is :folder(child) and unicode.name_key(child.name) == wanted)
 }
