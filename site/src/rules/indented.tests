@@ -165,6 +165,7 @@ test "indents may be tabs or spaces, and needn't be even" {
 
 test "any kind of space indents by one, and a tab goes to the next multiple of four" {
   expect read("\u{a0}A\n\u{3000} B\n  \tC\n\t D").map(line => line.indent) == [1, 2, 4, 5]
+  expect read("\u{2003}A\n\u{2002}\u{202f}B").map(line => line.indent) == [1, 2]
 }
 
 test "folders can be twenty deep, and no deeper" {
