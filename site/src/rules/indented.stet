@@ -65,7 +65,7 @@ fn indent_of(row: Str) -> Int {
   for character in row.chars {
     match character {
       '\t' => width += tab_width - width % tab_width
-      ' ' | '\u{a0}' | '\u{3000}' => width += 1
+      _ if character.is_space() => width += 1
       else => break
     }
   }
