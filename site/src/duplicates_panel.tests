@@ -106,3 +106,13 @@ test "rows that may be different pages stay, unless the person picks one" {
   tab.click("Remove the rest: 2023.pdf")
   expect titles(tab) == "2024.pdf, b.com"
 }
+
+test "copies that were to be kept aren't marked to go after a merge" {
+  tab = tab_with("Old food\n One https://a.com?gclid=1\nFood\n Two https://a.com")
+  go_to(tab, "duplicates")
+  tab.click("Keep them all: One")
+  go_to(tab, "folders")
+  tab.click("Merge these folders like Food")
+  go_to(tab, "duplicates")
+  expect tab.texts(css(".fate")) == ["Stays", "Stays"]
+}
