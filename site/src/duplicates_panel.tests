@@ -1,5 +1,5 @@
 import test_tabs { BrowserTab, css }
-import ./helpers { cleaned, go_to, tab_with }
+import ./helpers { cleaned, go_to, row, tab_with }
 
 with test_tabs
 
@@ -115,4 +115,33 @@ test "copies that were to be kept aren't marked to go after a merge" {
   tab.click("Merge these folders like Food")
   go_to(tab, "duplicates")
   expect tab.texts(css(".fate")) == ["Stays", "Stays"]
+}
+
+test "a choice to keep holds as copies are reordered, leave, come back and join" {
+  set_time_limit(120s)
+  (choice, chosen) =
+    each((Text("Keep them all: One"), "One Two"), (css(".copy strong", text: "One"), "One"))
+  tab = tab_with("""
+    Old food
+      One | https://a.com?gclid=1
+    Food
+      Two | https://a.com
+    Three | https://a.com
+    Four | http://a.com
+    """)
+  go_to(tab, "duplicates")
+  tab.click(choice)
+  edits: List<List<Text>> = [
+    [row(5), "Delete"],
+    [css("[data-stage='removals']"), "Put back Three"],
+    [css("[data-stage='folders']"), "Merge these folders like Food"],
+    ["http or https"],
+    ["Undo"],
+  ]
+  for targets in edits {
+    for target in targets { tab.click(target) }
+    go_to(tab, "duplicates")
+    staying = tab.texts(css(".choice:has(.fate.success) strong"))
+    for title in chosen.words() { expect staying.has(title) }
+  }
 }
