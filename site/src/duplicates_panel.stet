@@ -6,10 +6,8 @@ import ./panel_views { AllDone, PanelHeading }
 import ./rules/duplicates { Group, groups_of }
 import ./rules/outline { Bookmark }
 
-type Choice = keep(id: Int) | keep_all
-
-// These go by all of a group's bookmarks, so a choice lapses once a copy has come or gone.
-var choices = Map<List<Bookmark>, Choice>()
+// The bookmarks that the person has chosen to keep, whatever becomes of their groups.
+var kept = Set<Bookmark>()
 
 pub live groups = groups_of(desk.index.bookmarks.values(), ignored_parts.ignored)
 live keepers = @groups.filter_map(group => keeper_of(group))
@@ -17,12 +15,18 @@ live keepers = @groups.filter_map(group => keeper_of(group))
 live spare_count =
   @groups.filter(group => keeper_of(group) is not none).sum(group => group.copies.size - 1)
 
+// Returns none if all of the copies stay.
 fn keeper_of(group: Group) -> Int? {
-  match @choices.get(group.bookmarks()) {
-    some(:keep(id)) => id
-    some(:keep_all) => none
-    none => group.best(desk.index)
+  match group.bookmarks().filter(bookmark => @kept.has(bookmark)) {
+    [] => group.best(desk.index)
+    [only] => only.id
+    else => none
   }
+}
+
+fn choose(group: Group, chosen: [Bookmark]) {
+  for bookmark in group.bookmarks() { @kept.swap_remove(bookmark) }
+  for bookmark in chosen { @kept.add(bookmark) }
 }
 
 fn keep_only(ids: [Int]) { desk.apply(:keep_only(ids, ignored_parts.ignored)) }
@@ -61,7 +65,7 @@ view Copies(group: Group) {
             type="radio"
             name="copies-{group.id()}"
             checked={keeper == bookmark.id}
-            on.change={@choices[group.bookmarks()] = :keep(bookmark.id)}
+            on.change={choose(group, [bookmark])}
           />
           <span class="copy">
             <span class="top-line">
@@ -88,7 +92,7 @@ view Copies(group: Group) {
           name="copies-{group.id()}"
           aria-label="Keep them all: {name}"
           checked={keeper is none}
-          on.change={@choices[group.bookmarks()] = :keep_all}
+          on.change={choose(group, group.bookmarks())}
         />
         "Keep them all"
       </label>
