@@ -46,3 +46,10 @@ test "each bar is as long as its count, and has the color of the folder that it 
     }
   }
 }
+
+test "two exports that have a folder inside its look-alike can be merged" {
+  tab = tab_with(["a", "b"].map(it => "Bookmarks\n Other bookmarks\n  https://{it}.com\n").join(""))
+  expect tab.texts(css(".alert")).is_empty()
+  tab.click("Merge these folders like Bookmarks")
+  expect cleaned(tab) == "Bookmarks\n  Other bookmarks\n    https://a.com\n    https://b.com"
+}
