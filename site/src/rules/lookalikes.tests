@@ -1,3 +1,5 @@
+import sim
+import ./changes { changed }
 import ./helpers { library_of }
 
 fn found_in(list: Str) -> List<Text> {
@@ -18,5 +20,17 @@ test "only these words are padding in a folder's name" {
   expect paddings.join(" ") == expected.join(" ")
   for word in expected {
     expect found_in("Soup\nSoup {word}") == ["Soup, Soup {word}"]
+  }
+}
+
+test "every merge on offer can be made, whichever folder stays" (indents: List<u8>) {
+  names = ["Bookmarks", "Other bookmarks", "Old bookmarks", "Imported", "Food", "My food"]
+  rows = indents.first_items(12).map(it => "{" ".repeat(it % 4)}{sim.one_of(names)}\n")
+  library = library_of(rows.join(""))
+  for group in lookalikes(Catalog.of(library.top)) {
+    ids = group.map(place => place.id)
+    for target in ids {
+      expect changed(library, :merge(ids.filter(id => id != target), target)) succeeds
+    }
   }
 }
