@@ -14,9 +14,11 @@ pub fn lookalikes(catalog: Catalog) -> List<List<Place>> {
   var groups = Map<(Int, List<Text>), List<Place>>()
   for place in catalog.folders() {
     subject = subject_of(place.name)
-    if not subject.is_empty() {
-      groups.get_or_insert((catalog.home_above(place.id), subject), []).push(place)
-    }
+    if subject.is_empty() { continue }
+    edit group = groups.get_or_insert((catalog.home_above(place.id), subject), [])
+
+    // "Bookmarks › Other bookmarks" counts as being at the top, but isn't beside "Bookmarks".
+    if not group.any(earlier => place.trail.has(earlier.id)) { group.push(place) }
   }
 
   groups.values()
