@@ -95,3 +95,16 @@ test "nor do they when each link was saved in two subfolders" {
   expect verdict_for("Trams, hotels and beaches", outline: "Trips\n A\n{links} B\n{links}")
     == "weak"
 }
+
+test "what a general site puts in every title or address is no evidence" {
+  (title, address) = each(
+    ("", "https://www.youtube.com/watch?v=#"),
+    ("Story# - The New York Times", "https://www.nytimes.com/#"),
+    ("Story#", "https://bit.ly/#"),
+    ("", "file:///Users/ann/#.pdf"),
+  )
+  rows = ["1", "2", "3"].map(number => " {title} {address}\n".replace("#", number))
+  (stray_title, stray_address) = (title.replace("#", "9"), address.replace("#", "9"))
+  expect verdict_for(stray_title, address: stray_address, outline: "Yoga\n{rows.join("")}")
+    == "weak"
+}
