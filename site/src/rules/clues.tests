@@ -34,3 +34,36 @@ test "an address that isn't a web page has no site" {
   address = each("javascript:go()", "mailto:ann@a.com", "file:///a/b", "ftp://a.com/b", "")
   expect clues_for("Rye", address) == [Clue.word("rye")]
 }
+
+// How these really title and address a page. # stands for its subject.
+const general_pages: List<(Text, Text)> = [
+  ("# - YouTube", "https://m.youtube.com/watch?v=#"),
+  ("# - YouTube Music", "https://music.youtube.com/playlist?list=#"),
+  ("# - The New York Times", "https://www.nytimes.com/interactive/2020/#.html"),
+  ("# | The Guardian", "https://www.theguardian.com/world/2020/jan/01/#"),
+  ("# - BBC Future", "https://www.bbc.com/future/article/#"),
+  ("# - Wikipedia, the free encyclopedia", "https://en.wikipedia.org/wiki/#"),
+  ("# — Wikipédia", "https://fr.wikipedia.org/wiki/#"),
+  ("# - Google Search", "https://www.google.com/search?q=#"),
+  ("# – Google Docs", "https://docs.google.com/document/d/#/edit"),
+  ("GitHub - #", "https://github.com/ann/#/blob/master"),
+  ("Amazon.com: #", "https://www.amazon.com/gp/product/#"),
+  ("# / X", "https://x.com/ann/status/#"),
+  ("# at DuckDuckGo", "https://duckduckgo.com/?q=#"),
+  ("#", "https://bit.ly/#"),
+  ("#", "https://t.co/#"),
+  ("#", "https://goo.gl/maps/#"),
+  ("#", "https://amzn.to/#"),
+  ("#", "https://tinyurl.com/#"),
+  ("#", "file:///Users/ann/Downloads/#.pdf"),
+  ("#", "data:text/html,#"),
+]
+
+test "where a link may be about anything, its subject is its only clue" {
+  subject = each("rye", "rye - leek", "leek | rye")
+  for (title, address) in general_pages {
+    clues = clues_for(title.replace("#", subject), address.replace("#", "rye"))
+    expect clues == stems_of(subject).map(stem => Clue.word(stem))
+    expect clues_for("", address.replace("#", "rye")).all(clue => clue == :word("rye"))
+  }
+}
