@@ -42,8 +42,9 @@ Ctrl+Z undoes a step, Ctrl+Shift+Z redoes it, Escape cancels a drag, and `/` sea
 - **What's weak evidence?** A word or a site is a clue for a folder that has it in two different
   links, and has two thirds of its filed uses. A link is one use in each folder that it's saved in.
   Each different link there gives one point for a word and two for the site. A suggestion takes two
-  links, three points, and twice the points of any folder beside it. Filler words and sites such as
-  YouTube aren't clues. The word lists are English.
+  links, three points, and twice the points of any folder beside it. Filler words aren't clues. Nor
+  are link shorteners and listed sites such as YouTube, or their paths, or the end of a title that
+  names them. The word lists are English, so a filler in another language can count.
 - **Where does an address with a space end?** It's kept whole if ` | ` or a tab sets it off from its
   title, or it's in a Markdown link. Otherwise a script or a file runs to the end of the row, and any
   other address ends at the space, with the rest in its title. So `https://a.com/My Files/1` and

@@ -1,7 +1,7 @@
 // This is written out again, so that a name can't come or go unnoticed.
 const expected_sites = """
-  amazon archive bbc ebay facebook github google instagram linkedin medium nytimes pinterest reddit
-  theguardian tiktok twitter vimeo wikipedia x youtu youtube
+  amazon archive bbc bing duckduckgo ebay facebook github google instagram linkedin medium nytimes
+  pinterest reddit theguardian tiktok twitter vimeo wikipedia x youtu youtube
   """
 
 fn clues_for(title: Str, address: Str) -> List<Clue> {
