@@ -34,3 +34,6 @@ test "each kind of plural has the stem of its singular" {
   )
   expect stem_of(one) is not none and stem_of(one) == stem_of(many)
 }
+
+// Two letters say as little in Russian as in English, but two Chinese characters are a word.
+expect stems_of("суп на обед 的 食谱") == ["суп", "обед", "食谱"]
