@@ -35,7 +35,8 @@ pub fn runs_of(text: Str) -> List<Text> {
 // The form in which a word is compared, or none if the word says nothing.
 pub fn stem_of(run: Str) -> Text? {
   word = text_search.fold(run)
-  if word.size < 3 or not word.char_list().any(character => unicode.is_letter(character)) {
+  if unicode.display_width(word) < 3
+      or not word.char_list().any(character => unicode.is_letter(character)) {
     return none
   }
 
