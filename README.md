@@ -46,17 +46,19 @@ Ctrl+Z undoes a step, Ctrl+Shift+Z redoes it, Escape cancels a drag, and `/` sea
   are link shorteners and listed sites such as YouTube, or their paths, or the end of a title that
   names them. The word lists are English, so a filler in another language can count.
 - **Where does an address with a space end?** It's kept whole if ` | ` or a tab sets it off from its
-  title, or it's in a Markdown link. Otherwise a script or a file runs to the end of the row, and any
-  other address ends at the space, with the rest in its title. So `https://a.com/My Files/1` and
-  `https://a.com/My Files/2`, each alone on its row, are read as one address with two titles. A merge
-  keeps both. Under Duplicates they stay unless you pick one, as do any copies whose titles differ
-  where one has a `/`, `.`, `:` or `?` inside a word. That misses `https://a.com/?q=leek soup` and
-  `https://a.com/?q=leek pie`, which look just like one address with the titles "soup" and "pie".
+  title, or it's in `<>`, double quotes or a Markdown link. Otherwise a script or a file runs to the
+  end of the row, and any other address ends at the space, with the rest in its title.
+- **Are two such rows duplicates?** `https://a.com/My Files/1` and `https://a.com/My Files/2`, each
+  alone on its row, are read as one address with two titles. A merge keeps both. Under Duplicates they
+  stay unless you pick one, as do any copies whose titles differ where one has a `/`, `.`, `:` or `?`
+  inside a word. That misses `https://a.com/?q=leek soup` and `https://a.com/?q=leek pie`, which look
+  just like one address with the titles "soup" and "pie".
 
 ## The rules, and how they're kept
 
-The rules are in site/src/rules, which has no vars or views. The compiler checks that every edit goes
-through `changed` in changes.stet. A proof covers the calls that return, and not one that panics.
+The rules are in site/src/rules, which has no vars or views. The compiler checks that the seven edits
+that app.stet lists go through `changed` in changes.stet, so add any new one to that list. A proof
+covers the calls that return, and not one that panics.
 
 **The address that you paste is the address in the outline.**
 - Proved: once rows have been read into lines, loading or adding them puts each line's bookmark in the
@@ -84,7 +86,8 @@ through `changed` in changes.stet. A proof covers the calls that return, and not
 - Proved: all the copies in a group are the same link, any two bookmarks in the catalog that are the
   same link share a group, and removing copies leaves at least one of every link.
 - Only tested: that the page shows that list of tags, that it has no common parameter such as `p` or
-  `id`, that a `www.`, a last slash or a script is recognized, and that the copy you pick stays.
+  `id`, that a `www.`, a last slash or a script is recognized, that the copy you pick stays, and
+  which groups are kept whole at first.
 
 **A suggestion shows its support, and weak evidence yields none.**
 - Proved: a suggestion has at least two supporters and three points, at two for a site and one for a
@@ -113,6 +116,7 @@ page test tidies 5,000 bookmarks.
   link that starts the line comes first. Then come a script or an address with `://`, one such as
   `mailto:…`, a bare site with a path, and a bare site. Within a kind, one that starts a column
   usually wins, and then a site that starts with `www.` or has a common ending such as .com.
+- A comma or a full stop that touches the end of an address is part of it.
 - A row of the cleaned list that would be misread is written as `["title", "address"]`.
 - Rows and browsers' files can be pasted together, in any order.
 - Only titles, addresses and folders are kept from a browser's file, and not dates, icons or tags.
@@ -120,6 +124,7 @@ page test tidies 5,000 bookmarks.
 - Folders can be 20 deep, and only one that has no bookmarks can be deleted.
 - The list, its record and the switches outlast a reload. The 50 steps of undo don't, and nor do
   "Keep them all" and "Not there". A change in another tab also clears undo.
+- Strays is slow if hundreds of them each have a thousand supporters, since every step finds them all.
 - Replacing or clearing the list starts a new record.
 
 ## Stet's parts
