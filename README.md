@@ -111,7 +111,7 @@ page test tidies 5,000 bookmarks.
 
 - A line with no address is a folder. So is one such as `Amazon.com` or `reddit.com/r/bread` that has
   lines under it. A scheme with no `//` is only known if it's about, data, javascript, magnet, mailto,
-  place or tel, so `spotify:track:1` is a folder too, unless it's in a Markdown link or a browser's file.
+  place or tel, so `spotify:track:1` is a folder too, outside a Markdown link or a browser's file.
 - If a line has several addresses, one is the bookmark's and the rest stay in its title. A Markdown
   link that starts the line comes first. Then come a script or an address with `://`, one such as
   `mailto:…`, a bare site with a path, and a bare site. Within a kind, one that starts a column
@@ -120,7 +120,7 @@ page test tidies 5,000 bookmarks.
 - A row of the cleaned list that would be misread is written as `["title", "address"]`.
 - Rows and browsers' files can be pasted together, in any order.
 - Only titles, addresses and folders are kept from a browser's file, and not dates, icons or tags.
-- In the download for a browser, a bare site gets `http://` in front. The text download is unchanged.
+- In the download for a browser, a bare site gets `http://` in front. The text has it as pasted.
 - Folders can be 20 deep, and only one that has no bookmarks can be deleted.
 - The list, its record and the switches outlast a reload. The 50 steps of undo don't, and nor do
   "Keep them all" and "Not there". A change in another tab also clears undo.
