@@ -1,6 +1,7 @@
 // What becomes of "Keep them all", the copy that was picked to stay, and "Not there".
-import test_tabs { BrowserTab, css }
-import ./helpers { go_to, tab_with }
+import random
+import test_tabs { BrowserTab, css, open_tab }
+import ./helpers { go_to, tab_with, totals }
 
 with test_tabs
 
@@ -49,4 +50,121 @@ test "a suggestion that was turned down isn't offered after a reload" {
   turn_down(tab)
   tab.reload()
   expect offers(tab) == ["You turned the suggestion down"]
+}
+
+fn paste(tab: BrowserTab, list: Str, button: Str) {
+  tab.click("Paste a list")
+  tab.paste("Your list", list)
+  tab.click(button)
+}
+
+type Step =
+  | keep_all
+  | pick_home
+  | turn_down
+  | add
+  | new_folder
+  | replace
+  | clear
+  | undo
+  | redo
+  | reload
+
+// What the page should show for one list, through all of its edits.
+data Shown { fates: List<Text> = ["Stays", "Goes"], offer: Text = "Tech", is_example: Bool = false }
+
+// The lists that one tab's Undo and Redo lead to, by their positions in `Model.lists`.
+data Trail { back: List<Int> = [], forward: List<Int> = [] }
+
+data Model {
+  lists: List<Shown> = [Shown { is_example: true }, Shown {}],
+  now: Int = 1,
+  trails: List<Trail> = [Trail { back: [0] }, Trail {}],
+}
+
+fn Model.allows(self, step: Step, side: Int) -> Bool {
+  match step {
+    :undo => not @trails[side].back.is_empty()
+    :redo => not @trails[side].forward.is_empty()
+    :replace | :reload => true
+    :turn_down if @lists[@now].offer != "Tech" => false
+    else => not @lists[@now].is_example
+  }
+}
+
+fn Model.follow(edit self, step: Step, side: Int) {
+  match step {
+    :keep_all => @lists[@now].fates = ["Stays", "Stays"]
+    :pick_home => @lists[@now].fates = ["Goes", "Stays"]
+    :turn_down => @lists[@now].offer = "You turned the suggestion down"
+    :reload => @trails[side] = Trail {}
+    :undo => {
+      @trails[side].forward.push(@now)
+      @now = @trails[side].back.pop() else panic("the step was allowed")
+    }
+    :redo => {
+      @trails[side].back.push(@now)
+      @now = @trails[side].forward.pop() else panic("the step was allowed")
+    }
+    else => @trails[side] = Trail { back: @trails[side].back + [@now] }
+  }
+
+  if step is :replace | :clear {
+    @now = @lists.size
+    @lists.push(Shown { is_example: step == :clear })
+  }
+
+  if step is not :keep_all | :pick_home | :turn_down | :reload { @trails[1 - side] = Trail {} }
+}
+
+fn perform(tab: BrowserTab, step: Step, is_example: Bool) {
+  match step {
+    :keep_all => keep_all(tab)
+    :pick_home => pick_home(tab)
+    :turn_down => turn_down(tab)
+    :add => paste(tab, "News\n https://n.com/{totals(tab).cut(' ').0}", "Add to my list")
+    :new_folder => {
+      tab.click("New folder")
+      tab.type(css("dialog input"), "Spare")
+      tab.press("enter")
+    }
+    :replace => paste(
+      tab,
+      two_copies + one_offer,
+      if is_example { "Tidy this list" } else { "Replace my list" },
+    )
+    :clear => {
+      go_to(tab, "cleaned")
+      tab.click("Clear my list")
+    }
+    :undo => tab.click("Undo")
+    :redo => tab.click("Redo")
+    :reload => tab.reload()
+  }
+}
+
+test "whatever is done in two tabs, both show the last choices that were made for their list" (
+  seed: u64,
+) {
+  set_time_limit(240s)
+  tabs = [tab_with(two_copies + one_offer), open_tab("/")]
+  steps = Step.all[..] + [Step.undo, :undo, :redo]
+  var model = Model {}, side = 0, rng = random.new(seed)
+  for _ in 0..30 {
+    if rng.below(5) == 0 { side = 1 - side }
+    step = steps[rng.below(steps.size)]
+    if not model.allows(step, side) { continue }
+    perform(tabs[side], step, model.lists[model.now].is_example)
+    model.follow(step, side)
+    shown = model.lists[model.now]
+    for which, tab in tabs {
+      expect tab.is_visible("Paste your own") == shown.is_example
+      if not shown.is_example {
+        expect fates(tab) == shown.fates and offers(tab) == [shown.offer]
+      }
+
+      expect tab.is_disabled("Undo") != model.allows(:undo, which)
+      expect tab.is_disabled("Redo") != model.allows(:redo, which)
+    }
+  }
 }
