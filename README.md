@@ -104,6 +104,11 @@ covers the calls that return, and not one that panics.
 - Only tested, against the model of edits: that removed folders are recorded, and the place and reason
   given for each removal.
 
+**A reload never changes which copies are marked to go, or which suggestions are on offer.**
+- Proved: given your choices, no other copy is picked to stay in place of one that you chose to keep.
+- Only tested: making the choices, saving them, and carrying them through undo. choices.tests takes
+  drawn steps and reloads in two tabs, and compares what both show with a plain model.
+
 All the rest is only tested, including dragging, undo, saving, and everything that the page draws. One
 page test tidies 5,000 bookmarks.
 
@@ -122,10 +127,12 @@ page test tidies 5,000 bookmarks.
 - Only titles, addresses and folders are kept from a browser's file, and not dates, icons or tags.
 - In the download for a browser, a bare site gets `http://` in front. The text has it as pasted.
 - Folders can be 20 deep, and only one that has no bookmarks can be deleted.
-- The list, its record and the switches outlast a reload. The 50 steps of undo don't, and nor do
-  "Keep them all" and "Not there". A change in another tab also clears undo.
+- The list, its record, your choices and the switches outlast a reload, and show in other tabs. The
+  50 steps of undo don't, and a change to the list in another tab clears them.
+- The choices are "Keep them all", the copy that you pick, and "Not there". Making one isn't a step
+  of undo, and undoing an edit or an addition doesn't take one back.
 - Strays is slow if hundreds of them each have a thousand supporters, since every step finds them all.
-- Replacing or clearing the list starts a new record.
+- Replacing or clearing the list starts a new record and forgets the choices. Undo brings both back.
 
 ## Stet's parts
 

@@ -34,6 +34,12 @@ fn turn_down(tab: BrowserTab) {
   tab.click("Not there: Paper")
 }
 
+fn paste(tab: BrowserTab, list: Str, button: Str) {
+  tab.click("Paste a list")
+  tab.paste("Your list", list)
+  tab.click(button)
+}
+
 test "the copies that were chosen still stay after a reload" {
   tab = tab_with(two_copies)
   keep_all(tab)
@@ -52,10 +58,53 @@ test "a suggestion that was turned down isn't offered after a reload" {
   expect offers(tab) == ["You turned the suggestion down"]
 }
 
-fn paste(tab: BrowserTab, list: Str, button: Str) {
-  tab.click("Paste a list")
-  tab.paste("Your list", list)
-  tab.click(button)
+test "adding keeps the choices, and replacing forgets them until it's undone" {
+  tab = tab_with(two_copies)
+  keep_all(tab)
+  paste(tab, "News | https://n.com/", "Add to my list")
+  expect fates(tab) == ["Stays", "Stays"]
+  tab.click("Undo")
+  expect fates(tab) == ["Stays", "Stays"] and totals(tab) == "2 bookmarks, 2 folders, 0 strays"
+  paste(tab, two_copies, "Replace my list")
+  expect fates(tab) == ["Stays", "Goes"]
+  tab.click("Undo")
+  expect fates(tab) == ["Stays", "Stays"]
+}
+
+test "clearing the list leaves no address behind in a choice" {
+  tab = tab_with(two_copies + one_offer)
+  keep_all(tab)
+  turn_down(tab)
+  go_to(tab, "cleaned")
+  tab.click("Clear my list")
+  text = tab.stored(:unsent, "work") else panic("the example is saved")
+  expect not text.contains("//m.com") and not text.contains("//a.com")
+  tab.click("Undo")
+  expect fates(tab) == ["Stays", "Stays"] and offers(tab) == ["You turned the suggestion down"]
+}
+
+test "a list that was saved without choices opens with its record, and with none made" {
+  tab = open_tab("/")
+  saved = `{"library":{"top":{"id":0,"name":"","items":[{"folder":{"id":1,"name":"Work","items":[`
+    + `{"bookmark":{"id":2,"title":"Mail","address":"https://m.com/"}}]}},`
+    + `{"folder":{"id":3,"name":"Home","items":[`
+    + `{"bookmark":{"id":4,"title":"Mail","address":"https://m.com/"}}]}}]},"removals":[{"id":5,`
+    + `"what":{"bookmark":[{"id":5,"title":"Junk","address":"https://j.com/"},"deleted"]},`
+    + `"folder":0,"from":"Top level"}],"next_id":6},"is_example":false}`
+  tab.store(:unsent, "work", saved)
+  tab.reload()
+  expect fates(tab) == ["Stays", "Goes"]
+  go_to(tab, "removals")
+  expect tab.texts(css(".fact")) == ["Junk", "https://j.com/", "Top level", "Deleted by hand"]
+}
+
+test "choices can be made in a list that's too large to save" {
+  tab = tab_with("https://old.com")
+  tab.set_storage_full(true)
+  paste(tab, two_copies + one_offer, "Replace my list")
+  keep_all(tab)
+  turn_down(tab)
+  expect fates(tab) == ["Stays", "Stays"] and offers(tab) == ["You turned the suggestion down"]
 }
 
 type Step =
@@ -143,13 +192,11 @@ fn perform(tab: BrowserTab, step: Step, is_example: Bool) {
   }
 }
 
-test "whatever is done in two tabs, both show the last choices that were made for their list" (
-  seed: u64,
-) {
+test "whatever is done in two tabs, both show the last choices that were made for their list" {
   set_time_limit(240s)
   tabs = [tab_with(two_copies + one_offer), open_tab("/")]
   steps = Step.all[..] + [Step.undo, :undo, :redo]
-  var model = Model {}, side = 0, rng = random.new(seed)
+  var model = Model {}, side = 0, rng = random.new(each(1, 2, 3, 4, 5, 6))
   for _ in 0..30 {
     if rng.below(5) == 0 { side = 1 - side }
     step = steps[rng.below(steps.size)]

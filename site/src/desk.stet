@@ -1,10 +1,12 @@
-// The list that's being tidied, with its undo history. It's saved in the browser after each change.
+// The list that's being tidied, with its choices and its undo history. The list and the choices are
+// saved in the browser after each change.
 import json { Json }
 import storage
 import extra/undo
 import widgets/toasts
 import ./rules/catalog { Catalog }
 import ./rules/changes { Change, changed }
+import ./rules/choices { Choices }
 import ./rules/indented
 import ./rules/library { Library }
 import ./rules/lines { Line }
@@ -12,20 +14,36 @@ import ./wording
 
 const example_text: Str = embed "example.txt"
 
-data Work { library: Library, is_example: Bool = false }
+data Work {
+  library: Library,
+  is_example: Bool = false,
+  choices: Choices = Choices {},
+  // This goes up when the list is replaced or cleared, and not when it's edited.
+  list_number: Int = 0,
+}
+
 Work is Json
+
+// Choices belong to a list, and not to one version of it.
+fn Work.caught_up_with(self, latest: Work) -> Work {
+  if @list_number == latest.list_number { Work { ..self, choices: latest.choices } } else { self }
+}
 
 live saved = storage.slot(
   "work",
   example(),
   to_text: encoded,
   area: :unsent,
-  on.outside_change: forget_history(),
+  on.outside_change: follow_other_tab(),
 )
 
 var history = undo.History<Work>.new(max_steps: 50)
 
+// Where this tab's last step, undo or redo led.
+var reached: Work? = none
+
 pub live current = @saved.value.library
+pub live chosen = @saved.value.choices
 pub live is_example = @saved.value.is_example
 pub live is_unreadable = @saved.is_unreadable
 pub live index = Catalog.of(@current.top)
@@ -47,25 +65,39 @@ pub fn apply(change: Change) {
   }
 
   news = wording.news(change, @index, library.removals_since(@current))
-  commit(Work { library, is_example: @is_example }, news)
+  commit(Work { ..@saved.value, library }, news)
 }
 
 pub fn replace_with(lines: [Line]) {
-  commit(Work { library: Library.of(lines) }, "Loaded your list.")
+  start_list(Work { library: Library.of(lines) }, "Loaded your list.")
 }
 
 pub fn add(lines: [Line]) {
   var library = @current
   library.add_lines(lines)
-  commit(Work { library }, "Added to your list.")
+  commit(Work { ..@saved.value, library, is_example: false }, "Added to your list.")
 }
 
-pub fn erase() { commit(example(), "Cleared your list and its record.") }
+pub fn erase() { start_list(example(), "Cleared your list and its record.") }
+
+// Making a choice isn't a step of undo.
+pub fn choose(make_choice: pure fn(edit Choices)) {
+  @saved.change(work => make_choice(edit work.choices))
+}
+
+fn start_list(work: Work, news: Text) {
+  commit(Work { ..work, list_number: @saved.value.list_number + 1 }, news)
+}
 
 fn commit(work: Work, news: Text) {
   @history.record(@saved.value)
-  @saved.set(work)
+  reach(work)
   offer_undo(news)
+}
+
+fn reach(work: Work) {
+  @reached = work
+  @saved.set(work.caught_up_with(@saved.value))
 }
 
 // Any later step takes this toast away, so its button can only undo what it describes.
@@ -77,18 +109,19 @@ action offer_undo(news: Text) {
 
 pub fn step_back() {
   var work = copy @saved.value
-  if @history.undo(edit work) { @saved.set(work) }
+  if @history.undo(edit work) { reach(work) }
   offer_undo.stop()
 }
 
 pub fn step_forward() {
   var work = copy @saved.value
-  if @history.redo(edit work) { @saved.set(work) }
+  if @history.redo(edit work) { reach(work) }
   offer_undo.stop()
 }
 
-// Undoing past a change that was made in another tab would erase it.
-fn forget_history() {
+// Undoing past a change that was made in another tab would erase it, unless it's only a choice.
+fn follow_other_tab() {
+  if @reached?.caught_up_with(@saved.value) == @saved.value { return }
   @history.clear()
   offer_undo.stop()
 }

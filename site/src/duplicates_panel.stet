@@ -6,28 +6,15 @@ import ./panel_views { AllDone, PanelHeading }
 import ./rules/duplicates { Group, groups_of }
 import ./rules/outline { Bookmark }
 
-// The bookmarks that the person has chosen to keep, whatever becomes of their groups.
-var kept = Set<Bookmark>()
-
 pub live groups = groups_of(desk.index.bookmarks.values(), ignored_parts.ignored)
 live keepers = @groups.filter_map(group => keeper_of(group))
 
 live spare_count =
   @groups.filter(group => keeper_of(group) is not none).sum(group => group.copies.size - 1)
 
-// Returns none if all of the copies stay.
-fn keeper_of(group: Group) -> Int? {
-  match group.bookmarks().filter(bookmark => @kept.has(bookmark)) {
-    [] => group.best(desk.index)
-    [only] => only.id
-    else => none
-  }
-}
+fn keeper_of(group: Group) -> Int? { desk.chosen.keeper_of(group, desk.index) }
 
-fn choose(group: Group, chosen: [Bookmark]) {
-  for bookmark in group.bookmarks() { @kept.swap_remove(bookmark) }
-  for bookmark in chosen { @kept.add(bookmark) }
-}
+fn choose(group: Group, chosen: [Bookmark]) { desk.choose(it => it.keep(group, chosen)) }
 
 fn keep_only(ids: [Int]) { desk.apply(:keep_only(ids, ignored_parts.ignored)) }
 

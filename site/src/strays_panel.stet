@@ -11,9 +11,6 @@ import ./suggestion_card { SuggestionCard }
 
 data Case { stray: Bookmark, verdict: Verdict }
 
-// Each of these is a stray, and a folder that the person has turned down for it.
-var declined = Set<(Bookmark, Int)>()
-
 fn cases_in(index: Catalog) -> List<Case> {
   evidence = Evidence.of(index)
   index.strays().map(it => Case { stray: it.bookmark, verdict: evidence.verdict(it.bookmark) })
@@ -21,7 +18,7 @@ fn cases_in(index: Catalog) -> List<Case> {
 
 fn offer_for(case: Case) -> Suggestion? {
   :home(suggestion) = case.verdict else return none
-  if @declined.has((case.stray, suggestion.folder)) { none } else { suggestion }
+  if desk.chosen.has_declined(suggestion) { none } else { suggestion }
 }
 
 fn file(suggestions: [Suggestion]) {
@@ -57,7 +54,7 @@ pub view StraysPanel() {
         <SuggestionCard
           suggestion={offer}
           on.accept={file([offer])}
-          on.decline={@declined.add((offer.stray, offer.folder))}
+          on.decline={desk.choose(it => it.decline(offer))}
         />
       </div>
     }
