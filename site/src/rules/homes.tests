@@ -108,3 +108,13 @@ test "what a general site puts in every title or address is no evidence" {
   expect verdict_for(stray_title, address: stray_address, outline: "Yoga\n{rows.join("")}")
     == "weak"
 }
+
+test "one word is too little, however many links have it" {
+  house = """
+    House
+      White bookcase | https://a.com/1
+      White shelves | https://b.com/2
+      White paint | https://c.com/3
+    """
+  expect verdict_for("White bean soup", address: "https://d.com/4", outline: house) == "weak"
+}
