@@ -20,6 +20,7 @@ pub type Suggestion {
   claim @supporters.size >= 2 and worth(@supporters) >= 3
   claim every supporter in @supporters { is_like(@stray, supporter) }
   claim are_different_links(@supporters)
+  claim every stem: Text { not rests_on(@supporters, stem) }
 
 // With `split`, the evidence was strong, but a rival folder had nearly as much.
 pub type Verdict = home(Suggestion) | split | weak
@@ -27,6 +28,13 @@ pub type Verdict = home(Suggestion) | split | weak
 spec fn is_like(stray: Bookmark, supporter: Supporter) -> Bool {
   not supporter.shared.is_empty() and every clue in supporter.shared {
     clues_of(stray).has(clue) and clues_of(supporter.filed.bookmark).has(clue)
+  }
+}
+
+// Whether this word is all that any supporter is credited with.
+spec fn rests_on(supporters: [Supporter], stem: Text) -> Bool {
+  every it in supporters {
+    every clue in it.shared { clue is :word(word) and word == stem }
   }
 }
 

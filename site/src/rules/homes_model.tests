@@ -69,10 +69,17 @@ fn points(filed: [Use], folder: Spot, stray: Link) -> Int {
   support(filed, folder, stray).sum(it => it.1.sum(clue => if clue == stray.site { 2 } else { 1 }))
 }
 
+fn qualifies(filed: [Use], folder: Spot, stray: Link) -> Bool {
+  supporters = support(filed, folder, stray)
+  has_site = supporters.any(it => it.1.has(stray.site))
+  words = stray.words.count(word => supporters.any(it => it.1.has(word)))
+  supporters.size >= 2 and points(filed, folder, stray) >= 3 and (has_site or words >= 2)
+}
+
 fn expected_answer(filed: [Use], stray: Link, above: Str) -> Answer {
   rivals = Spot.all.filter(spot => spot.is_home and spot.above == above)
-  strong =
-    rivals.filter(it => support(filed, it, stray).size >= 2 and points(filed, it, stray) >= 3)
+  most = rivals.map(it => points(filed, it, stray)).max()
+  strong = rivals.filter(it => points(filed, it, stray) == most and qualifies(filed, it, stray))
   if strong.is_empty() { return :weak }
   for folder in strong {
     score = points(filed, folder, stray)
