@@ -45,6 +45,9 @@ Ctrl+Z undoes a step, Ctrl+Shift+Z redoes it, Escape cancels a drag, and `/` sea
   links, three points, and twice the points of any folder beside it. Filler words aren't clues. Nor
   are link shorteners and listed sites such as YouTube, or their paths, or the end of a title that
   names them. The word lists are English, so a filler in another language can count.
+- **Is one word enough?** No. The supporters have to be credited with the site, or with two different
+  words between them. A folder with one word still counts as a rival. If it has more points than the
+  rest, the folder that holds it is suggested, or at the top there's "Too little evidence".
 - **Where does an address with a space end?** It's kept whole if ` | ` or a tab sets it off from its
   title, or it's in `<>`, double quotes or a Markdown link. Otherwise a script or a file runs to the
   end of the row, and any other address ends at the space, with the rest in its title.
@@ -93,11 +96,11 @@ covers the calls that return, and not one that panics.
 - Proved: a suggestion has at least two supporters and three points, at two for a site and one for a
   word, and no two supporters are the same link. Each is a bookmark that the catalog has inside the
   suggested folder and doesn't count as a stray, and both it and the stray have every clue that it's
-  credited with. Every bookmark in the catalog is in the outline.
+  credited with. Those clues are never just one word. Every bookmark in the catalog is in the outline.
 - Only tested: which folder the catalog has each bookmark in, that no two items share an id, reading
-  clues from titles and addresses, when a clue points to a folder, and choosing between folders.
-  homes_model.tests compares each verdict with a plain model. The fillers, general sites and catch-all
-  names are written out again in tests, which try every entry.
+  clues from titles and addresses, that a word and its plural are one word, when a clue points to a
+  folder, and choosing between folders. homes_model.tests compares each verdict with a plain model.
+  The fillers, general sites and catch-all names are written out again in tests, which try every entry.
 
 **Every removal is recorded.**
 - Proved: after any edit, each bookmark is in the outline or the record as many times as before.

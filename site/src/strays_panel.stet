@@ -74,6 +74,10 @@ view Method() {
       "Each different link in the folder gives one point for a word and two for the site. "
       "A suggestion takes two links, three points, and twice the points of any folder beside it."
     </p>
+    <p>
+      "It also takes the site, or two different words, among its supporters' clues. "
+      "One word is too little however many links have it, and a word and its plural are one word."
+    </p>
   </details>
 }
 

@@ -8,16 +8,16 @@ const list = """
     Soups
       Leek soup | https://a.com
       Pea soup | https://b.com
-      Miso soup | https://c.com
+      Red onion soup | https://c.com
       Cold soups | https://d.com
-      Fish soup | https://e.com
+      Fish and onion soup | https://e.com
       Croutons | https://f.com
   Trips
     Lisbon | https://rail.com/1
     Porto | https://rail.com/2
   Onion Soup | https://g.com
   Madrid | https://rail.com/3
-  Soup on trains | https://rail.com/4
+  Onion soup on trains | https://rail.com/4
   Lisbon earthquake | https://h.com
   """
 
@@ -32,14 +32,22 @@ test "each suggestion shows its folder and its supporters, and weak evidence get
   expect tab.texts(css("[data-stage='strays'] + .badge")) == ["4"]
   expect tab.texts(css(".stray .title, .home")) == ["Onion Soup", "Food › Soups", "Madrid", "Trips"]
   expect tab.texts(css(".because"))
-    == ["5 links there share “Soup”", "2 links there share “rail.com”"]
+    == ["5 links there share “Onion” or “Soup”", "2 links there share “rail.com”"]
   expect tab.texts(css(".supporter mark"))
-    == ["soup", "soup", "soup", "soups", "rail.com", "rail.com"]
+    == ["onion", "soup", "onion", "soup", "soup", "soup", "rail.com", "rail.com"]
   tab.click("Show all 5")
-  expect tab.texts(css(".supporter .title"))
-    == ["Leek soup", "Pea soup", "Miso soup", "Cold soups", "Fish soup", "Lisbon", "Porto"]
+  expect tab.texts(css(".supporter .title")) == [
+    "Red onion soup",
+    "Fish and onion soup",
+    "Leek soup",
+    "Pea soup",
+    "Cold soups",
+    "Lisbon",
+    "Porto",
+  ]
+  expect tab.texts(css(".supporter mark"))[6] == "soups"
   expect tab.texts(css(".unplaced strong, .unplaced small")) == [
-    "Soup on trains",
+    "Onion soup on trains",
     "The evidence points to more than one folder",
     "Lisbon earthquake",
     "Too little evidence",
@@ -62,7 +70,7 @@ test "filing them all moves just those that have a suggestion" {
       Lisbon | https://rail.com/1
       Porto | https://rail.com/2
       Madrid | https://rail.com/3
-    Soup on trains | https://rail.com/4
+    Onion soup on trains | https://rail.com/4
     Lisbon earthquake | https://h.com
     """
 }
@@ -76,6 +84,20 @@ test "a suggestion can be taken, or turned down for a folder of one's own" {
   tab.press("enter")
   expect totals(tab) == "12 bookmarks, 3 folders, 2 strays"
   expect cleaned(tab).lines()[8] == "  Onion Soup | https://g.com"
+}
+
+test "one shared word gets no suggestion, and the page says why" {
+  tab = tab_with("""
+    House
+      White bookcase | https://a.com/1
+      White shelves | https://b.com/2
+      White paint | https://c.com/3
+    White bean soup | https://d.com/4
+    """)
+  go_to(tab, "strays")
+  expect tab.texts(css(".home, .unplaced small")) == ["Too little evidence"]
+  tab.click("What counts as evidence?")
+  expect tab.screen().contains("It also takes the site, or two different words")
 }
 
 test "a list with no strays says so" {

@@ -69,6 +69,12 @@ pub fn points_of(supporters: [Supporter]) -> Int {
   supporters.sum(supporter => supporter.shared.sum(clue => points_for(clue)))
 }
 
+// One word is weak evidence, however many links have it.
+fn has_site_or_two_words(supporters: [Supporter]) -> Bool {
+  first = supporters.first()?.shared.first() else return false
+  first is :site(_) or supporters.any(it => it.shared.any(clue => clue != first))
+}
+
 type Witness { filed: Filed, link: Parts, clues: List<Clue> }
   claim @link == link_of(@filed.bookmark.address, all_ignored)
   claim @clues == clues_of(@filed.bookmark)
@@ -130,6 +136,7 @@ pub fn Evidence.verdict(self, stray: Bookmark) -> Verdict {
     supporters = @supporters_in(folder, clues)
     points = points_of(supporters)
     if supporters.size < min_supporters or points < min_points { return verdict }
+    if not has_site_or_two_words(supporters) { return verdict }
     if rivals.get(1) is some((_, rival_points)) and points < 2 * rival_points {
       return if verdict is :weak { :split } else { verdict }
     }
@@ -140,6 +147,7 @@ pub fn Evidence.verdict(self, stray: Bookmark) -> Verdict {
 }
 
 // The folders just inside `outer` that any of these clues points to, with their points, best first.
+// One with a single word loses a tie, so that the order of the folders doesn't decide the verdict.
 fn Evidence.rank_inside(self, outer: Int, clues: [Clue]) -> List<(Int, Int)> {
   var folders = Set<Int>()
   for clue in clues {
@@ -149,8 +157,10 @@ fn Evidence.rank_inside(self, outer: Int, clues: [Clue]) -> List<(Int, Int)> {
     }
   }
 
-  ranked = folders.map(folder => (folder, points_of(@supporters_in(folder, clues))))
-  ranked.sorted_by(((_, points)) => -points)
+  folders
+    .map(folder => (folder, @supporters_in(folder, clues)))
+    .sorted_by(((_, supporters)) => (-points_of(supporters), not has_site_or_two_words(supporters)))
+    .map(((folder, supporters)) => (folder, points_of(supporters)))
 }
 
 // A clue points to a folder where two different links have it, and that has two thirds of all its

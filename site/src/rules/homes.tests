@@ -3,17 +3,17 @@ import ./helpers { library_of }
 const filed = """
   Food
     Bread
-      Sourdough starter | https://flour.com/1
-      Sourdough bagels | https://www.flour.com/2
-      Sourdough rye | https://eats.com/1
+      Wild sourdough starter | https://flour.com/1
+      Wild sourdough bagels | https://www.flour.com/2
+      Wild sourdough rye | https://eats.com/1
     Soup
       Leek soup | https://eats.com/2
       Pea soup | https://eats.com/3
     Pie crust | https://eats.com/4
   Travel
-    Lisbon trams - YouTube | https://youtube.com/watch?v=1
-    Lisbon hotels - YouTube | https://youtube.com/watch?v=2
-    Lisbon beaches - YouTube | https://youtube.com/watch?v=3
+    Sunny Lisbon trams - YouTube | https://youtube.com/watch?v=1
+    Sunny Lisbon hotels - YouTube | https://youtube.com/watch?v=2
+    Sunny Lisbon beaches - YouTube | https://youtube.com/watch?v=3
   """
 
 fn verdict_for(title: Str, address: Str = "https://new.com", outline: Str = filed) -> Text {
@@ -26,10 +26,10 @@ fn verdict_for(title: Str, address: Str = "https://new.com", outline: Str = file
   }
 }
 
-test "a word that three links have is enough, and so is a site that two have" {
-  expect verdict_for("SOURDOUGH pizza") == "Food › Bread: 3 4 5"
+test "two words are enough, and so is a site that two links have" {
+  expect verdict_for("Wild SOURDOUGH pizza") == "Food › Bread: 3 4 5"
   expect verdict_for("Pizza", address: "http://flour.com/9") == "Food › Bread: 3 4"
-  expect verdict_for("", address: "https://new.com/lisbon_by-night") == "Travel: 11 12 13"
+  expect verdict_for("", address: "https://new.com/sunny_lisbon-by-day") == "Travel: 11 12 13"
 }
 
 test "a word that two links have is too little, and so is all that one link has" {
@@ -51,22 +51,24 @@ test "a site that covers everything is no evidence" {
 }
 
 test "a folder needs twice the points of its rival" {
-  expect verdict_for("Sourdough in Lisbon") == "split"
+  expect verdict_for("Wild sourdough in sunny Lisbon") == "split"
   expect verdict_for("Lisbon", address: "https://flour.com/9") == "split"
   expect verdict_for("Sourdough in Lisbon", address: "https://flour.com/9") == "Food › Bread: 3 4 5"
 }
 
 test "a tie between subfolders goes to the folder that holds them" {
   nested = "All\n{filed.lines().map(line => " {line}\n").join("")}"
-  expect verdict_for("Sourdough in Lisbon", outline: nested) == "All: 4 5 6 12 13 14"
-  expect verdict_for("Sourdough in Lisbon", outline: nested.replace("All", "Bookmarks Bar"))
-    == "split"
+  expect verdict_for("Wild sourdough in sunny Lisbon", outline: nested) == "All: 4 5 6 12 13 14"
+  expect verdict_for(
+    "Wild sourdough in sunny Lisbon",
+    outline: nested.replace("All", "Bookmarks Bar"),
+  ) == "split"
 }
 
 test "a word that's common elsewhere stops being a clue" {
   once = "{filed}\nWork\n Lisbon office https://work.com/1"
-  expect verdict_for("Lisbon", outline: once) == "Travel: 11 12 13"
-  expect verdict_for("Lisbon", outline: "{once}\n Lisbon team https://work.com/2") == "weak"
+  expect verdict_for("Sunny Lisbon", outline: once) == "Travel: 11 12 13"
+  expect verdict_for("Sunny Lisbon", outline: "{once}\n Lisbon team https://work.com/2") == "weak"
 }
 
 test "copies of one link count once" {
@@ -76,7 +78,7 @@ test "copies of one link count once" {
 }
 
 test "strays are no evidence for each other" {
-  expect verdict_for("Lisbon", outline: filed.replace("Travel", "Unsorted")) == "weak"
+  expect verdict_for("Sunny Lisbon", outline: filed.replace("Travel", "Unsorted")) == "weak"
 }
 
 test "exactly two thirds of the uses is enough, and so is exactly twice a rival's points" {
@@ -99,6 +101,7 @@ test "nor do they when each link was saved in two subfolders" {
 test "what a general site puts in every title or address is no evidence" {
   (title, address) = each(
     ("", "https://www.youtube.com/watch?v=#"),
+    ("", "https://www.youtube.com/feed/history?v=#"),
     ("Story# - The New York Times", "https://www.nytimes.com/#"),
     ("Story#", "https://bit.ly/#"),
     ("", "file:///Users/ann/#.pdf"),
@@ -117,4 +120,47 @@ test "one word is too little, however many links have it" {
       White paint | https://c.com/3
     """
   expect verdict_for("White bean soup", address: "https://d.com/4", outline: house) == "weak"
+}
+
+test "a word and its plural are one word" {
+  trips = "Trips\n Hotel https://a.com\n Hotel https://b.com\n Hotels https://c.com\n Hotels https://d.com"
+  expect verdict_for("Hotel of hotels", outline: trips) == "weak"
+}
+
+test "the two words may come from different supporters" {
+  trips = """
+    Trips
+      Rome map | https://a.com/1
+      Rome walks | https://b.com/2
+      Lisbon hotel | https://c.com/3
+      Porto hotels | https://d.com/4
+    """
+  expect verdict_for("Rome hotel", address: "https://e.com/5", outline: trips) == "Trips: 2 3 4 5"
+}
+
+test "where the best subfolder has only one word, the folder that holds it is suggested" {
+  recipes = """
+    Recipes
+      Stew | https://a.com/1
+      Tart | https://a.com/2
+      Soups
+        Leek soup | https://b.com/3
+        Pea soup | https://c.com/4
+        Miso soup | https://d.com/5
+    """
+  expect verdict_for("Onion soup", address: "https://a.com/6", outline: recipes)
+    == "Recipes: 2 3 5 6 7"
+}
+
+test "a best folder with one word is too little evidence, even if it has a rival" {
+  expect verdict_for("Sourdough in Lisbon") == "weak"
+}
+
+test "a folder with one word is still a rival, whichever of the two comes first" {
+  (links, expected) = each((3, "split"), (4, "split"), (5, "weak"))
+  by_site = "A\n https://a.com/1\n https://a.com/2\n"
+  by_word = "B\n{List.filled_by(links, n => " Rye https://b.com/{n}\n").join("")}"
+  for outline in [by_site + by_word, by_word + by_site] {
+    expect verdict_for("Rye", address: "https://a.com/9", outline: outline) == expected
+  }
 }
