@@ -122,9 +122,19 @@ test "one word is too little, however many links have it" {
   expect verdict_for("White bean soup", address: "https://d.com/4", outline: house) == "weak"
 }
 
-test "a word and its plural are one word" {
-  trips = "Trips\n Hotel https://a.com\n Hotel https://b.com\n Hotels https://c.com\n Hotels https://d.com"
-  expect verdict_for("Hotel of hotels", outline: trips) == "weak"
+test "a word and its plural are one word, for each way that English spells one with an s" {
+  pairs = """
+    hotel/hotels glass/glasses berry/berries cookie/cookies key/keys potato/potatoes photo/photos
+    dish/dishes beach/beaches box/boxes house/houses shoe/shoes glove/gloves cafe/cafes prize/prizes
+    lens/lenses bus/buses quiche/quiches hero/heroes waltz/waltzes quiz/quizzes buzz/buzzes
+    shelf/shelves knife/knives annexe/annexes tiptoe/tiptoes mousse/mousses
+    """
+  for pair in pairs.words() {
+    (one, some(many)) = pair.cut('/') else panic("each pair has a slash")
+    outline =
+      "A\n {one} https://a.com\n {one} https://b.com\n {many} https://c.com\n {many} https://d.com"
+    expect (pair, verdict_for(pair, outline: outline)) == (pair, "weak")
+  }
 }
 
 test "the two words may come from different supporters" {
