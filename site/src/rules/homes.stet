@@ -3,6 +3,7 @@ import ./address { Ignored, Parts, all_ignored, is_same_link, link_of }
 import ./catalog { Catalog, Filed }
 import ./clues { Clue, clues_of, points_for }
 import ./outline { Bookmark, top_id }
+import ./words { may_be_one_word }
 
 const min_supporters = 2
 const min_points = 3
@@ -72,7 +73,10 @@ pub fn points_of(supporters: [Supporter]) -> Int {
 // One word is weak evidence, however many links have it.
 fn has_site_or_two_words(supporters: [Supporter]) -> Bool {
   first = supporters.first()?.shared.first() else return false
-  first is :site(_) or supporters.any(it => it.shared.any(clue => clue != first))
+  :word(stem) = first else return true
+  not supporters.all(
+    it => it.shared.all(clue => clue is :word(other) and may_be_one_word(stem, other))
+  )
 }
 
 type Witness { filed: Filed, link: Parts, clues: List<Clue> }

@@ -19,6 +19,13 @@ const plural_endings: List<(Text, Text)> = [
   ("xes", "x"), ("s", ""),
 ]
 
+// How the stems of a word and its plural end where `singular` leaves them apart, as it does for
+// "lens" and "lenses", or "shelf" and "shelves".
+const unjoined_endings: List<(Text, Text)> = [
+  ("", "se"), ("o", "oe"), ("z", "ze"), ("z", "zze"), ("f", "ve"), ("ife", "ive"), ("che", "ch"),
+  ("xe", "x"), ("sse", "ss"),
+]
+
 // Cuts a text into words and the gaps between them, which together are the whole text.
 pub fn runs_of(text: Str) -> List<Text> {
   var runs = List<Text>(), was_in_word = false
@@ -59,6 +66,19 @@ pub fn singular(word: Str) -> Text {
 
   word
 }
+
+// This leans toward yes, as for "tea" and "tease", so it's no way to match one title with another.
+pub fn may_be_one_word(stem: Str, other: Str) -> Bool {
+  stem == other or may_be_plural_of(stem, other) or may_be_plural_of(other, stem)
+}
+
+fn may_be_plural_of(one: Str, many: Str) -> Bool {
+  unjoined_endings.any(
+    ((ending, plural)) => one.strip_suffix(ending) is some(start) and many == "{start}{plural}"
+  )
+}
+
+expect not may_be_one_word("plan", "plane") and not may_be_one_word("safe", "save")
 
 expect stems_of("Tomatoes, cookies, berries, pies, glasses & CRÊPES")
   == stems_of("tomato cookie berry pie glass crepe")
