@@ -108,3 +108,33 @@ test "no row is lost beside a browser's file, or beside what only looks like one
   )
   expect cleaned(tab_with(text)) == expected
 }
+
+test "addresses with unlisted schemes survive a merge, and are in both downloads as pasted" {
+  tab = tab_with("""
+    Music
+      Song | spotify:track:AbC
+      Radio | https://r.com/
+    Tunes
+      Song | spotify:track:abc
+      sms:+44123
+    """)
+  expect totals(tab) == "4 bookmarks, 2 folders, 0 strays"
+  tab.click(row(4))
+  tab.click("Merge into…")
+  tab.press("enter")
+  go_to(tab, "duplicates")
+  expect tab.is_visible("No link is saved twice.")
+  go_to(tab, "cleaned")
+  tab.click("Download the list")
+  tab.click("Download for a browser to import")
+  files = tab.downloads()
+  expect files[0].text().trim_end() == """
+    Music
+      Song | spotify:track:AbC
+      Radio | https://r.com/
+      Song | spotify:track:abc
+      sms:+44123
+    """
+  expect files[1].text().split_text(`HREF="`)[1..].map(rest => Text(rest.cut('"').0))
+    == ["spotify:track:AbC", "https://r.com/", "spotify:track:abc", "sms:+44123"]
+}
