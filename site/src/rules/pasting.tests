@@ -6,7 +6,7 @@ import ./browser_file
 import ./catalog { Catalog }
 import ./changes { changed }
 import ./duplicates { groups_of }
-import ./helpers { library_of }
+import ./helpers { library_of, listed }
 import ./indented
 
 // In a pattern, T stands for the title and A for the address. An address that's set off from its
@@ -214,5 +214,27 @@ test "a browser gets each address whole, with the site that it was pasted with" 
     expect downloaded(bare).ends_with(bare)
     full = sim.one_of(with_scheme) + end
     expect downloaded(full) == full
+  }
+}
+
+fn drawn_word_with_scheme() -> Text {
+  start = sim.one_of(["s", "Z", "spotify", "sms", "urn"]) + drawn(["a", "Q", "3", "+", "-", "."])
+  "{start}:{drawn(address_scraps + ["+44", "@a.de", "<x>", "](x)"])}"
+}
+
+test "a word with any scheme is an address, alone or in the last column, and outlasts a merge" (
+  sizes: List<u8>,
+) {
+  for _ in sizes {
+    layout = sim.one_of([Layout.alone, :barred, :tabbed, :table_row])
+    words = drawn(["soup", "Crème", "| x", "(old)", "re:Invent", "Note:"], gap: " ")
+    title = if layout == :alone { "" } else { "Leek{words}" }
+    start = drawn_word_with_scheme()
+    addresses = ["k", "K"].map(end => start + end)
+    rows = addresses.map(address => row_of(layout, title, address))
+    merged = changed(library_of("A\n {rows[0]}\nB\n {rows[1]}"), :merge([3], 1))
+    for download in [listed(merged), browser_file.as_list(browser_file.write(merged.top))] {
+      expect bookmarks_in(download) == addresses.map(address => (title, address))
+    }
   }
 }
