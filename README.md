@@ -70,7 +70,8 @@ covers the calls that return, and not one that panics.
   record. Each bookmark in the outline has a line from which the cleaned list is written.
 - Only tested: reading a row into a line, writing either download, and which folder a line goes in.
   pasting.tests builds rows from drawn titles and addresses in 16 layouts. It checks that both come
-  back, and that two addresses that differ by one character survive a merge and aren't grouped.
+  back, and that two addresses that differ by one character survive a merge and aren't grouped. It
+  also takes addresses with drawn schemes through a merge and both downloads.
 
 **Merging never loses a distinct address.**
 - Proved: after a merge, every address that was in the outline is still in it, byte for byte, under
@@ -118,18 +119,25 @@ page test tidies 5,000 bookmarks.
 
 ## Other things that you may notice
 
-- A line with no address is a folder. So is one such as `Amazon.com` or `reddit.com/r/bread` that has
-  lines under it. A scheme with no `//` is only known if it's about, data, javascript, magnet, mailto,
-  place or tel, so `spotify:track:1` is a folder too, outside a Markdown link or a browser's file.
+- A line with no address is a folder. So is one such as `Amazon.com`, `reddit.com/r/bread` or
+  `re:Invent` that has lines under it.
+- With no `//`, the schemes about, data, javascript, magnet, mailto, place and tel are known anywhere
+  on a line. Any other, as in `spotify:track:1`, has to be one word that fills the last column (after
+  ` | ` or a tab) or the whole line, with no other address there and no lines under it. That word is
+  an ASCII letter, any more letters, digits, `+`, `-` or `.`, a colon, and at least one more character.
+- So a pasted empty folder named `re:Invent` becomes a bookmark. `Song spotify:track:1` and
+  `spotify:track:1 | Song` are folders, and a merge joins two of those that differ only in case.
 - If a line has several addresses, one is the bookmark's and the rest stay in its title. A Markdown
   link that starts the line comes first. Then come a script or an address with `://`, one such as
   `mailto:…`, a bare site with a path, and a bare site. Within a kind, one that starts a column
   usually wins, and then a site that starts with `www.` or has a common ending such as .com.
 - A comma or a full stop that touches the end of an address is part of it.
-- A row of the cleaned list that would be misread is written as `["title", "address"]`.
+- A row of the cleaned list that would be misread is written as `["title", "address"]`. A folder
+  whose name alone would be read as a bookmark is written as `["re:Invent"]`, and stays a folder.
 - Rows and browsers' files can be pasted together, in any order.
 - Only titles, addresses and folders are kept from a browser's file, and not dates, icons or tags.
-- In the download for a browser, a bare site gets `http://` in front. The text has it as pasted.
+- In the download for a browser, a bare site gets `http://` in front, even one with a port such as
+  `nas.local:5000`. The text has it as pasted.
 - Folders can be 20 deep, and only one that has no bookmarks can be deleted.
 - The list, its record, your choices and the switches outlast a reload, and show in other tabs. The
   50 steps of undo don't, and a change to the list in another tab clears them.

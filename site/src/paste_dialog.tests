@@ -138,3 +138,19 @@ test "addresses with unlisted schemes survive a merge, and are in both downloads
   expect files[1].text().split_text(`HREF="`)[1..].map(rest => Text(rest.cut('"').0))
     == ["spotify:track:AbC", "https://r.com/", "spotify:track:abc", "sms:+44123"]
 }
+
+test "a folder whose name has a scheme's form comes back from the cleaned list, even when empty" {
+  tab = tab_with("re:Invent\n  Talks | https://a.com/t\nNote: read later")
+  expect totals(tab) == "1 bookmark, 2 folders, 0 strays"
+  tab.type("Search the outline", "talks")
+  tab.click(row(2))
+  tab.click("Move to…")
+  tab.type("Find a folder", "Top level")
+  tab.press("enter")
+  list = cleaned(tab)
+  expect list == "[\"re:Invent\"]\nNote: read later\nTalks | https://a.com/t"
+  tab.click("Paste a list")
+  tab.paste("Your list", list)
+  tab.click("Replace my list")
+  expect totals(tab) == "1 bookmark, 2 folders, 1 stray" and cleaned(tab) == list
+}

@@ -100,7 +100,21 @@ fn read_row(row: Str, has_children: Bool) -> (Text, Text?) {
     if read_words(body, form) is some((title, address)) { return (title, address) }
   }
 
+  if not has_children and read_any_scheme(body) is some((title, address)) {
+    return (title, address)
+  }
+
   (body, none)
+}
+
+// A name such as "re:Invent" has this form too, so it has to fill the last column or the whole row.
+fn read_any_scheme(body: Str) -> (Text, Text)? {
+  var columns = columns_of(body)
+  last = try columns.pop()
+  [word] = unicode.words(last) else return none
+  (scheme, some(rest)) = word.cut(':') else return none
+  is_scheme = word[0] is 'a'..='z' | 'A'..='Z' and scheme.bytes.all(byte => scheme_bytes.has(byte))
+  if is_scheme and not rest.is_empty() { (columns.join(" | "), word) } else { none }
 }
 
 // A title may mention an address too, so the last one on the row counts.
@@ -251,11 +265,15 @@ fn positions_of(part: Str, text: Str) -> List<Int> {
 // An address that has a column to itself keeps any spaces in it. Cutting two addresses short could
 // make them look like one.
 fn read_columns(body: Str, form: Form) -> (Text, Text)? {
-  barred = " {body.replace("\t", " | ")} "
-  var columns = barred.split_text(" | ").map(it => Text(it.trim())).filter(it => not it.is_empty())
+  var columns = columns_of(body)
   if columns.size < 2 { return none }
   address = columns.remove(try columns.find_last_where(it => starts_as(form, unwrapped(it))))
   (columns.join(" | "), unwrapped(address))
+}
+
+fn columns_of(body: Str) -> List<Text> {
+  barred = " {body.replace("\t", " | ")} "
+  barred.split_text(" | ").map(it => Text(it.trim())).filter(it => not it.is_empty())
 }
 
 // A site's name has no spaces, so "Amazon.com gift cards" is a title.

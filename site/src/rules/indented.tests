@@ -140,7 +140,7 @@ test "a line with no address is a folder" {
     "To do: later",
     "All about: soup",
     "The .com boom",
-    "re:Invent",
+    "Note: read later",
     "ASP.NET",
     "Python 3.12",
     "Soups, e.g. leek",
@@ -149,6 +149,31 @@ test "a line with no address is a folder" {
   )
   expect read(name) == [Line { indent: 0, title: name }]
 }
+
+test "an unlisted scheme only counts in one word that fills the last column or the row" {
+  name = each(
+    "Song spotify:track:1",
+    "spotify:track:1 | Song",
+    "Song | spotify:track 1",
+    "Song|spotify:1",
+    "Song | spotify:track\u{a0}1",
+    "Song | <spotify:1>",
+    "Note:",
+    ":x",
+    "10:30",
+    "+a:b",
+    "é:b",
+    "aé:b",
+    "a_b:c",
+    "|",
+  )
+  expect only_row(name) == (name, none)
+}
+
+expect only_row("re:Invent") == ("", "re:Invent")
+expect only_row("A\tB | a::") == ("A | B", "a::")
+expect only_row("a.de | spotify:track:1") == ("spotify:track:1", "a.de")
+expect read("Song | spotify:track:1\n  https://a.com")[0].address is none
 
 expect read("Amazon.com\n  https://amazon.com/kettle")[0].address is none
 expect read("node.js\n  https://a.com")[0].address is none
