@@ -48,7 +48,8 @@ Ctrl+Z undoes a step, Ctrl+Shift+Z redoes it, Escape cancels a drag, and `/` sea
 - **Is one word enough?** No. The supporters have to be credited with the site, or with two different
   words between them. A folder with one word still counts as a rival. If it has more points than the
   rest, the folder that holds it is suggested, or at the top there's "Too little evidence". A word
-  and its plural are one word, but a plural with no s, such as "mice", isn't known.
+  and its plural are one word, and so is a pair that's spelled like them, such as "tea" and "tease".
+  An irregular plural, such as "mice" or "indices", counts as another word.
 - **Where does an address with a space end?** It's kept whole if ` | ` or a tab sets it off from its
   title, or it's in `<>`, double quotes or a Markdown link. Otherwise a script or a file runs to the
   end of the row, and any other address ends at the space, with the rest in its title.

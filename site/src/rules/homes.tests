@@ -122,7 +122,7 @@ test "one word is too little, however many links have it" {
   expect verdict_for("White bean soup", address: "https://d.com/4", outline: house) == "weak"
 }
 
-test "a word and its plural are one word, for each way that English spells one with an s" {
+test "a word and its plural are one word, for each regular ending" {
   pairs = """
     hotel/hotels glass/glasses berry/berries cookie/cookies key/keys potato/potatoes photo/photos
     dish/dishes beach/beaches box/boxes house/houses shoe/shoes glove/gloves cafe/cafes prize/prizes
