@@ -38,13 +38,13 @@ fn years_of_links() -> Text {
     subject = folder % 20
     list.add("Subject{subject} ({folder / 20 + 1})\n")
     for n in folder * 50..folder * 50 + 50 {
-      list.add("  Notes on subject{subject}, chapter w{n} | https://site{subject}.com/{n}\n")
+      list.add("  Notes on subject{subject}, topic{subject} w{n} | https://site{subject}.com/{n}\n")
     }
   }
 
   for n in 0..1000 {
     list.add("Shared w{n} | https://site{n / 50}.com/{n}?utm_source=mail\n")
-    list.add("Further notes on subject{n % 20} | https://elsewhere.com/{n}\n")
+    list.add("Further notes on subject{n % 20}, topic{n % 20} | https://elsewhere.com/{n}\n")
   }
 
   list
