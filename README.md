@@ -23,14 +23,38 @@ file that a browser exports.
 1. **Folders.** Drag one onto another to merge them at every level, or take a merge that's offered.
    A selected row can also be merged, moved, renamed or deleted without dragging.
 2. **Duplicates.** See how the copies of a link differ, and pick the one that stays.
-3. **Strays.** Take or turn down each suggested folder, beside the bookmarks that support it.
+3. **Strays.** Take or turn down each suggested folder, beside the bookmarks that support it. For the
+   rest, make a folder that's proposed, tick several and file them together, or leave them in place.
 4. **Removals.** See what went, from where and why, and put a bookmark back.
 5. **Cleaned list.** Download it as text or for a browser to import, along with the record.
 
 Ctrl+Z undoes a step, Ctrl+Shift+Z redoes it, Escape cancels a drag, and `/` searches.
 
+## Finishing the strays
+
+A *leftover* is a stray with no suggestion on offer, for any reason.
+
+- **Proposals.** A new folder is proposed for leftovers that share a site, or the same two different
+  words, in at least three different links. Sites are grouped first. Of the rest, the pair of words
+  with the most links takes its group, and so on. A tie goes to the pair whose first bookmark is
+  earliest, and then to the first pair among that bookmark's words. "No thanks" keeps the members out
+  of later proposals, and "File all" takes none.
+- **Ticks.** Every leftover has a tick box, even if it's in a proposal. A row that's filtered out loses
+  its tick. Ticks aren't saved, and nor is a name that you've typed for a proposal.
+- **Filing** is one step of undo. The bookmarks go at the folder's end in outline order, exact copies
+  and all. A new folder goes at the end of the one that holds the first of them, unless a folder there
+  has its name, ignoring case. A blank name, a catch-all name or too deep a folder is refused.
+- **"Leave it here"** stops a bookmark from counting as a stray, without making it evidence. Under
+  Duplicates it always stays, and its copies are marked as if it weren't left. The mark follows the
+  bookmark, but counts only where it would be a stray. A merge or the outline can still move or remove it.
+- **"Ask me again"** takes back one bookmark's "Leave it here", "No thanks" and every "Not there".
+
 ## Questions that the brief leaves open
 
+- **What's outline order?** That of the cleaned list. The left pane differs in one way: it gathers the
+  bookmarks that are in no folder at its end.
+- **Can ticked rows be filed in a catch-all folder?** No, since they'd still be strays. A row's own
+  "Choose a folder" can move it anywhere.
 - **Which parts are ignorable?** Always, the tracking tags that the Duplicates tab lists. Three
   switches, all off at first, add http or https, a leading `www.`, and a slash that ends the path.
   Letter case, the order of parameters and anything after `#` always count, and so does all that
@@ -142,8 +166,8 @@ page test tidies 5,000 bookmarks.
 - Folders can be 20 deep, and only one that has no bookmarks can be deleted.
 - The list, its record, your choices and the switches outlast a reload, and show in other tabs. The
   50 steps of undo don't, and a change to the list in another tab clears them.
-- The choices are "Keep them all", the copy that you pick, and "Not there". Making one isn't a step
-  of undo, and undoing an edit or an addition doesn't take one back.
+- The choices are "Keep them all", the copy that you pick, "Not there", "No thanks" and "Leave it
+  here". Making one isn't a step of undo, and undoing an edit or an addition doesn't take one back.
 - Strays is slow if hundreds of them each have a thousand supporters, since every step finds them all.
 - Replacing or clearing the list starts a new record and forgets the choices. Undo brings both back.
 
