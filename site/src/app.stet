@@ -97,7 +97,7 @@ view TopBar() {
     <span class="ribbon"><Icon name={icons.sparkles}/></span>
     <hgroup>
       <h1>"Bookmark Folder Tidier"</h1>
-      <p id="totals">{desk.index.totals()}</p>
+      <p id="totals">{desk.index.totals(desk.chosen.left)}</p>
     </hgroup>
     <button
       class="ghost icon"

@@ -47,6 +47,8 @@ pub live chosen = @saved.value.choices
 pub live is_example = @saved.value.is_example
 pub live is_unreadable = @saved.is_unreadable
 pub live index = Catalog.of(@current.top)
+pub live strays = @index.strays(@chosen.left)
+pub live left_in_place = @index.bookmarks.values().filter(it => @chosen.is_left_in_place(it, @index))
 pub live can_undo = @history.can_undo()
 pub live can_redo = @history.can_redo()
 

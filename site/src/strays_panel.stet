@@ -2,6 +2,7 @@
 import ./bookmark_views { SiteMark }
 import ./desk
 import ./item_dialogs
+import ./left_in_place { AskAgainButton, LeaveButton, LeftInPlace }
 import ./panel_views { AllDone, PanelHeading }
 import ./rules/catalog { Catalog }
 import ./rules/changes { Move }
@@ -32,7 +33,9 @@ table why_not(verdict: Verdict) -> Str {
 }
 
 pub view StraysPanel() {
-  live cases = cases_in(desk.index)
+  // The verdicts don't depend on the choices, so that making one doesn't weigh them all again.
+  live weighed = cases_in(desk.index)
+  live cases = @weighed.filter(case => not desk.chosen.left.has(case.stray))
   live offers = @cases.filter_map(case => offer_for(case))
   live others = @cases.filter(case => offer_for(case) is none)
 
@@ -60,6 +63,7 @@ pub view StraysPanel() {
     }
     if not @others.is_empty() { <Unplaced cases={@others}/> }
   </div>
+  <LeftInPlace/>
 }
 
 view Method() {
@@ -99,6 +103,8 @@ view Unplaced(cases: List<Case>) {
           >
             "Choose a folder"
           </button>
+          <LeaveButton stray={case.stray} class="small ghost"/>
+          <AskAgainButton stray={case.stray} class="small ghost"/>
         </li>
       }
     </ul>

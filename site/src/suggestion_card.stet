@@ -7,6 +7,7 @@ import ./rules/homes { Suggestion }
 import ./rules/outline { Bookmark }
 import ./rules/words { runs_of, stem_of }
 import ./selection
+import ./left_in_place { AskAgainButton, LeaveButton }
 
 const shown_at_first = 4
 
@@ -29,6 +30,8 @@ pub view SuggestionCard(suggestion: Suggestion, on.accept, on.decline) {
         <button class="ghost" aria-label="Not there: {stray.label()}" on.click={on.decline()}>
           "Not there"
         </button>
+        <LeaveButton stray={stray} class="ghost"/>
+        <AskAgainButton stray={stray} class="ghost"/>
       </div>
     </div>
     <Support suggestion={suggestion} clues={clues}/>

@@ -22,7 +22,7 @@ fn count_for(tab: Stage) -> Int {
   match tab {
     :folders => folders_panel.job_count
     :duplicates => duplicates_panel.groups.size
-    :strays => desk.index.strays().size
+    :strays => desk.strays.size
     :removals => desk.current.removals.size
     :cleaned => 0
   }

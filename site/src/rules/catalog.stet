@@ -92,14 +92,20 @@ pub fn Catalog.folders(self) -> List<Place> { @places.values().filter(place => p
 
 pub fn Catalog.path(self, folder: Int) -> Text { @places[folder].path }
 
+// This goes by the folder alone, so it's also true of a bookmark that's left in place.
 pub fn Catalog.is_stray(self, filed: Filed) -> Bool { @places[filed.folder].is_catch_all }
 
-pub fn Catalog.strays(self) -> List<Filed> { @bookmarks.values().filter(filed => @is_stray(filed)) }
+// `left` has the bookmarks for which "Leave it here" was chosen, wherever they are now.
+pub fn Catalog.strays(self, left: Set<Bookmark> = Set()) -> List<Filed> {
+  claim every filed in result { not left.has(filed.bookmark) }
 
-pub fn Catalog.totals(self) -> Text {
+  @bookmarks.values().filter(filed => @is_stray(filed) and not left.has(filed.bookmark))
+}
+
+pub fn Catalog.totals(self, left: Set<Bookmark> = Set()) -> Text {
   bookmarks = @bookmarks.size.with_noun("bookmark", "bookmarks")
   folders = @folders().size.with_noun("folder", "folders")
-  "{bookmarks}, {folders}, {@strays().size.with_noun("stray", "strays")}"
+  "{bookmarks}, {folders}, {@strays(left).size.with_noun("stray", "strays")}"
 }
 
 // Whether `folder` is `outer` itself, or is somewhere inside it.

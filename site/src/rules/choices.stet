@@ -1,6 +1,6 @@
 // What the person has decided about a list, short of editing it.
 import json { Json }
-import ./catalog { Catalog }
+import ./catalog { Catalog, Filed }
 import ./duplicates { Group }
 import ./homes { Suggestion }
 import ./outline { Bookmark }
@@ -10,6 +10,8 @@ pub data Choices {
   kept: Set<Bookmark> = Set(),
   // Each of these is a stray, and a folder that was turned down for it.
   declined: Set<(Bookmark, Int)> = Set(),
+  // The bookmarks for which "Leave it here" was chosen, wherever they are now.
+  left: Set<Bookmark> = Set(),
 }
 
 pub Choices is Json
@@ -37,4 +39,21 @@ pub fn Choices.decline(edit self, offer: Suggestion) { @declined.add((offer.stra
 
 pub fn Choices.has_declined(self, offer: Suggestion) -> Bool {
   @declined.has((offer.stray, offer.folder))
+}
+
+pub fn Choices.leave(edit self, strays: [Bookmark]) { @left.extend(strays) }
+
+// The mark counts only where the bookmark would otherwise be a stray.
+pub fn Choices.is_left_in_place(self, filed: Filed, catalog: Catalog) -> Bool {
+  catalog.is_stray(filed) and @left.has(filed.bookmark)
+}
+
+// Whether `ask_again` has anything to take back.
+pub fn Choices.has_answered(self, stray: Bookmark) -> Bool {
+  @left.has(stray) or @declined.any(it => it.0 == stray)
+}
+
+pub fn Choices.ask_again(edit self, stray: Bookmark) {
+  @left.swap_remove(stray)
+  @declined.retain(it => it.0 != stray)
 }
