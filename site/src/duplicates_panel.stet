@@ -7,12 +7,11 @@ import ./rules/duplicates { Group, groups_of }
 import ./rules/outline { Bookmark }
 
 pub live groups = groups_of(desk.index.bookmarks.values(), ignored_parts.ignored)
-live keepers = @groups.filter_map(group => keeper_of(group))
+live unsettled = @groups.filter(group => staying_in(group).size < group.copies.size)
+live keepers = @unsettled.flat_map(group => staying_in(group))
+live spare_count = @unsettled.sum(group => group.copies.size) - @keepers.size
 
-live spare_count =
-  @groups.filter(group => keeper_of(group) is not none).sum(group => group.copies.size - 1)
-
-fn keeper_of(group: Group) -> Int? { desk.chosen.keeper_of(group, desk.index) }
+fn staying_in(group: Group) -> List<Int> { desk.chosen.staying(group, desk.index) }
 
 fn choose(group: Group, chosen: [Bookmark]) { desk.choose(it => it.keep(group, chosen)) }
 
@@ -39,14 +38,15 @@ pub view DuplicatesPanel() {
 }
 
 view Copies(group: Group) {
-  keeper = keeper_of(group)
+  keeper = desk.chosen.keeper_of(group, desk.index)
+  staying = staying_in(group)
   name = group.copies[0].bookmark.label()
 
   <article class="card stack">
     <fieldset aria-label="Copies of {name}">
       for filed in group.copies key filed.bookmark.id {
         bookmark = filed.bookmark
-        stays = keeper is none or keeper == bookmark.id
+        stays = staying.has(bookmark.id)
         <label class="choice">
           <input
             type="radio"
@@ -85,8 +85,8 @@ view Copies(group: Group) {
       </label>
       <button
         aria-label="Remove the rest: {name}"
-        disabled={keeper is none}
-        on.click={if keeper is some(id) { keep_only([id]) }}
+        disabled={staying.size == group.copies.size}
+        on.click={keep_only(staying)}
       >
         "Remove the rest"
       </button>

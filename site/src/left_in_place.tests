@@ -67,3 +67,59 @@ test "asking again takes back all that was said of one bookmark, and nothing els
   expect tab.texts(css(".unplaced strong")) == ["Flan"] and tab.is_visible("Ask me again: Flan")
   expect listed(tab) == ["Good Food", "Bookmarks bar"]
 }
+
+const three_copies = """
+  Bookmarks bar
+    Mail | https://m.com/
+  Work
+    Mail | https://m.com/
+  Unsorted
+    Mail | https://m.com/
+  """
+
+// Leaves the first of the strays that are titled Mail.
+fn leaving_mail(list: Str) -> BrowserTab {
+  tab = tab_with(list)
+  go_to(tab, "strays")
+  tab.click(css("[data-stray='2'] button", text: "Leave it here"))
+  tab
+}
+
+fn fates(tab: BrowserTab) -> List<Text> {
+  go_to(tab, "duplicates")
+  tab.texts(css(".fate"))
+}
+
+fn record(tab: BrowserTab) -> List<Text> {
+  go_to(tab, "removals")
+  tab.texts(css(".fact.note"))
+}
+
+test "under Duplicates it always stays, and its copies are marked as if it weren't left" {
+  tab = leaving_mail(three_copies)
+  expect fates(tab) == ["Stays", "Stays", "Goes"]
+  tab.click("Remove 1 spare copy")
+  expect fates(tab) == ["Stays", "Stays"] and tab.is_disabled("Remove the rest: Mail")
+  expect not tab.is_visible("Remove 1 spare copy")
+  expect record(tab) == ["Unsorted", "Exact copy of one kept in Work"]
+  tab.click("Undo")
+  go_to(tab, "duplicates")
+  tab.click(css(".whereabouts", text: "Unsorted"))
+  expect fates(tab) == ["Stays", "Goes", "Stays"]
+  tab.click("Remove the rest: Mail")
+  expect record(tab) == ["Work", "Exact copy of one kept in Unsorted"]
+}
+
+test "if it would have stayed anyway, its copy still goes" {
+  tab = leaving_mail("Bookmarks bar\n Mail | https://m.com/\nMail | https://m.com/")
+  expect fates(tab) == ["Stays", "Goes"] and tab.is_visible("Remove 1 spare copy")
+}
+
+test "once it's in a folder of one's own, it's a copy like any other" {
+  tab = leaving_mail(three_copies)
+  tab.click(row(2))
+  tab.click("Move to…")
+  tab.type("Find a folder", "Work")
+  tab.press("enter")
+  expect fates(tab) == ["Stays", "Goes", "Goes"]
+}

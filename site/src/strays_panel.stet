@@ -90,7 +90,7 @@ view Unplaced(cases: List<Case>) {
     <h3>"No suggestion for {cases.size.with_noun("stray", "strays")}"</h3>
     <ul>
       for case in cases key case.stray.id row_height 56 {
-        <li class="unplaced">
+        <li class="unplaced" data-stray={case.stray.id}>
           <SiteMark address={case.stray.address}/>
           <div>
             <strong>{case.stray.label()}</strong>

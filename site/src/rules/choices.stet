@@ -35,6 +35,17 @@ pub fn Choices.keeper_of(self, group: Group, catalog: Catalog) -> Int? {
   }
 }
 
+// The ids of the copies that stay. The keeper comes first, so that it's the one that the record names.
+pub fn Choices.staying(self, group: Group, catalog: Catalog) -> List<Int> {
+  claim every it in group.copies {
+    if @kept.has(it.bookmark) or @is_left_in_place(it, catalog) { result.has(it.bookmark.id) }
+  }
+
+  keeper = @keeper_of(group, catalog) else return group.copies.map(it => it.bookmark.id)
+  others = group.copies.filter(it => it.bookmark.id != keeper and @is_left_in_place(it, catalog))
+  [keeper] + others.map(it => it.bookmark.id)
+}
+
 pub fn Choices.decline(edit self, offer: Suggestion) { @declined.add((offer.stray, offer.folder)) }
 
 pub fn Choices.has_declined(self, offer: Suggestion) -> Bool {
