@@ -5,10 +5,10 @@ import storage
 import extra/undo
 import widgets/toasts
 import ./rules/catalog { Catalog }
-import ./rules/changes { Change, changed }
+import ./rules/changes { Change, changed, tidied }
 import ./rules/choices { Choices }
 import ./rules/indented
-import ./rules/library { Library }
+import ./rules/library { Library, Refusal }
 import ./rules/lines { Line }
 import ./wording
 
@@ -48,7 +48,10 @@ pub live is_example = @saved.value.is_example
 pub live is_unreadable = @saved.is_unreadable
 pub live index = Catalog.of(@current.top)
 pub live strays = @index.strays(@chosen.left)
-pub live left_in_place = @index.bookmarks.values().filter(it => @chosen.is_left_in_place(it, @index))
+
+pub live left_in_place =
+  @index.bookmarks.values().filter(it => @chosen.is_left_in_place(it, @index))
+
 pub live can_undo = @history.can_undo()
 pub live can_redo = @history.can_redo()
 
@@ -62,10 +65,17 @@ fn encoded(work: Work) -> Text {
 }
 
 pub fn apply(change: Change) {
-  library = changed(@current, change) catch refusal {
-    return toasts.show(wording.excuse(refusal), kind: :warning)
-  }
+  adopt(change, changed(@current, change)) catch refusal { warn(refusal) }
+}
 
+// The buttons under Strays and Duplicates call this in place of `apply`.
+pub fn tidy(change: Change) {
+  adopt(change, tidied(@current, change, @chosen)) catch refusal { warn(refusal) }
+}
+
+fn warn(refusal: Refusal) { toasts.show(wording.excuse(refusal), kind: :warning) }
+
+fn adopt(change: Change, library: Library) {
   news = wording.news(change, @index, library.removals_since(@current))
   commit(Work { ..@saved.value, library }, news)
 }

@@ -15,7 +15,7 @@ fn staying_in(group: Group) -> List<Int> { desk.chosen.staying(group, desk.index
 
 fn choose(group: Group, chosen: [Bookmark]) { desk.choose(it => it.keep(group, chosen)) }
 
-fn keep_only(ids: [Int]) { desk.apply(:keep_only(ids, ignored_parts.ignored)) }
+fn keep_only(ids: [Int]) { desk.tidy(:keep_only(ids, ignored_parts.ignored)) }
 
 pub view DuplicatesPanel() {
   <PanelHeading

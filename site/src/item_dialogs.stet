@@ -9,7 +9,7 @@ import ./rules/changes { Change, Move }
 import ./rules/outline { top_id }
 import ./wording { quoted }
 
-pub type Question = move | merge | rename | add_folder
+pub type Question = move | file_stray | merge | rename | add_folder
 
 const most_offered = 100
 
@@ -20,8 +20,9 @@ pub fn ask(question: Question, id: Int) { @asked = (question, id) }
 fn close() { @asked = none }
 
 fn answer(change: Change) {
+  is_from_strays = @asked is some((:file_stray, _))
   close()
-  desk.apply(change)
+  if is_from_strays { desk.tidy(change) } else { desk.apply(change) }
 }
 
 // If another tab loads a new list, the id that was asked about may mean something else.
@@ -41,7 +42,7 @@ pub view ItemDialogs() {
   name = quoted(desk.index, id)
 
   match question {
-    :move => <FolderDialog
+    :move | :file_stray => <FolderDialog
       title="Move {name} to…"
       places={destinations(question, id)}
       on.pick={answer(:move([Move { id, folder: value }]))}

@@ -1,4 +1,4 @@
-import test_tabs { BrowserTab, css }
+import test_tabs { BrowserTab, css, open_tab }
 import ./helpers { cleaned, go_to, row, tab_with, totals }
 
 with test_tabs
@@ -122,4 +122,15 @@ test "once it's in a folder of one's own, it's a copy like any other" {
   tab.type("Find a folder", "Work")
   tab.press("enter")
   expect fates(tab) == ["Stays", "Goes", "Goes"]
+}
+
+test "a dialog that was opened under Strays can't move what another tab has since left" {
+  tab = tab_with("Work\nMail | https://m.com/")
+  other = open_tab("/")
+  for it in [tab, other] { go_to(it, "strays") }
+  tab.click("Choose a folder for Mail")
+  other.click("Leave it here: Mail")
+  tab.press("enter")
+  expect tab.is_visible("That bookmark has been left in place.")
+  expect listed(tab) == ["Mail", "Not in a folder"]
 }

@@ -23,7 +23,7 @@ fn offer_for(case: Case) -> Suggestion? {
 }
 
 fn file(suggestions: [Suggestion]) {
-  desk.apply(:move(suggestions.map(it => Move { id: it.stray.id, folder: it.folder })))
+  desk.tidy(:move(suggestions.map(it => Move { id: it.stray.id, folder: it.folder })))
 }
 
 table why_not(verdict: Verdict) -> Str {
@@ -99,7 +99,7 @@ view Unplaced(cases: List<Case>) {
           <button
             class="small"
             aria-label="Choose a folder for {case.stray.label()}"
-            on.click={item_dialogs.ask(:move, case.stray.id)}
+            on.click={item_dialogs.ask(:file_stray, case.stray.id)}
           >
             "Choose a folder"
           </button>

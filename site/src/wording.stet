@@ -10,6 +10,7 @@ pub table excuse(refusal: Refusal) -> Str {
   :inside_itself => "A folder can't go inside itself."
   :too_deep      => "That would nest folders too deeply."
   :not_empty     => "Only a folder with no bookmarks can be deleted."
+  :left_in_place => "That bookmark has been left in place."
 }
 
 // `before` is the outline as it was, and `removals` is what the change added to the record.

@@ -1,6 +1,8 @@
 // Everything that a person can do to a library, short of loading another list.
 import ./address { Ignored }
-import ./library { Library, accounts_for_all, keeps_every_address, keeps_every_link }
+import ./catalog { Catalog }
+import ./choices { Choices, is_left }
+import ./library { Library, Refusal, accounts_for_all, keeps_every_address, keeps_every_link }
 
 pub type Change =
   | merge(sources: List<Int>, target: Int)
@@ -39,6 +41,27 @@ pub fn changed(before: Library, change: Change) -> Library {
       for id in ids { after.delete(id) }
     }
     :put_back(id) => after.put_back(id)
+  }
+
+  after
+}
+
+// A change that's asked for under Strays or Duplicates, where what's left in place has to stay.
+pub fn tidied(before: Library, change: Change, chosen: Choices) -> Library {
+  claim if succeeds {
+    was = Catalog.of(before.top)
+    every id, filed in was.bookmarks {
+      if is_left(chosen, filed, was) { Catalog.of(result.top).bookmarks.get(id) == filed }
+    }
+  }
+
+  after = changed(before, change)
+  if chosen.left.is_empty() { return after }
+  (was, now) = (Catalog.of(before.top), Catalog.of(after.top))
+  for id, filed in was.bookmarks {
+    if chosen.is_left_in_place(filed, was) and now.bookmarks.get(id) != filed {
+      fail Refusal.left_in_place
+    }
   }
 
   after

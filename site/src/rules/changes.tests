@@ -3,7 +3,7 @@ import ./catalog { Catalog }
 import ./helpers { library_of, listed }
 import ./indented
 import ./library { Refusal }
-import ./outline { max_levels, top_id }
+import ./outline { Bookmark, max_levels, top_id }
 
 const small = "A\n  B\n    Rye | https://a.com\nC\nSoup | https://b.com"
 
@@ -57,6 +57,19 @@ test "the deepest outline can be saved, and nothing makes it deeper" {
     Change.move([Move { id: 22, folder: 20 }]),
   )
   expect changed(deepest, change) fails Refusal.too_deep
+}
+
+test "tidying is refused only if it would move or remove what's left in place" {
+  library = library_of("Soup | https://b.com\nFood\n Soup | https://b.com\nPie | https://c.com")
+  var chosen = Choices {}
+  chosen.leave([1, 3].map(id => Bookmark { id, title: "Soup", address: "https://b.com" }))
+  for change in [Change.move([Move { id: 1, folder: 2 }]), :keep_only([3], Ignored {})] {
+    expect tidied(library, change, chosen) fails Refusal.left_in_place
+  }
+
+  for change in [Change.move([Move { id: 4, folder: 2 }]), :keep_only([1], Ignored {})] {
+    expect tidied(library, change, chosen) == changed(library, change)
+  }
 }
 
 type Few = Int where 0 <= it < 3

@@ -35,10 +35,11 @@ pub fn Choices.keeper_of(self, group: Group, catalog: Catalog) -> Int? {
   }
 }
 
-// The ids of the copies that stay. The keeper comes first, so that it's the one that the record names.
+// The ids of the copies that stay. The keeper comes first, so that it's the one that the record
+// names.
 pub fn Choices.staying(self, group: Group, catalog: Catalog) -> List<Int> {
   claim every it in group.copies {
-    if @kept.has(it.bookmark) or @is_left_in_place(it, catalog) { result.has(it.bookmark.id) }
+    if @kept.has(it.bookmark) or is_left(self, it, catalog) { result.has(it.bookmark.id) }
   }
 
   keeper = @keeper_of(group, catalog) else return group.copies.map(it => it.bookmark.id)
@@ -56,7 +57,15 @@ pub fn Choices.leave(edit self, strays: [Bookmark]) { @left.extend(strays) }
 
 // The mark counts only where the bookmark would otherwise be a stray.
 pub fn Choices.is_left_in_place(self, filed: Filed, catalog: Catalog) -> Bool {
+  claim result == is_left(self, filed, catalog)
+
   catalog.is_stray(filed) and @left.has(filed.bookmark)
+}
+
+pub spec fn is_left(chosen: Choices, filed: Filed, catalog: Catalog) -> Bool {
+  chosen.left.has(filed.bookmark)
+    and catalog.places.get(filed.folder) is some(it)
+    and it.is_catch_all
 }
 
 // Whether `ask_again` has anything to take back.

@@ -9,7 +9,7 @@ import ./merging { Join, absorb_at }
 import ./outline { Bookmark, Folder, max_levels, times_in, top_id }
 import ./record { Removal, Removed, successor }
 
-pub type Refusal = gone | inside_itself | too_deep | not_empty
+pub type Refusal = gone | inside_itself | too_deep | not_empty | left_in_place
 
 pub type Library {
   pub readonly top: Folder = Folder {},
