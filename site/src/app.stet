@@ -17,6 +17,7 @@ import ./workbench { Workbench }
 claim never uses Library.merge except [changes.changed]
 claim never uses Library.keep_only except [changes.changed]
 claim never uses Library.move except [changes.changed]
+claim never uses Library.file except [changes.changed]
 claim never uses Library.rename except [changes.changed]
 claim never uses Library.add_folder except [changes.changed]
 claim never uses Library.delete except [changes.changed]

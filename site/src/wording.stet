@@ -6,11 +6,13 @@ import ./rules/outline { top_id }
 import ./rules/record { Removal }
 
 pub table excuse(refusal: Refusal) -> Str {
-  :gone          => "That's no longer in the outline."
-  :inside_itself => "A folder can't go inside itself."
-  :too_deep      => "That would nest folders too deeply."
-  :not_empty     => "Only a folder with no bookmarks can be deleted."
-  :left_in_place => "That bookmark has been left in place."
+  :gone           => "That's no longer in the outline."
+  :inside_itself  => "A folder can't go inside itself."
+  :too_deep       => "That would nest folders too deeply."
+  :not_empty      => "Only a folder with no bookmarks can be deleted."
+  :left_in_place  => "That bookmark has been left in place."
+  :blank_name     => "A folder needs a name."
+  :catch_all_name => "That's a catch-all name, so these would still be strays."
 }
 
 // `before` is the outline as it was, and `removals` is what the change added to the record.
@@ -22,6 +24,14 @@ pub fn news(change: Change, before: Catalog, removals: [Removal]) -> Text {
     :keep_only(_, _) => "Removed {removals.size.with_noun("copy", "copies")}."
     :move([move]) => "Moved {quoted(before, move.id)} to {quoted(before, move.folder)}."
     :move(moves) => "Moved {moves.size.with_commas()} bookmarks."
+    :file(ids, destination) => {
+      folder = match destination {
+        :existing(id) => quoted(before, id)
+        :named(name) => "“{name.trim()}”"
+      }
+
+      "Filed {ids.size.with_noun("bookmark", "bookmarks")} in {folder}."
+    }
     :rename(id, name) => "Renamed {quoted(before, id)} to “{name}”."
     :add_folder(name, _) => "Added the folder “{name}”."
     :delete([id]) => "Deleted {quoted(before, id)}."

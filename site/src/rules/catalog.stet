@@ -9,6 +9,8 @@ const catch_all_names: List<Text> = [
   "imported", "unsorted", "unfiled", "misc", "new folder",
 ]
 
+pub fn is_catch_all_name(name: Str) -> Bool { catch_all_names.has(text_search.fold(name)) }
+
 // A folder. `trail` has the ids of the folders on the way down to it, and then its own, and `count`
 // is the number of bookmarks in it at any level.
 pub data Place {
@@ -84,7 +86,7 @@ fn place_inside(outer: Place, folder: Folder) -> Place {
     name: folder.name,
     path: if outer.id == top_id { folder.name } else { "{outer.path} › {folder.name}" },
     trail: outer.trail + [folder.id],
-    is_catch_all: outer.is_catch_all and catch_all_names.has(text_search.fold(folder.name)),
+    is_catch_all: outer.is_catch_all and is_catch_all_name(folder.name),
   }
 }
 

@@ -2,12 +2,14 @@
 import ./address { Ignored }
 import ./catalog { Catalog }
 import ./choices { Choices, is_left }
+import ./filing { Destination }
 import ./library { Library, Refusal, accounts_for_all, keeps_every_address, keeps_every_link }
 
 pub type Change =
   | merge(sources: List<Int>, target: Int)
   | keep_only(ids: List<Int>, ignored: Ignored)
   | move(moves: List<Move>)
+  | file(ids: List<Int>, destination: Destination)
   | rename(id: Int, name: Text)
   | add_folder(name: Text, parent: Int)
   | delete(ids: List<Int>)
@@ -35,6 +37,7 @@ pub fn changed(before: Library, change: Change) -> Library {
     :move(moves) => {
       for move in moves { after.move(move.id, move.folder) }
     }
+    :file(ids, destination) => _ = after.file(Set.of(ids), destination)
     :rename(id, name) => after.rename(id, name)
     :add_folder(name, parent) => after.add_folder(name, parent)
     :delete(ids) => {

@@ -28,6 +28,26 @@ expect after([:move([Move { id: 1, folder: 2 }])]) fails Refusal.inside_itself
 expect after([:delete([1])]) fails Refusal.not_empty
 expect after([:delete([3]), :put_back(3), :put_back(3)]) fails Refusal.gone
 
+test "filing keeps outline order and exact copies, in a folder that's made beside the first" {
+  library = library_of(
+    "Misc\n Rye | https://a.com\n Oat | https://o.com\nRye | https://a.com\nPie | https://p.com"
+  )
+  filed = changed(library, :file([5, 4, 2], :named(" Food ")))
+  expect filed.removals.is_empty() and listed(filed) == """
+    Misc
+      Oat | https://o.com
+      Food
+        Rye | https://a.com
+        Rye | https://a.com
+        Pie | https://p.com
+    """
+}
+
+expect after([:file([5], :named("c"))]) == after([:file([5], :existing(4))])
+expect after([:file([5], :named(" \u{a0}"))]) fails Refusal.blank_name
+expect after([:file([5], :named(" new FOLDER "))]) fails Refusal.catch_all_name
+expect after([:file([], :named("D"))]) fails Refusal.gone
+
 test "deleting an empty folder records the empty folders inside it too" {
   library = after([:delete([3, 1])])
   expect listed(library) == "C\nSoup | https://b.com"
@@ -53,6 +73,7 @@ test "the deepest outline can be saved, and nothing makes it deeper" {
   expect json.decode<Library>(json.encode_deep(deepest)) == deepest
   change = each(
     Change.add_folder("G", 20),
+    Change.file([21], :named("G")),
     Change.merge([22], 20),
     Change.move([Move { id: 22, folder: 20 }]),
   )

@@ -4,6 +4,7 @@ import json
 import sim
 import ./address { Ignored }
 import ./changes { Change, Move, changed }
+import ./filing { Destination }
 import ./helpers { library_of, listed }
 import ./library { Library }
 
@@ -106,6 +107,25 @@ fn Model.without(self, row: Row) -> Model? {
   after
 }
 
+fn Model.filed(self, ids: [Int], destination: Destination) -> Model? {
+  if ids.any(id => @row(id)?.address is none) { return none }
+  chosen = @below(0).filter(row => ids.has(row.id))
+  var after = self
+  folder = match destination {
+    :existing(id) => id
+    :named(" " | "Misc") => return none
+    :named(name) => {
+      twin = @inside(chosen[0].parent)
+        .first_where(row => row.address is none and row.title.lower_ascii() == name.lower_ascii())
+      if twin is none { after.add(chosen[0].parent, name, none) }
+      twin?.id else after.last_id
+    }
+  }
+
+  for row in chosen { after.put(row, folder) }
+  after
+}
+
 fn Model.heir(self, folder: Int) -> Int {
   gone = @record.first_where(it => it.row.id == folder) else return folder
   if gone.merged_into is some(target) { @heir(target) } else { 0 }
@@ -125,6 +145,7 @@ fn Model.changed(self, change: Change) -> Model? {
         after.put(try after.row(move.id), move.folder)
       }
     }
+    :file(ids, destination) => after = try @filed(ids, destination)
     :rename(id, name) =>
       after.rows = @rows.map(row => if row.id == id { Row { ..row, title: name } } else { row })
     :add_folder(name, parent) => after.add(parent, name, none)
@@ -158,7 +179,7 @@ fn Model.fill(edit self, folder: Int, levels: Int) {
   }
 }
 
-type Kind = merge | keep_only | move | rename | add_folder | delete | put_back
+type Kind = merge | keep_only | move | file | rename | add_folder | delete | put_back
 
 fn Model.drawn_change(self, kind: Kind) -> Change {
   folders = @rows.filter(row => row.address is none).map(row => row.id)
@@ -168,6 +189,15 @@ fn Model.drawn_change(self, kind: Kind) -> Change {
     :merge => :merge(ids.map(_ => sim.one_of(folders)), sim.one_of(folders))
     :keep_only => :keep_only([ids[0]], Ignored {})
     :move => :move(ids.map(id => Move { id, folder: sim.one_of(folders + [0]) }))
+    :file => {
+      links = @rows.filter(row => row.address is not none).map(row => row.id) + [ids[0]]
+      destination = sim.one_of([
+        Destination.existing(sim.one_of(folders)),
+        :named(drawn_name()),
+        :named(sim.one_of(["C", " ", "Misc"])),
+      ])
+      :file(List.filled_by(1 + Sim.below(4), _ => sim.one_of(links)), destination)
+    }
     :rename => :rename(sim.one_of(folders), drawn_name())
     :add_folder => :add_folder(drawn_name(), sim.one_of(folders + [0]))
     :delete => :delete(ids)

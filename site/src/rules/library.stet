@@ -1,15 +1,24 @@
 // An outline with its record of removals. Only the functions here can change either. One that's
 // refused may have done part of its work, so the page goes through `changes.changed`.
 import json { Json }
+import unicode
 import ./address { Ignored, is_same_link }
-import ./catalog { Catalog }
+import ./catalog { Catalog, is_catch_all_name }
 import ./duplicates { Spare, exact_spares, spares_for }
+import ./filing { Destination, gather }
 import ./lines { Line, nest, times_on_lines }
-import ./merging { Join, absorb_at }
+import ./merging { Join, absorb_at, namesake_in }
 import ./outline { Bookmark, Folder, max_levels, times_in, top_id }
 import ./record { Removal, Removed, successor }
 
-pub type Refusal = gone | inside_itself | too_deep | not_empty | left_in_place
+pub type Refusal =
+  | gone
+  | inside_itself
+  | too_deep
+  | not_empty
+  | left_in_place
+  | blank_name
+  | catch_all_name
 
 pub type Library {
   pub readonly top: Folder = Folder {},
@@ -164,6 +173,30 @@ pub fn Library.move(edit self, id: Int, folder: Int) {
   item = @top.take_at(@route_to(id))
   @top.put_in(@route_to(folder), item)
   if item is :folder(_) { @check_levels() }
+}
+
+// Moves these bookmarks to the end of one folder, in outline order. Returns that folder's id.
+pub fn Library.file(edit self, ids: Set<Int>, destination: Destination) -> Int {
+  chosen = Catalog.of(@top).bookmarks.values().filter(filed => ids.has(filed.bookmark.id))
+  if chosen.is_empty() or chosen.size != ids.size { fail Refusal.gone }
+  folder = match destination {
+    :existing(id) => id
+    :named(name) => @find_or_add_folder(unicode.trim(name), chosen[0].folder)
+  }
+
+  taken = gather(edit @top, ids)
+  route = @route_to_folder(folder)
+  for bookmark in taken { @top.put_in(route, :bookmark(bookmark)) }
+  folder
+}
+
+fn Library.find_or_add_folder(edit self, name: Str, parent: Int) -> Int {
+  if name.is_empty() { fail Refusal.blank_name }
+  if is_catch_all_name(name) { fail Refusal.catch_all_name }
+  holder = @top.folder_at(@route_to_folder(parent))
+  if namesake_in(holder, name) is some(position) { return holder.items[position].id() }
+  @add_folder(name, parent)
+  @next_id - 1
 }
 
 pub fn Library.rename(edit self, id: Int, name: Str) {

@@ -38,7 +38,7 @@ pub fn absorb_at(edit top: Folder, route: [Int], source: Folder, edit joins: Lis
   absorb_at(edit child, route[1..], source, edit joins)
 }
 
-fn namesake_in(folder: Folder, name: Str) -> Int? {
+pub fn namesake_in(folder: Folder, name: Str) -> Int? {
   wanted = unicode.name_key(name)
   folder.items.find_where(item => item is :folder(child) and unicode.name_key(child.name) == wanted)
 }

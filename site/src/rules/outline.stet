@@ -94,6 +94,12 @@ pub fn Folder.rename_at(edit self, route: [Int], name: Str) {
   child.rename_at(route[1..], name)
 }
 
+pub fn Folder.folder_at(self, route: [Int]) -> read Folder {
+  if route.is_empty() { return self }
+  :folder(child) = @items[route[0]] else panic("a route only goes through folders")
+  child.folder_at(route[1..])
+}
+
 pub fn Folder.is_folder_at(self, route: [Int]) -> Bool {
   route.is_empty() or (@items[route[0]] is :folder(child) and child.is_folder_at(route[1..]))
 }
