@@ -70,8 +70,10 @@ pub fn apply(change: Change) {
 
 // The buttons under Strays and Duplicates call this in place of `apply`.
 pub fn tidy(change: Change) {
-  adopt(change, tidied(@current, change, @chosen)) catch refusal { warn(refusal) }
+  tidy_or_fail(change) catch refusal { warn(refusal) }
 }
+
+pub fn tidy_or_fail(change: Change) { adopt(change, tidied(@current, change, @chosen)) }
 
 fn warn(refusal: Refusal) { toasts.show(wording.excuse(refusal), kind: :warning) }
 

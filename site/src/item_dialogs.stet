@@ -4,9 +4,10 @@ import text_search
 import widgets/combobox
 import widgets/dialog
 import ./desk
+import ./new_folder_form { NewFolderForm }
 import ./rules/catalog { Place }
 import ./rules/changes { Change, Move }
-import ./rules/outline { top_id }
+import ./rules/outline { Bookmark, top_id }
 import ./wording { quoted }
 
 pub type Question = move | file_stray | merge | rename | add_folder
@@ -46,11 +47,13 @@ pub view ItemDialogs() {
       title="Move {name} to…"
       places={destinations(question, id)}
       on.pick={answer(:move([Move { id, folder: value }]))}
+      on.close={close()}
     />
     :merge => <FolderDialog
       title="Merge {name} into…"
       places={destinations(question, id)}
       on.pick={answer(:merge([id], value))}
+      on.close={close()}
     />
     :rename => <NameDialog
       title="Rename {name}"
@@ -65,11 +68,11 @@ pub view ItemDialogs() {
   }
 }
 
-view FolderDialog(title: Str, places: List<Place>, on.pick: Int) {
+pub view FolderDialog(title: Str, places: List<Place>, on.pick: Int, on.close) {
   var typed = ""
   live matching = places.filter(place => text_search.contains(place.path, @typed.trim()))
 
-  <dialog.Dialog class="question" aria-label={title} on.close={close()}>
+  <dialog.Dialog class="question" aria-label={title} on.close={on.close()}>
     <h2>{title}</h2>
     <combobox.Combobox
       aria-label="Find a folder"
@@ -86,7 +89,7 @@ view FolderDialog(title: Str, places: List<Place>, on.pick: Int) {
     </combobox.Combobox>
     if places.is_empty() { <p class="muted">"There's no other folder yet."</p> }
     if @matching.size > most_offered { <p class="muted">"Type to find the other folders."</p> }
-    <footer class="row"><button class="ghost end" on.click={close()}>"Cancel"</button></footer>
+    <footer class="row"><button class="ghost end" on.click={on.close()}>"Cancel"</button></footer>
   </dialog.Dialog>
 }
 
@@ -102,5 +105,16 @@ view NameDialog(title: Str, start: Text, on.save: Text) {
         <button class="primary" disabled={@name.is_blank() or @name.trim() == start}>"Save"</button>
       </footer>
     </form>
+  </dialog.Dialog>
+}
+
+pub view NewFolderDialog(title: Str, strays: List<Bookmark>, on.close) {
+  var name = ""
+
+  <dialog.Dialog class="question" aria-label={title} on.close={on.close()}>
+    <h2>{title}</h2>
+    <NewFolderForm strays={strays} name={@name} on.rename={@name = value} on.filed={on.close()}>
+      <button type="button" class="ghost" on.click={on.close()}>"Cancel"</button>
+    </NewFolderForm>
   </dialog.Dialog>
 }

@@ -1,8 +1,7 @@
 // Offers a home for each stray that has one, and lists the rest.
-import ./bookmark_views { SiteMark }
 import ./desk
-import ./item_dialogs
-import ./left_in_place { AskAgainButton, LeaveButton, LeftInPlace }
+import ./left_in_place { LeftInPlace }
+import ./leftover_list { Leftover, LeftoverList }
 import ./panel_views { AllDone, PanelHeading }
 import ./rules/catalog { Catalog }
 import ./rules/changes { Move }
@@ -24,12 +23,6 @@ fn offer_for(case: Case) -> Suggestion? {
 
 fn file(suggestions: [Suggestion]) {
   desk.tidy(:move(suggestions.map(it => Move { id: it.stray.id, folder: it.folder })))
-}
-
-table why_not(verdict: Verdict) -> Str {
-  :home(_) => "You turned the suggestion down"
-  :split   => "The evidence points to more than one folder"
-  :weak    => "Too little evidence"
 }
 
 pub view StraysPanel() {
@@ -61,7 +54,9 @@ pub view StraysPanel() {
         />
       </div>
     }
-    if not @others.is_empty() { <Unplaced cases={@others}/> }
+    if not @others.is_empty() {
+      <LeftoverList leftovers={@others.map(it => Leftover.of(it.stray, it.verdict))}/>
+    }
   </div>
   <LeftInPlace/>
 }
@@ -83,30 +78,4 @@ view Method() {
       "One word is too little however many links have it, and a word and its plural are one word."
     </p>
   </details>
-}
-
-view Unplaced(cases: List<Case>) {
-  <article class="card stack">
-    <h3>"No suggestion for {cases.size.with_noun("stray", "strays")}"</h3>
-    <ul>
-      for case in cases key case.stray.id row_height 56 {
-        <li class="unplaced" data-stray={case.stray.id}>
-          <SiteMark address={case.stray.address}/>
-          <div>
-            <strong>{case.stray.label()}</strong>
-            <small class="muted">{why_not(case.verdict)}</small>
-          </div>
-          <button
-            class="small"
-            aria-label="Choose a folder for {case.stray.label()}"
-            on.click={item_dialogs.ask(:file_stray, case.stray.id)}
-          >
-            "Choose a folder"
-          </button>
-          <LeaveButton stray={case.stray} class="small ghost"/>
-          <AskAgainButton stray={case.stray} class="small ghost"/>
-        </li>
-      }
-    </ul>
-  </article>
 }
