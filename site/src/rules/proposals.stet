@@ -1,0 +1,133 @@
+// Proposes new folders for the leftovers that share a site, or two words.
+import ./address { Ignored, Parts, all_ignored, is_same_link, link_of }
+import ./clues { Clue, clues_of, spelling }
+import ./outline { Bookmark }
+import ./words { may_be_one_word }
+
+const min_links = 3
+
+// The words are stems in alphabetical order, so a theme stays the same as its members come and go.
+pub type Theme = site(Text) | words(Text, Text)
+
+pub fn Theme.clues(self) -> List<Clue> {
+  match self {
+    :site(site) => [:site(site)]
+    :words(one, other) => [:word(one), :word(other)]
+  }
+}
+
+pub type Proposal { pub readonly theme: Theme, pub readonly members: List<Bookmark> }
+  claim every member in @members { shares(member, @theme) }
+  claim has_three_links(@members)
+
+spec fn shares(member: Bookmark, theme: Theme) -> Bool {
+  clues = clues_of(member)
+  match theme {
+    :site(site) => clues.has(:site(site))
+    :words(one, other) => one != other and clues.has(:word(one)) and clues.has(:word(other))
+  }
+}
+
+spec fn has_three_links(members: [Bookmark]) -> Bool {
+  any a in members {
+    any b in members {
+      any c in members { are_apart(a, b) and are_apart(a, c) and are_apart(b, c) }
+    }
+  }
+}
+
+spec fn are_apart(a: Bookmark, b: Bookmark) -> Bool {
+  not is_same_link(a.address, b.address, Ignored { scheme: true, www: true, last_slash: true })
+}
+
+// The site, or the two words as the first member spells and orders them.
+pub fn Proposal.name(self) -> Text {
+  (first, shared) = (@members[0], @theme.clues())
+  clues_of(first).filter(clue => shared.has(clue)).map(clue => spelling(clue, first)).join(" ")
+}
+
+type Candidate { bookmark: Bookmark, link: Parts, clues: List<Clue> }
+  claim @link == link_of(@bookmark.address, all_ignored)
+  claim @clues == clues_of(@bookmark)
+
+// The positions of the candidates that have a theme. The cluster with the least `rank` goes first.
+type Cluster { theme: Theme, positions: List<Int>, rank: List<Int> }
+
+fn goes_before(a: Cluster, b: Cluster) -> Bool { a.rank < b.rank }
+
+// `leftovers` are in outline order, and so are each proposal's members, and the first members.
+pub fn proposals_for(leftovers: [Bookmark]) -> List<Proposal> {
+  claim every it: Bookmark { result.count(proposal => proposal.members.has(it)) <= 1 }
+  claim every proposal in result {
+    every it in proposal.members { leftovers.has(it) }
+  }
+
+  candidates = leftovers.map(it => Candidate {
+    bookmark: it,
+    link: link_of(it.address, all_ignored),
+    clues: clues_of(it),
+  })
+
+  var queue = Heap<Cluster>()
+  for theme, positions in by_theme(candidates) { enqueue(edit queue, theme, positions, candidates) }
+
+  var found = List<(Int, Proposal)>(), taken = Set<Int>()
+  while queue.pop(goes_before) is some(cluster) {
+    free = cluster.positions.filter(at => not taken.has(candidates[at].bookmark.id))
+    if free.size < cluster.positions.size {
+      // Losing members never moves a cluster forward, so it needn't be ranked again until now.
+      enqueue(edit queue, cluster.theme, free, candidates)
+      continue
+    }
+
+    members = free.map(at => candidates[at].bookmark)
+    taken.extend(members.map(it => it.id))
+    found.push((free[0], Proposal { theme: cluster.theme, members }))
+  }
+
+  found.sorted_by(it => it.0).map(it => it.1)
+}
+
+fn enqueue(edit queue: Heap<Cluster>, theme: Theme, positions: [Int], candidates: [Candidate]) {
+  if positions.size < min_links { return }
+  links = Set.of(positions.map(at => candidates[at].link)).size
+  if links < min_links { return }
+  first = positions[0]
+  places = theme.clues().filter_map(clue => candidates[first].clues.find(clue)).sorted()
+  rank = [if theme is :site(_) { 0 } else { 1 }, -links, first] + places
+  queue.push(Cluster { theme, positions, rank }, goes_before)
+}
+
+// A title has many pairs of words, so the words that too few candidates have are left out first.
+fn by_theme(candidates: [Candidate]) -> Map<Theme, List<Int>> {
+  var uses = Map<Clue, Int>(), found = Map<Theme, List<Int>>()
+  for candidate in candidates {
+    for clue in candidate.clues { uses.get_or_insert(clue, 0) += 1 }
+  }
+
+  for at, candidate in candidates {
+    for theme in themes_in(candidate.clues.filter(clue => uses[clue] >= min_links)) {
+      found.get_or_insert(theme, []).push(at)
+    }
+  }
+
+  found
+}
+
+fn themes_in(clues: [Clue]) -> List<Theme> {
+  var themes = List<Theme>()
+  for clue in clues {
+    match clue {
+      :site(site) => themes.push(:site(site))
+      :word(one) => {
+        for second in clues {
+          if second is :word(other) and one < other and not may_be_one_word(one, other) {
+            themes.push(:words(one, other))
+          }
+        }
+      }
+    }
+  }
+
+  themes
+}
