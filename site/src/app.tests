@@ -5,7 +5,7 @@ with test_tabs
 
 test "the page opens on an example, with its totals" {
   tab = open_tab("/")
-  expect tab.texts(css("#totals")) == ["48 bookmarks, 18 folders, 15 strays"]
+  expect tab.texts(css("#totals")) == ["51 bookmarks, 18 folders, 18 strays"]
 }
 
 test "every stage fits a phone, where a supporter leads to the outline" {

@@ -1,7 +1,7 @@
 // What becomes of "Keep them all", the copy that was picked to stay, and "Not there".
 import random
 import test_tabs { BrowserTab, css, open_tab }
-import ./helpers { go_to, tab_with, totals }
+import ./helpers { go_to, paste, tab_with, totals }
 
 with test_tabs
 
@@ -32,12 +32,6 @@ fn pick_home(tab: BrowserTab) {
 fn turn_down(tab: BrowserTab) {
   go_to(tab, "strays")
   tab.click("Not there: Paper")
-}
-
-fn paste(tab: BrowserTab, list: Str, button: Str) {
-  tab.click("Paste a list")
-  tab.paste("Your list", list)
-  tab.click(button)
 }
 
 test "the copies that were chosen still stay after a reload" {

@@ -44,6 +44,7 @@ var reached: Work? = none
 
 pub live current = @saved.value.library
 pub live chosen = @saved.value.choices
+pub live list_number = @saved.value.list_number
 pub live is_example = @saved.value.is_example
 pub live is_unreadable = @saved.is_unreadable
 pub live index = Catalog.of(@current.top)

@@ -3,7 +3,7 @@ import ./helpers { cleaned, go_to, tab_with, totals }
 
 with test_tabs
 
-const example_totals = "48 bookmarks, 18 folders, 15 strays"
+const example_totals = "51 bookmarks, 18 folders, 18 strays"
 
 test "a step can be undone and redone by the toast, the buttons or the keys" {
   tab = tab_with("https://a.com")

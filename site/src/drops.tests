@@ -86,7 +86,7 @@ test "a finger lifts a folder by resting on it" {
   wait(1s)
   tab.finger_move(row(1), 120.0, 10.0)
   tab.finger_up()
-  expect totals(tab) == "47 bookmarks, 15 folders, 15 strays"
+  expect totals(tab) == "50 bookmarks, 15 folders, 18 strays"
 }
 
 test "a bookmark can be dropped beside another, but a folder that lands on one isn't merged" {

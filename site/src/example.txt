@@ -64,3 +64,6 @@ What to pack | https://onebag.com/packing-list.html
 The Lisbon earthquake of 1755 | https://en.wikipedia.org/wiki/1755_Lisbon_earthquake
 Otters holding hands | https://www.youtube.com/watch?v=otters01
 Caring for a ball python | https://reptifiles.com/ball-python-care
+Open guitar chords | https://www.justinguitar.com/open-chords
+Jazz chords for guitar | https://www.jazzguitar.be/blog/chords
+A printable guitar chord chart | https://truefire.com/chord-chart

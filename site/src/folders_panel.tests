@@ -15,11 +15,11 @@ test "the preview shows what each folder brings to each level, and the merge mat
     "1 subfolder joined, 0 exact copies dropped.",
   ]
   tab.click("Merge these folders like Recipes")
-  expect totals(tab) == "46 bookmarks, 13 folders, 15 strays"
+  expect totals(tab) == "49 bookmarks, 13 folders, 18 strays"
   tab.click("Merge these folders like Travel")
   expect tab.texts(css(".empties")) == ["Imported"]
   tab.click("Delete empty folders")
-  expect totals(tab) == "46 bookmarks, 10 folders, 15 strays"
+  expect totals(tab) == "49 bookmarks, 10 folders, 18 strays"
   expect tab.is_visible("No folders look alike. You can still drag any two together.")
 }
 

@@ -9,6 +9,12 @@ pub fn tab_with(list: Str) -> BrowserTab {
   tab
 }
 
+pub fn paste(tab: BrowserTab, list: Str, button: Str) {
+  tab.click("Paste a list")
+  tab.paste("Your list", list)
+  tab.click(button)
+}
+
 // The cleaned list, as the person would copy it.
 pub fn cleaned(tab: BrowserTab) -> Text {
   go_to(tab, "cleaned")

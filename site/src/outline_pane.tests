@@ -8,7 +8,7 @@ test "each folder shows how many bookmarks it holds at any level" {
     "Recipes", "Travel", "Programming", "Garden", "Recipes (old)", "Imported", "My recipes",
     "Travel stuff", "Not in a folder",
   ]
-  expect tab.texts(css(".is-folder .count")) == ["6", "7", "5", "4", "5", "6", "4", "2", "15"]
+  expect tab.texts(css(".is-folder .count")) == ["6", "7", "5", "4", "5", "6", "4", "2", "18"]
 }
 
 test "a search shows matches inside closed folders, and afterward they're closed again" {

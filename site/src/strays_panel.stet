@@ -3,10 +3,12 @@ import ./desk
 import ./left_in_place { LeftInPlace }
 import ./leftover_list { Leftover, LeftoverList }
 import ./panel_views { AllDone, PanelHeading }
+import ./proposal_cards { ProposalCards }
 import ./rules/catalog { Catalog }
 import ./rules/changes { Move }
 import ./rules/homes { Evidence, Suggestion, Verdict }
 import ./rules/outline { Bookmark }
+import ./rules/proposals { proposals_for }
 import ./suggestion_card { SuggestionCard }
 
 data Case { stray: Bookmark, verdict: Verdict }
@@ -31,6 +33,8 @@ pub view StraysPanel() {
   live cases = @weighed.filter(case => not desk.chosen.left.has(case.stray))
   live offers = @cases.filter_map(case => offer_for(case))
   live others = @cases.filter(case => offer_for(case) is none)
+  live proposed =
+    proposals_for(@others.map(case => case.stray).filter(it => not desk.chosen.dismissed.has(it)))
 
   <PanelHeading
     title="Homes for strays"
@@ -42,7 +46,7 @@ pub view StraysPanel() {
       </button>
     }
   </PanelHeading>
-  <Method/>
+  <div><Method/><ProposalMethod/></div>
   if @cases.is_empty() { <AllDone text="Every bookmark has a home."/> }
   <div>
     for offer in @offers key offer.stray.id row_height 200 {
@@ -54,6 +58,7 @@ pub view StraysPanel() {
         />
       </div>
     }
+    <ProposalCards proposals={@proposed} key={desk.list_number}/>
     if not @others.is_empty() {
       <LeftoverList leftovers={@others.map(it => Leftover.of(it.stray, it.verdict))}/>
     }
@@ -76,6 +81,22 @@ view Method() {
     <p>
       "It also takes the site, or two different words, among its supporters' clues. "
       "One word is too little however many links have it, and a word and its plural are one word."
+    </p>
+  </details>
+}
+
+view ProposalMethod() {
+  <details>
+    <summary>"When is a new folder proposed?"</summary>
+    <p>
+      "When strays with no suggestion share a site, or the same two words, in at least three different links. "
+      "Sites are grouped first, and then the pair of words with the most links, so no stray is in two proposals. "
+      "Filler words and sites such as YouTube don't count."
+    </p>
+    <p>
+      "The folder is made where the first of them is. “File all” makes none. "
+      "“No thanks” keeps those strays out of later proposals, and “Leave it here” stops one from being a stray. "
+      "“Ask me again” takes back either, and “Not there” too."
     </p>
   </details>
 }

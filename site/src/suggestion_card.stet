@@ -69,7 +69,7 @@ view Support(suggestion: Suggestion, clues: List<Clue>) {
 }
 
 // A bookmark's title and site, with these clues highlighted.
-view Marked(bookmark: Bookmark, clues: List<Clue>) {
+pub view Marked(bookmark: Bookmark, clues: List<Clue>) {
   site = site_of(bookmark.address)
 
   <SiteMark address={bookmark.address}/>

@@ -12,6 +12,8 @@ pub data Choices {
   declined: Set<(Bookmark, Int)> = Set(),
   // The bookmarks for which "Leave it here" was chosen, wherever they are now.
   left: Set<Bookmark> = Set(),
+  // The members of the proposals that got "No thanks".
+  dismissed: Set<Bookmark> = Set(),
 }
 
 pub Choices is Json
@@ -53,6 +55,8 @@ pub fn Choices.has_declined(self, offer: Suggestion) -> Bool {
   @declined.has((offer.stray, offer.folder))
 }
 
+pub fn Choices.dismiss(edit self, members: [Bookmark]) { @dismissed.extend(members) }
+
 pub fn Choices.leave(edit self, strays: [Bookmark]) { @left.extend(strays) }
 
 // The mark counts only where the bookmark would otherwise be a stray.
@@ -70,10 +74,11 @@ pub spec fn is_left(chosen: Choices, filed: Filed, catalog: Catalog) -> Bool {
 
 // Whether `ask_again` has anything to take back.
 pub fn Choices.has_answered(self, stray: Bookmark) -> Bool {
-  @left.has(stray) or @declined.any(it => it.0 == stray)
+  @left.has(stray) or @dismissed.has(stray) or @declined.any(it => it.0 == stray)
 }
 
 pub fn Choices.ask_again(edit self, stray: Bookmark) {
   @left.swap_remove(stray)
+  @dismissed.swap_remove(stray)
   @declined.retain(it => it.0 != stray)
 }
