@@ -98,36 +98,38 @@ fn enqueue(edit queue: Heap<Cluster>, theme: Theme, positions: [Int], candidates
   queue.push(Cluster { theme, positions, rank }, goes_before)
 }
 
-// A title has many pairs of words, so the words that too few candidates have are left out first.
+// Most pairs of words occur just once, so they're counted a word at a time and dropped early.
 fn by_theme(candidates: [Candidate]) -> Map<Theme, List<Int>> {
-  var uses = Map<Clue, Int>(), found = Map<Theme, List<Int>>()
-  for candidate in candidates {
-    for clue in candidate.clues { uses.get_or_insert(clue, 0) += 1 }
+  var found = Map<Theme, List<Int>>(), by_word = Map<Text, List<Int>>()
+  for at, candidate in candidates {
+    for clue in candidate.clues {
+      match clue {
+        :site(site) => found.get_or_insert(:site(site), []).push(at)
+        :word(word) => by_word.get_or_insert(word, []).push(at)
+      }
+    }
   }
 
-  for at, candidate in candidates {
-    for theme in themes_in(candidate.clues.filter(clue => uses[clue] >= min_links)) {
-      found.get_or_insert(theme, []).push(at)
+  for word, positions in by_word {
+    if positions.size < min_links { continue }
+    for other, both in partners_of(word, positions, candidates) {
+      if both.size >= min_links and not may_be_one_word(word, other) {
+        found[:words(word, other)] = both
+      }
     }
   }
 
   found
 }
 
-fn themes_in(clues: [Clue]) -> List<Theme> {
-  var themes = List<Theme>()
-  for clue in clues {
-    match clue {
-      :site(site) => themes.push(:site(site))
-      :word(one) => {
-        for second in clues {
-          if second is :word(other) and one < other and not may_be_one_word(one, other) {
-            themes.push(:words(one, other))
-          }
-        }
-      }
+// Each later word that the candidates at these positions have, with those that have it.
+fn partners_of(word: Str, positions: [Int], candidates: [Candidate]) -> Map<Text, List<Int>> {
+  var partners = Map<Text, List<Int>>()
+  for at in positions {
+    for clue in candidates[at].clues {
+      if clue is :word(other) and word < other { partners.get_or_insert(other, []).push(at) }
     }
   }
 
-  themes
+  partners
 }
