@@ -92,6 +92,53 @@ test "a list that was saved without choices opens with its record, and with none
   expect tab.texts(css(".fact")) == ["Junk", "https://j.com/", "Top level", "Deleted by hand"]
 }
 
+test "a list that was saved before strays could be left opens with its choices" {
+  tab = open_tab("/")
+  mail = `{"id":2,"title":"Mail","address":"https://a.com/1"}`
+  paper = `{"id":4,"title":"Paper","address":"https://a.com/1"}`
+  saved = `{"library":{"top":{"id":0,"name":"","items":[{"folder":{"id":1,"name":"Tech","items":[`
+    + `{"bookmark":MAIL},{"bookmark":{"id":3,"title":"Ink","address":"https://a.com/2"}}]}},`
+    + `{"bookmark":PAPER}]},"removals":[],"next_id":5},"is_example":false,`
+    + `"choices":{"kept":[MAIL,PAPER],"declined":[[PAPER,1]]},"list_number":1}`
+  tab.store(:unsent, "work", saved.replace("MAIL", mail).replace("PAPER", paper))
+  tab.reload()
+  expect fates(tab) == ["Stays", "Stays"] and offers(tab) == ["You turned the suggestion down"]
+}
+
+const one_proposal = "https://p.com/1\nhttps://p.com/2\nhttps://p.com/3\nBank | https://b.com/"
+
+fn headings(tab: BrowserTab) -> List<Text> {
+  go_to(tab, "strays")
+  tab.texts(css(".stage h3"))
+}
+
+test "No thanks and Leave it here go wherever the other choices do" {
+  set_time_limit(120s)
+  fresh: List<Text> = ["A new folder for “p.com”?", "No suggestion for 4 strays"]
+  answered: List<Text> = ["No suggestion for 3 strays", "Left in place"]
+  (tab, other) = (tab_with(one_proposal), open_tab("/"))
+  paste(tab, two_copies, "Add to my list")
+  expect headings(tab) == fresh and headings(other) == fresh
+  tab.click("No thanks: p.com")
+  other.click("Leave it here: Bank")
+  other.reload()
+  expect headings(tab) == answered and headings(other) == answered
+  tab.click("Undo")
+  expect headings(other) == answered and totals(other) == "4 bookmarks, 0 folders, 3 strays"
+  paste(tab, two_copies, "Add to my list")
+  expect headings(other) == answered
+  paste(tab, one_proposal, "Replace my list")
+  expect headings(other) == fresh
+  tab.click("Undo")
+  expect headings(other) == answered
+  go_to(tab, "cleaned")
+  tab.click("Clear my list")
+  text = tab.stored(:unsent, "work") else panic("the example is saved")
+  expect not text.contains("//p.com") and not text.contains("//b.com")
+  tab.click("Undo")
+  expect headings(tab) == answered and headings(other) == answered
+}
+
 test "choices can be made in a list that's too large to save" {
   tab = tab_with("https://old.com")
   tab.set_storage_full(true)

@@ -1,5 +1,5 @@
-import test_tabs { BrowserTab, css, open_tab }
-import ./helpers { cleaned, go_to, tab_with, totals }
+import test_tabs { BrowserTab, css, open_tab, wait }
+import ./helpers { cleaned, go_to, paste, tab_with, totals }
 
 with test_tabs
 
@@ -100,9 +100,47 @@ test "a tick doesn't pass to a bookmark that another tab puts in its place" {
   tab = opened()
   tab.click("Tick all")
   tab.click("File in a folder…")
-  other = open_tab("/")
-  other.click("Paste a list")
-  other.paste("Your list", list.replace("c.com", "e.com"))
-  other.click("Replace my list")
+  paste(open_tab("/"), list.replace("c.com", "e.com"), "Replace my list")
   expect tab.count(css("dialog")) == 0 and ticked(tab) == ["Butter chicken", "Pie"]
+}
+
+test "a thousand rows are ticked and filed, though few of them are drawn" {
+  set_time_limit(120s)
+  rows = List.filled_by(
+    1000,
+    n => "{List.filled_by(10, word => "w{n}x{word}").join(" ")} | https://s{n}.com/",
+  )
+  tab = opened(text: rows.join("\n"))
+  expect 0 < tab.count(css(".unplaced")) < 100
+  tab.type(filter, "w999x")
+  expect tab.texts(css(".unplaced .site")) == ["s999.com"]
+  tab.type(filter, "")
+  tab.click("Tick all")
+  tab.click("File in a new folder…")
+  make_folder(tab, "Later")
+  expect totals(tab) == "1,000 bookmarks, 1 folder, 0 strays"
+  expect cleaned(tab) == "Later\n  {rows.join("\n  ")}"
+}
+
+test "on a phone, long names fit, and every route to no strays works" {
+  set_time_limit(120s)
+  long = "unbroken".repeat(7)
+  tab = opened(text: list + List.filled_by(3, n => "\n{long}{n} | https://{long}.com/{n}").join(""))
+  tab.resize(360, 800)
+  wait(10s)
+  tab.click("Leave it here: Pie")
+  for part in ["html", ".stage", ".proposed", ".stage :has(> table)", ".left"] {
+    expect not tab.overflows_horizontally(css(part))
+  }
+
+  tick(tab, 3)
+  tab.click("File in a folder…")
+  tab.click(css("[role='option']"))
+  wait(10s)
+  tick(tab, 4)
+  tab.click("File in a new folder…")
+  make_folder(tab, "Money")
+  wait(10s)
+  tab.click("Make the folder")
+  expect totals(tab) == "7 bookmarks, 3 folders, 0 strays"
 }

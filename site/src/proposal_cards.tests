@@ -1,4 +1,4 @@
-import test_tabs { BrowserTab, css }
+import test_tabs { BrowserTab, css, open_tab }
 import ./helpers { cleaned, go_to, paste, tab_with, totals }
 
 with test_tabs
@@ -104,7 +104,7 @@ test "a proposal needs three members that are neither left nor turned down" {
 }
 
 test "the made-up list has a proposal after its suggestions, which File all doesn't take" {
-  tab = test_tabs.open_tab("/")
+  tab = open_tab("/")
   tab.resize(1300, 2400)
   go_to(tab, "strays")
   expect tab.texts(css(".stray .title, .proposed h3"))[3..]
@@ -113,4 +113,24 @@ test "the made-up list has a proposal after its suggestions, which File all does
   expect totals(tab) == "51 bookmarks, 18 folders, 14 strays" and cards(tab).size == 4
   tab.click("When is a new folder proposed?")
   expect tab.screen().contains("in at least three different links")
+}
+
+test "every member can be scrolled to, and a typed name outlasts that but not its list" {
+  set_time_limit(120s)
+  list =
+    health + List.filled_by(300, n => "\nPage {n} | https://s{max(n, 150) / 3}.com/{n}").join("")
+  tab = opened(list)
+  name = css(".proposed:has([data-letter='n']) input")
+  tab.type(name, "Health")
+  var seen = Set<Text>()
+  for _ in 0..20 {
+    seen.extend(tab.texts(css(".member .title")))
+    tab.scroll_by(css(".stage"), 0.0, 900.0)
+  }
+
+  expect seen.size == 303 and tab.count(css(".member")) < 100
+  tab.scroll_by(css(".stage"), 0.0, -20_000.0)
+  expect tab.value(name) == "Health"
+  paste(tab, list, "Replace my list")
+  expect tab.value(name) == "nhs.uk"
 }
