@@ -5,10 +5,10 @@ import unicode
 import ./address { Ignored, is_same_link }
 import ./catalog { Catalog, is_catch_all_name }
 import ./duplicates { Spare, exact_spares, spares_for }
-import ./filing { Destination, gather }
+import ./filing { Destination, gather, settle }
 import ./lines { Line, nest, times_on_lines }
 import ./merging { Join, absorb_at, namesake_in }
-import ./outline { Bookmark, Folder, max_levels, times_in, top_id }
+import ./outline { Bookmark, Folder, max_levels, times_held, times_in, top_id }
 import ./record { Removal, Removed, successor }
 
 pub type Refusal =
@@ -177,6 +177,23 @@ pub fn Library.move(edit self, id: Int, folder: Int) {
 
 // Moves these bookmarks to the end of one folder, in outline order. Returns that folder's id.
 pub fn Library.file(edit self, ids: Set<Int>, destination: Destination) -> Int {
+  // Filing loses none, and moves exactly the bookmarks that were chosen.
+  claim identical(@removals, old @removals)
+  claim if succeeds {
+    every it: Bookmark { times_in(@top, it) == times_in(old @top, it) }
+  }
+
+  claim if succeeds and destination is :existing(id) { result == id }
+  claim if succeeds {
+    every holder: Int {
+      every it: Bookmark {
+        once_moved = if holder == result { times_in(old @top, it) } else { 0 }
+        times_held(@top, holder, it)
+          == if ids.has(it.id) { once_moved } else { times_held(old @top, holder, it) }
+      }
+    }
+  }
+
   chosen = Catalog.of(@top).bookmarks.values().filter(filed => ids.has(filed.bookmark.id))
   if chosen.is_empty() or chosen.size != ids.size { fail Refusal.gone }
   folder = match destination {
@@ -185,8 +202,7 @@ pub fn Library.file(edit self, ids: Set<Int>, destination: Destination) -> Int {
   }
 
   taken = gather(edit @top, ids)
-  route = @route_to_folder(folder)
-  for bookmark in taken { @top.put_in(route, :bookmark(bookmark)) }
+  if not settle(edit @top, folder, taken) { fail Refusal.gone }
   folder
 }
 

@@ -41,6 +41,19 @@ pub spec fn times_in(folder: Folder, wanted: Bookmark) -> Int {
   folder.items.sum(child => times_in_item(child, wanted))
 }
 
+// How many times a bookmark is directly in the folder whose id is `holder`. `parent` holds the
+// item.
+pub spec fn times_held_item(item: Item, parent: Int, holder: Int, wanted: Bookmark) -> Int {
+  match item {
+    :bookmark(bookmark) => if parent == holder and bookmark == wanted { 1 } else { 0 }
+    :folder(folder) => folder.items.sum(child => times_held_item(child, folder.id, holder, wanted))
+  }
+}
+
+pub spec fn times_held(folder: Folder, holder: Int, wanted: Bookmark) -> Int {
+  folder.items.sum(child => times_held_item(child, folder.id, holder, wanted))
+}
+
 // A route has an item's position in each folder on the way down to it.
 pub fn Folder.route_to(self, id: Int) -> List<Int>? {
   if id == @id { return [] }
@@ -75,6 +88,15 @@ pub fn Folder.take_at(edit self, route: [Int]) -> Item {
 pub fn Folder.put_in(edit self, route: [Int], take item: Item) {
   claim every it: Bookmark {
     times_in(self, it) == times_in(old self, it) + times_in_item(item, it)
+  }
+
+  claim @id == old @id
+  claim if item is :folder(added) and added.items.is_empty() {
+    every holder: Int {
+      every it: Bookmark {
+        times_held(self, holder, it) == times_held(old self, holder, it)
+      }
+    }
   }
 
   if route.is_empty() { return @items.push(item) }
