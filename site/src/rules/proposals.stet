@@ -50,6 +50,25 @@ type Candidate { bookmark: Bookmark, link: Parts, clues: List<Clue> }
   claim @link == link_of(@bookmark.address, all_ignored)
   claim @clues == clues_of(@bookmark)
 
+// The search below isn't proved, so this checks each group that it comes up with.
+fn Proposal.of(theme: Theme, group: [Candidate]) -> Proposal? {
+  claim if result is some(proposal) { proposal.members == group.map(it => it.bookmark) }
+
+  is_shared = group.all(it => match theme {
+    :site(site) => it.clues.has(:site(site))
+    :words(one, other) => one != other and it.clues.has(:word(one)) and it.clues.has(:word(other))
+  })
+
+  first = try group.first()
+  second = try group.first_where(it => it.link != first.link)
+  has_third = group.any(it => it.link != first.link and it.link != second.link)
+  if is_shared and has_third {
+    Proposal { theme, members: group.map(it => it.bookmark) }
+  } else {
+    none
+  }
+}
+
 // The positions of the candidates that have a theme. The cluster with the least `rank` goes first.
 type Cluster { theme: Theme, positions: List<Int>, rank: List<Int> }
 
@@ -68,11 +87,20 @@ pub fn proposals_for(leftovers: [Bookmark]) -> List<Proposal> {
     clues: clues_of(it),
   })
 
+  prove every it in candidates { leftovers.has(it.bookmark) }
   var queue = Heap<Cluster>()
   for theme, positions in by_theme(candidates) { enqueue(edit queue, theme, positions, candidates) }
 
   var found = List<(Int, Proposal)>(), taken = Set<Int>()
   while queue.pop(goes_before) is some(cluster) {
+    invariant every one in found {
+      every it in one.1.members { leftovers.has(it) }
+    }
+
+    invariant every it: Bookmark {
+      found.count(one => one.1.members.has(it)) <= if taken.has(it.id) { 1 } else { 0 }
+    }
+
     free = cluster.positions.filter(at => not taken.has(candidates[at].bookmark.id))
     if free.size < cluster.positions.size {
       // Losing members never moves a cluster forward, so it needn't be ranked again until now.
@@ -80,9 +108,11 @@ pub fn proposals_for(leftovers: [Bookmark]) -> List<Proposal> {
       continue
     }
 
-    members = free.map(at => candidates[at].bookmark)
-    taken.extend(members.map(it => it.id))
-    found.push((free[0], Proposal { theme: cluster.theme, members }))
+    proposal = Proposal.of(cluster.theme, free.map(at => candidates[at]))
+      else panic("a cluster has its theme in three links")
+    prove every it in proposal.members { leftovers.has(it) }
+    taken.extend(proposal.members.map(it => it.id))
+    found.push((free[0], proposal))
   }
 
   found.sorted_by(it => it.0).map(it => it.1)
