@@ -75,8 +75,6 @@ pub fn settle(edit folder: Folder, target: Int, bookmarks: [Bookmark]) -> Bool {
   }
 
   for at in 0..folder.items.size {
-    invariant identical(folder, old folder)
-
     :folder(child) = edit folder.items[at] else continue
     if settle(edit child, target, bookmarks) { return true }
   }
