@@ -71,8 +71,11 @@ test "a row loses its tick when it's filtered out, and at a reload" {
   tab.reload()
   go_to(tab, "strays")
   expect ticked(tab).is_empty()
+  tab.click("Tick all")
   tab.type(filter, "evidence")
-  expect tab.count(css(".unplaced")) == 0
+  expect tab.count(css(".unplaced")) == 0 and tab.is_visible("Nothing matches that.")
+  tab.type(filter, "")
+  expect tab.count(css(".unplaced")) == 3 and ticked(tab).is_empty()
 }
 
 test "the ticked rows can be left in place, and a row that comes back has no tick" {
