@@ -85,7 +85,7 @@ A *leftover* is a stray with no suggestion on offer, for any reason.
 
 ## The rules, and how they're kept
 
-The rules are in site/src/rules, which has no vars or views. The compiler checks that the seven edits
+The rules are in site/src/rules, which has no vars or views. The compiler checks that the eight edits
 that app.stet lists go through `changed` in changes.stet, so add any new one to that list. A proof
 covers the calls that return, and not one that panics.
 
@@ -129,6 +129,28 @@ covers the calls that return, and not one that panics.
   folder, and choosing between folders. homes_model.tests compares each verdict with a plain model.
   The fillers, general sites and catch-all names are written out again in tests, which try every entry.
 
+**A proposal has three different links that share its site or two words, and none overlap.**
+- Proved: no bookmark is in two proposals, and each member is one of the leftovers that were passed in.
+- Checked on every call: before a group becomes a proposal, all its members have to have its site or
+  both its words, and three have to be different links. It's proved that no proposal gets past that.
+- Only tested: which strays are passed in, reading their clues, that a word and its plural aren't a
+  pair, and which groups are found, with their names and order. proposals_model.tests compares the
+  groups with a plain model.
+
+**No button under Strays or Duplicates moves or removes a bookmark that's left in place.**
+- Proved: such a bookmark is always among the copies that are marked to stay.
+- Checked on every call: `tidied` in changes.stet refuses a whole edit unless each such bookmark is
+  still in its folder afterward. It's proved that none is missed, going by the catalog.
+- Only tested: that such a bookmark gets no suggestion, proposal or tick box. Nothing makes a new
+  button use the check, so have it call `desk.tidy`, and not `desk.apply`.
+
+**Filing moves exactly the bookmarks that you chose, and loses none.**
+- Proved: when a proposal or the ticked rows are filed, the bookmarks with the given ids end up directly
+  in one folder, which is the one that was picked, if any. Every other bookmark stays in its folder,
+  none is lost or repeated, and the record doesn't change.
+- Only tested: that the page gives the right ids, that a sensible filing is accepted, the order, and
+  finding, making or refusing a folder by its name. The model of edits covers all but the first.
+
 **Every removal is recorded.**
 - Proved: after any edit, each bookmark is in the outline or the record as many times as before.
 - Only tested, against the model of edits: that removed folders are recorded, and the place and reason
@@ -137,7 +159,8 @@ covers the calls that return, and not one that panics.
 **A reload never changes which copies are marked to go, or which suggestions are on offer.**
 - Proved: given your choices, no other copy is picked to stay in place of one that you chose to keep.
 - Only tested: making the choices, saving them, and carrying them through undo. choices.tests takes
-  drawn steps and reloads in two tabs, and compares what both show with a plain model.
+  drawn steps and reloads in two tabs, and compares what both show with a plain model. It takes
+  "No thanks" and "Leave it here" through one fixed run of such steps.
 
 All the rest is only tested, including dragging, undo, saving, and everything that the page draws. One
 page test tidies 5,000 bookmarks.
@@ -168,6 +191,10 @@ page test tidies 5,000 bookmarks.
   50 steps of undo don't, and a change to the list in another tab clears them.
 - The choices are "Keep them all", the copy that you pick, "Not there", "No thanks" and "Leave it
   here". Making one isn't a step of undo, and undoing an edit or an addition doesn't take one back.
+- The leftovers' filter looks for all that you type as one piece, ignoring case and accents.
+- Proposals match words as suggestions do, so "lens" in one title doesn't match "lenses" in another.
+- Proposals are found again whenever the leftovers change. With ten-word titles, such a step takes
+  about 0.1 s for 1,000 leftovers and 0.4 s for 5,000. Ticking and filtering don't wait for that.
 - Strays is slow if hundreds of them each have a thousand supporters, since every step finds them all.
 - Replacing or clearing the list starts a new record and forgets the choices. Undo brings both back.
 
@@ -178,5 +205,7 @@ dialog, toasts, tabs, tooltips, shortcuts and combobox. These were left:
 
 - **tree_view's `Movable` and the `Sortable` list** report a new position, so a drop onto a folder
   can't be told from one after its last child. The outline uses sortable's `dragging` helper instead.
+- **data_table's `Search`** clears every tick when its text changes, so the leftovers have a plain
+  field in its place.
 - **diff_view** would show each moved bookmark as removed and added, and bury the real removals.
 - **menus** weren't needed, since a row's few actions fit in a bar under the outline.
