@@ -22,13 +22,30 @@ file that a browser exports.
 
 1. **Folders.** Drag one onto another to merge them at every level, or take a merge that's offered.
    A selected row can also be merged, moved, renamed or deleted without dragging.
-2. **Duplicates.** See how the copies of a link differ, and pick the one that stays.
+2. **Duplicates.** See how the copies of a link differ, and pick the one that stays. If a site has a
+   tracking tag that isn't listed, add it for that site.
 3. **Strays.** Take or turn down each suggested folder, beside the bookmarks that support it. For the
    rest, make a folder that's proposed, tick several and file them together, or leave them in place.
 4. **Removals.** See what went, from where and why, and put a bookmark back.
 5. **Cleaned list.** Download it as text or for a browser to import, along with the record.
 
 Ctrl+Z undoes a step, Ctrl+Shift+Z redoes it, Escape cancels a drag, and `/` searches.
+
+## Tracking tags of your own
+
+Under Duplicates you can add a tag by its name and site, such as "aid on booking.com". Yours are listed
+in the order added, each with a button that removes it.
+
+- **On its site it counts as a fixed tag does.** It's struck out, it counts against a copy when one is
+  picked to stay, and addresses that differ only by it are one link to suggestions and proposals. Its
+  whole name has to match, in the same letter case.
+- **The site** is the one that the outline shows, so `secure.booking.com` isn't `booking.com`. What you
+  type is put in lower case, and loses one leading `www.`. Spaces around either field are dropped.
+- **A tag is refused,** with a reason, unless its name is one or more ASCII letters, digits, `_`, `-` or
+  `.`. So is one whose site is blank or holds any kind of space, `/`, `?`, `#` or `*`, and one that's
+  already ignored on that site. What you typed stays.
+- **They're kept as the switches are.** They outlast a reload and replacing or clearing the list, show
+  in other tabs, and aren't steps of undo.
 
 ## Finishing the strays
 
@@ -45,8 +62,9 @@ A *leftover* is a stray with no suggestion on offer, for any reason.
   and all. A new folder goes at the end of the one that holds the first of them, unless a folder there
   has its name, ignoring case. A blank name, a catch-all name or too deep a folder is refused.
 - **"Leave it here"** stops a bookmark from counting as a stray, without making it evidence. Under
-  Duplicates it always stays, and its copies are marked as if it weren't left. The mark follows the
-  bookmark, but counts only where it would be a stray. A merge or the outline can still move or remove it.
+  Duplicates it always stays, its row says "Left in place", and its copies are marked as if it weren't
+  left. The mark follows the bookmark, but counts only where it would be a stray. A merge or the outline
+  can still move or remove it.
 - **"Ask me again"** takes back one bookmark's "Leave it here", "No thanks" and every "Not there".
 
 ## Questions that the brief leaves open
@@ -55,8 +73,9 @@ A *leftover* is a stray with no suggestion on offer, for any reason.
   bookmarks that are in no folder at its end.
 - **Can ticked rows be filed in a catch-all folder?** No, since they'd still be strays. A row's own
   "Choose a folder" can move it anywhere.
-- **Which parts are ignorable?** Always, the tracking tags that the Duplicates tab lists. Three
-  switches, all off at first, add http or https, a leading `www.`, and a slash that ends the path.
+- **Which parts are ignorable?** Always, the fixed tracking tags that the Duplicates tab lists, and
+  each of your own on its site. Three switches, all off at first, add http or https, a leading `www.`,
+  and a slash that ends the path.
   Letter case, the order of parameters and anything after `#` always count, and so does all that
   looks like a tag inside a `javascript:` or `data:` address.
 - **What does a merge drop?** Only a bookmark whose title and address are exactly those of an earlier
