@@ -57,6 +57,9 @@ view Copies(group: Group) {
           <span class="copy">
             <span class="top-line">
               <strong>{bookmark.label()}</strong><Whereabouts folder={filed.folder}/>
+              if desk.chosen.is_left_in_place(filed, desk.index) {
+                <span class="badge">"Left in place"</span>
+              }
             </span>
             <MarkedAddress address={bookmark.address} ignored={ignored_parts.ignored}/>
           </span>

@@ -110,6 +110,15 @@ test "under Duplicates it always stays, and its copies are marked as if it weren
   expect record(tab) == ["Work", "Exact copy of one kept in Unsorted"]
 }
 
+test "under Duplicates only its row says that it's left in place, until it's asked about again" {
+  tab = leaving_mail(three_copies)
+  expect fates(tab) == ["Stays", "Stays", "Goes"]
+  expect tab.texts(css(".choice")).map(it => it.contains("Left in place")) == [true, false, false]
+  go_to(tab, "strays")
+  tab.click("Ask me again: Mail")
+  expect fates(tab) == ["Goes", "Stays", "Goes"] and not tab.is_visible("Left in place")
+}
+
 test "if it would have stayed anyway, its copy still goes" {
   tab = leaving_mail("Bookmarks bar\n Mail | https://m.com/\nMail | https://m.com/")
   expect fates(tab) == ["Stays", "Goes"] and tab.is_visible("Remove 1 spare copy")
@@ -121,7 +130,7 @@ test "once it's in a folder of one's own, it's a copy like any other" {
   tab.click("Move to…")
   tab.type("Find a folder", "Work")
   tab.press("enter")
-  expect fates(tab) == ["Stays", "Goes", "Goes"]
+  expect fates(tab) == ["Stays", "Goes", "Goes"] and not tab.is_visible("Left in place")
 }
 
 test "a dialog that was opened under Strays can't move what another tab has since left" {
