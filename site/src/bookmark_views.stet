@@ -1,8 +1,7 @@
 // The small pieces that show a bookmark, wherever it appears.
 import icons { Icon }
 import ./desk
-import ./rules/address { Ignored, parts_of, pieces_of }
-import ./rules/clues { site_of }
+import ./rules/address { Ignored, parts_of, pieces_of, site_of }
 import ./rules/outline { top_id }
 
 // Stands in for a site's icon, since fetching that would tell the site what has been saved.

@@ -11,7 +11,9 @@ live unsettled = @groups.filter(group => staying_in(group).size < group.copies.s
 live keepers = @unsettled.flat_map(group => staying_in(group))
 live spare_count = @unsettled.sum(group => group.copies.size) - @keepers.size
 
-fn staying_in(group: Group) -> List<Int> { desk.chosen.staying(group, desk.index) }
+fn staying_in(group: Group) -> List<Int> {
+  desk.chosen.staying(group, desk.index, ignored_parts.own_tags)
+}
 
 fn choose(group: Group, chosen: [Bookmark]) { desk.choose(it => it.keep(group, chosen)) }
 
@@ -38,7 +40,7 @@ pub view DuplicatesPanel() {
 }
 
 view Copies(group: Group) {
-  keeper = desk.chosen.keeper_of(group, desk.index)
+  keeper = desk.chosen.keeper_of(group, desk.index, ignored_parts.own_tags)
   staying = staying_in(group)
   name = group.copies[0].bookmark.label()
 
@@ -69,7 +71,7 @@ view Copies(group: Group) {
         </label>
       }
     </fieldset>
-    if group.is_doubtful() {
+    if group.is_doubtful(ignored_parts.own_tags) {
       <p class="doubt muted">
         "A title here may hold part of an address, so these could be different pages. "
         "They all stay unless you pick one."

@@ -4,6 +4,7 @@ import ./rules/address { Ignored, tracking_names, tracking_prefix }
 
 live saved = storage.slot("ignored", Ignored {})
 pub live ignored = @saved.value
+pub live own_tags = @ignored.tags
 
 pub view IgnoredParts() {
   <section class="ignored" aria-label="What's ignored">

@@ -6,7 +6,7 @@ import ./bookmark_views { SiteMark }
 import ./desk
 import ./item_dialogs { FolderDialog, NewFolderDialog }
 import ./left_in_place { AskAgainButton, LeaveButton }
-import ./rules/clues { site_of }
+import ./rules/address { site_of }
 import ./rules/homes { Verdict }
 import ./rules/outline { Bookmark }
 

@@ -7,7 +7,7 @@ import ./desk
 import ./drops
 import ./item_dialogs
 import ./outline_items { items_for }
-import ./rules/clues { site_of }
+import ./rules/address { site_of }
 import ./rules/outline { top_id }
 import ./selection
 import ./selection_bar { SelectionBar }

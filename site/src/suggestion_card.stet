@@ -2,7 +2,8 @@
 import icons { Icon }
 import ./bookmark_views { SiteMark }
 import ./desk
-import ./rules/clues { Clue, site_of, spelling }
+import ./rules/address { site_of }
+import ./rules/clues { Clue, spelling }
 import ./rules/homes { Suggestion }
 import ./rules/outline { Bookmark }
 import ./rules/words { runs_of, stem_of }

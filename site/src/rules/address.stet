@@ -12,8 +12,18 @@ pub const tracking_names: List<Text> = [
 
 pub const path_marks = ascii_set("/?#")
 
-// Tracking tags are always ignored. These parts are ignored only if the person asks.
-pub data Ignored { scheme: Bool = false, www: Bool = false, last_slash: Bool = false }
+// A tracking tag that the person has added for one site.
+pub data OwnTag { name: Text, site: Text }
+pub OwnTag is Json
+
+// The fixed tracking tags are always ignored. These parts are ignored only if the person asks.
+pub data Ignored {
+  scheme: Bool = false,
+  www: Bool = false,
+  last_slash: Bool = false,
+  tags: List<OwnTag> = [],
+}
+
 pub Ignored is Json
 
 pub const all_ignored = Ignored { scheme: true, www: true, last_slash: true }
@@ -61,6 +71,14 @@ pub fn parts_of(address: Str) -> Parts {
   Parts { scheme, www, page, last_slash, parameters, fragment }
 }
 
+// The site's name without "www.", or "" for an address such as a bookmarklet, which has none.
+pub fn Parts.site(self) -> Text {
+  (site, _) = @page.cut('/')
+  if @scheme.is_empty() and site.has(':') { "" } else { site.lower_ascii() }
+}
+
+pub fn site_of(address: Str) -> Text { parts_of(address).site() }
+
 // A script or a whole document has no query, so nothing in it is a tag, whatever it looks like.
 pub fn is_code(address: Str) -> Bool {
   (scheme, some(_)) = address.cut(':') else return false
@@ -104,26 +122,32 @@ spec fn is_listed_name(name: Str) -> Bool {
     or name is "_ga" | "_gl"
 }
 
-spec fn is_listed_tag(parameter: Str) -> Bool {
-  is_listed_name(parameter.cut('=').0) and not parameter.has(';') and not parameter.has('?')
+spec fn is_listed_tag(parameter: Str, site: Str, tags: [OwnTag]) -> Bool {
+  name = parameter.cut('=').0
+  (is_listed_name(name) or any tag in tags { tag.name == name and tag.site == site })
+    and not parameter.has(';')
+    and not parameter.has('?')
 }
 
-pub fn is_tracking_tag(parameter: Str) -> Bool {
-  claim result == is_listed_tag(parameter)
+pub fn is_tracking_tag(parameter: Str, site: Str, tags: [OwnTag]) -> Bool {
+  claim result == is_listed_tag(parameter, site, tags)
 
   // Some servers read a ";" or a second "?" as the start of another parameter, which may matter.
   if parameter.has(';') or parameter.has('?') { return false }
   (name, _) = parameter.cut('=')
-  name.starts_with(tracking_prefix) or tracking_names.has(name)
+  name.starts_with(tracking_prefix)
+    or tracking_names.has(name)
+    or tags.any(tag => tag.name == name and tag.site == site)
 }
 
 // What's left of an address once its ignorable parts are gone.
 pub fn link_of(address: Str, ignored: Ignored) -> Parts {
   var link = parts_of(address)
+  site = link.site()
   if ignored.scheme and link.scheme == "http://" { link.scheme = "https://" }
   if ignored.www { link.www = "" }
   if ignored.last_slash { link.last_slash = "" }
-  link.parameters = link.parameters.filter(parameter => not is_tracking_tag(parameter))
+  link.parameters = link.parameters.filter(it => not is_tracking_tag(it, site, ignored.tags))
   link
 }
 
@@ -136,8 +160,8 @@ pub fn is_same_link(first: Str, second: Str, ignored: Ignored) -> Bool {
 spec fn differ_only_in(ignored: Ignored, a: Parts, b: Parts) -> Bool {
   a.page == b.page
     and a.fragment == b.fragment
-    and a.parameters.filter(it => not is_listed_tag(it))
-      == b.parameters.filter(it => not is_listed_tag(it))
+    and a.parameters.filter(it => not is_listed_tag(it, a.site(), ignored.tags))
+      == b.parameters.filter(it => not is_listed_tag(it, b.site(), ignored.tags))
     and (a.scheme == b.scheme or (ignored.scheme and a.scheme != "" and b.scheme != ""))
     and (a.www == b.www or ignored.www)
     and (a.last_slash == b.last_slash or ignored.last_slash)
@@ -147,14 +171,15 @@ spec fn differ_only_in(ignored: Ignored, a: Parts, b: Parts) -> Bool {
 // enough to keep two addresses apart.
 pub proof fn untagged_addresses_stay_apart(first: Str, second: Str) {
   require first != second
-  require not parts_of(first).parameters.any(it => is_listed_tag(it))
-  require not parts_of(second).parameters.any(it => is_listed_tag(it))
+  require not parts_of(first).parameters.any(it => is_listed_tag(it, site_of(first), []))
+  require not parts_of(second).parameters.any(it => is_listed_tag(it, site_of(second), []))
   claim not is_same_link(first, second, Ignored {})
 }
 
 // Nor does a tag hide what's beside it. Any other parameter of one address is in the other too.
 pub proof fn other_parameters_count(first: Str, second: Str, ignored: Ignored, parameter: Text) {
-  require parts_of(first).parameters.has(parameter) and not is_listed_tag(parameter)
+  require parts_of(first).parameters.has(parameter)
+  require not is_listed_tag(parameter, site_of(first), ignored.tags)
   require not parts_of(second).parameters.has(parameter)
   claim not is_same_link(first, second, ignored)
 }
@@ -172,7 +197,8 @@ pub fn pieces_of(address: Str, ignored: Ignored) -> List<Piece> {
   ]
   for position, parameter in parts.parameters {
     mark = if position == 0 { "?" } else { "&" }
-    pieces.push(Piece { text: "{mark}{parameter}", is_ignored: is_tracking_tag(parameter) })
+    is_ignored = is_tracking_tag(parameter, parts.site(), ignored.tags)
+    pieces.push(Piece { text: "{mark}{parameter}", is_ignored })
   }
 
   if parts.fragment is some(name) { pieces.push(Piece { text: "#{name}" }) }

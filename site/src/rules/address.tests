@@ -57,6 +57,39 @@ test "what looks like a tag inside a script or a document counts" {
   expect not is_same_link("{start}one", "{start}two", all_ignored)
 }
 
+const with_aid = Ignored { ..all_ignored, tags: [OwnTag { name: "aid", site: "booking.com" }] }
+
+fn differs_by_tag(pattern: Str) -> Bool {
+  is_same_link(pattern.replace("$", "1"), pattern.replace("$", "2"), with_aid)
+}
+
+test "a tag of one's own is ignored on its site, however the address starts" {
+  start = each("https://www.booking.com/h", "http://Booking.COM", "booking.com/h")
+  expect differs_by_tag("{start}?aid=$") and differs_by_tag("{start}?room=7&aid=$&gclid=$#map")
+  expect is_same_link(start, "{start}?aid", with_aid)
+}
+
+test "it counts on any other site, under any other name, and where a fixed tag would" {
+  pattern = each(
+    "https://forum.org/read?aid=$",
+    "https://secure.booking.com/a?aid=$",
+    "https://notbooking.com/b?aid=$",
+    "https://forum.org/booking.com?aid=$",
+    "https://booking.com/c?AID=$",
+    "https://booking.com/d?paid=$",
+    "https://booking.com/e?aid=7;room=$",
+    "https://booking.com/f?aid=7&room=$",
+    "https://booking.com/g#?aid=$",
+    "https://booking.com/h?aids=$",
+    "https://booking.com/i?aid=7?room=$",
+    "https://booking.com.forum.org/j?aid=$",
+    "https://booking.com@forum.org/k?aid=$",
+    "https://booking.com:8080/l?aid=$",
+    "javascript:open('https://booking.com/?aid=$')",
+  )
+  expect not differs_by_tag(pattern)
+}
+
 test "each switch ignores its own part" (ignored: Ignored) {
   expect is_same_link("https://a.com/x", "http://a.com/x", ignored) == ignored.scheme
   expect is_same_link("https://a.com/x", "https://www.a.com/x", ignored) == ignored.www
@@ -77,7 +110,7 @@ test "an address is shown whole" (picks: List<Scrap>, ignored: Ignored) {
 // An address, beside the parts that it was built from. `counted` has those that no switch ignores.
 data Built { address: Text, scheme: Text, www: Text, last_slash: Text, counted: List<Text> }
 
-fn built(page: Str, parameters: [Text], fragment: Str) -> Built {
+fn built(page: Str, parameters: [Text], fragment: Str, tags: [OwnTag]) -> Built {
   scheme = sim.one_of(["https://", "http://"])
   (www, last_slash) = (sim.one_of(["", "www."]), sim.one_of(["", "/"]))
   var tagged = parameters.list()
@@ -87,12 +120,20 @@ fn built(page: Str, parameters: [Text], fragment: Str) -> Built {
 
   query = if tagged.is_empty() { "" } else { "?{tagged.join("&")}" }
   address = "{scheme}{www}{page}{last_slash}{query}{fragment}"
-  Built { address, scheme, www, last_slash, counted: [Text(page), Text(fragment)] + parameters }
+  own = tags.filter(tag => page == tag.site or page.starts_with("{tag.site}/"))
+  others = parameters.filter(it => not own.any(tag => it.starts_with("{tag.name}=")))
+  Built { address, scheme, www, last_slash, counted: [Text(page), Text(fragment)] + others }
 }
 
 test "two addresses are one link exactly when they were built from the same parts" (
-  ignored: Ignored,
+  switches: Ignored,
 ) {
+  tags = List.filled_by(Sim.below(3), _ => OwnTag {
+    name: sim.one_of(["p", "q", "P"]),
+    site: sim.one_of(["a.com", "www2.a.com"]),
+  })
+
+  ignored = Ignored { ..switches, tags }
   pages = ["a.com", "a.com/x", "a.com/X", "a.com/www.x", "a.com/x&gclid=1", "www2.a.com"]
   queries: List<List<Text>> = [
     [],
@@ -105,12 +146,12 @@ test "two addresses are one link exactly when they were built from the same part
   ]
   fragments = ["", "#", "#x", "#x/", "#x?gclid=1", "#x&gclid=1"]
   (page, query, fragment) = (sim.one_of(pages), sim.one_of(queries), sim.one_of(fragments))
-  a = built(page, query, fragment)
+  a = built(page, query, fragment, tags)
   others = [
-    built(page, query, fragment),
-    built(sim.one_of(pages), query, fragment),
-    built(page, sim.one_of(queries), fragment),
-    built(page, query, sim.one_of(fragments)),
+    built(page, query, fragment, tags),
+    built(sim.one_of(pages), query, fragment, tags),
+    built(page, sim.one_of(queries), fragment, tags),
+    built(page, query, sim.one_of(fragments), tags),
   ]
   for b in others {
     is_alike = a.counted == b.counted

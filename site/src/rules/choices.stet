@@ -1,5 +1,6 @@
 // What the person has decided about a list, short of editing it.
 import json { Json }
+import ./address { OwnTag }
 import ./catalog { Catalog, Filed }
 import ./duplicates { Group }
 import ./homes { Suggestion }
@@ -24,14 +25,14 @@ pub fn Choices.keep(edit self, group: Group, chosen: [Bookmark]) {
 }
 
 // Returns none if all of the copies stay.
-pub fn Choices.keeper_of(self, group: Group, catalog: Catalog) -> Int? {
+pub fn Choices.keeper_of(self, group: Group, catalog: Catalog, tags: [OwnTag]) -> Int? {
   // A copy that was chosen to stay is never marked to go.
   claim every it in group.bookmarks() {
     if @kept.has(it) { result is none or result == it.id }
   }
 
   match group.bookmarks().filter(bookmark => @kept.has(bookmark)) {
-    [] => group.best(catalog)
+    [] => group.best(catalog, tags)
     [only] => only.id
     else => none
   }
@@ -39,12 +40,12 @@ pub fn Choices.keeper_of(self, group: Group, catalog: Catalog) -> Int? {
 
 // The ids of the copies that stay. The keeper comes first, so that it's the one that the record
 // names.
-pub fn Choices.staying(self, group: Group, catalog: Catalog) -> List<Int> {
+pub fn Choices.staying(self, group: Group, catalog: Catalog, tags: [OwnTag]) -> List<Int> {
   claim every it in group.copies {
     if @kept.has(it.bookmark) or is_left(self, it, catalog) { result.has(it.bookmark.id) }
   }
 
-  keeper = @keeper_of(group, catalog) else return group.copies.map(it => it.bookmark.id)
+  keeper = @keeper_of(group, catalog, tags) else return group.copies.map(it => it.bookmark.id)
   others = group.copies.filter(it => it.bookmark.id != keeper and @is_left_in_place(it, catalog))
   [keeper] + others.map(it => it.bookmark.id)
 }

@@ -1,5 +1,5 @@
 // What a bookmark has that might say where it belongs.
-import ./address { parts_of }
+import ./address { parts_of, site_of }
 import ./outline { Bookmark }
 import ./words { runs_of, singular, stem_of, stems_of }
 
@@ -19,13 +19,6 @@ pub type Clue = site(Text) | word(stem: Text)
 pub table points_for(clue: Clue) -> Int {
   :site(_) => 2
   :word(_) => 1
-}
-
-// The site's name without "www.", or "" for an address such as a bookmarklet, which has none.
-pub fn site_of(address: Str) -> Text {
-  parts = parts_of(address)
-  (site, _) = parts.page.cut('/')
-  if parts.scheme.is_empty() and site.has(':') { "" } else { site.lower_ascii() }
 }
 
 fn is_telling(site: Str) -> Bool {

@@ -1,5 +1,7 @@
 // Finds the bookmarks that are one link in different disguises.
-import ./address { Ignored, Parts, all_ignored, is_same_link, is_tracking_tag, link_of, parts_of }
+import ./address {
+  Ignored, OwnTag, Parts, all_ignored, is_same_link, is_tracking_tag, link_of, parts_of,
+}
 import ./catalog { Catalog, Filed }
 import ./outline { Bookmark }
 
@@ -67,15 +69,17 @@ fn by_link(bookmarks: [Filed], ignored: Ignored) -> Map<Parts, List<Filed>> {
 
 // A pasted row leaves a second address, or the rest of one that has a space, in its title. So if
 // such titles differ, these may be different pages after all.
-pub fn Group.is_doubtful(self) -> Bool {
+pub fn Group.is_doubtful(self, tags: [OwnTag]) -> Bool {
   @copies.any(filed => filed.bookmark.title != @copies[0].bookmark.title)
-    and @copies.any(filed => may_have_address_in_title(filed.bookmark))
+    and @copies.any(filed => may_have_address_in_title(filed.bookmark, tags))
 }
 
-fn may_have_address_in_title(bookmark: Bookmark) -> Bool {
+fn may_have_address_in_title(bookmark: Bookmark, tags: [OwnTag]) -> Bool {
+  ignored = Ignored { ..all_ignored, tags }
+
   // A browser names a page that has no title after its address.
   is_own = ["", "https://"].any(
-    scheme => is_same_link("{scheme}{bookmark.title}", bookmark.address, all_ignored)
+    scheme => is_same_link("{scheme}{bookmark.title}", bookmark.address, ignored)
   )
   not is_own
     and bookmark.title.words()
@@ -85,12 +89,12 @@ fn may_have_address_in_title(bookmark: Bookmark) -> Bool {
 
 // The copy to keep unless the person picks another, or none if they have to pick. Being filed
 // matters most, since that took work.
-pub fn Group.best(self, catalog: Catalog) -> Int? {
-  if @is_doubtful() { return none }
+pub fn Group.best(self, catalog: Catalog, tags: [OwnTag]) -> Int? {
+  if @is_doubtful(tags) { return none }
   best = @copies.min_by(filed => {
     parts = parts_of(filed.bookmark.address)
-    tags = parts.parameters.count(parameter => is_tracking_tag(parameter))
-    (catalog.is_stray(filed), tags, parts.scheme == "http://", filed.bookmark.title.is_blank())
+    tag_count = parts.parameters.count(parameter => is_tracking_tag(parameter, parts.site(), tags))
+    (catalog.is_stray(filed), tag_count, parts.scheme == "http://", filed.bookmark.title.is_blank())
   })
 
   best?.bookmark.id else panic("a group is never empty")

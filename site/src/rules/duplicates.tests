@@ -28,7 +28,7 @@ test "every copy of a link is in its group, and a link with one copy has no grou
 
 test "the best copy is filed, untagged, secure and has a title" {
   catalog = example()
-  expect groups_of(catalog.bookmarks.values(), all_ignored).map(group => group.best(catalog))
+  expect groups_of(catalog.bookmarks.values(), all_ignored).map(group => group.best(catalog, []))
     == [5, 8]
 }
 
@@ -41,5 +41,14 @@ test "plain titles raise no doubt, and nor do equal ones, or a link that's named
   )
   rows = [first, second].map(title => "[{title}](https://www.a.com/soup)")
   catalog = Catalog.of(library_of(rows.join("\n")).top)
-  expect groups_of(catalog.bookmarks.values(), Ignored {})[0].best(catalog) == 1
+  expect groups_of(catalog.bookmarks.values(), Ignored {})[0].best(catalog, []) == 1
+}
+
+test "a tag of one's own counts against a copy, and isn't in the way of a link's own name" {
+  tags = [OwnTag { name: "si", site: "youtu.be" }]
+  title = each("Song", "youtu.be/x")
+  rows = "[{title}](https://youtu.be/x?si=1)\n[Song](https://youtu.be/x)"
+  catalog = Catalog.of(library_of(rows).top)
+  groups = groups_of(catalog.bookmarks.values(), Ignored { tags })
+  expect groups.map(group => group.best(catalog, tags)) == [2]
 }

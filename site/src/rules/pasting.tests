@@ -146,7 +146,7 @@ test "nor is one marked to go when its path has a space, or a second address fol
     rows = ["1", "2"].map(digit => row_of(layout, title, "{start}{digit}{end}"))
     catalog = Catalog.of(library_of(rows.join("\n")).top)
     for group in groups_of(catalog.bookmarks.values(), Ignored {}) {
-      expect group.best(catalog) is none
+      expect group.best(catalog, []) is none
     }
   }
 }
