@@ -1,9 +1,11 @@
 // Offers a home for each stray that has one, and lists the rest.
 import ./desk
+import ./ignored_parts
 import ./left_in_place { LeftInPlace }
 import ./leftover_list { Leftover, LeftoverList }
 import ./panel_views { AllDone, PanelHeading }
 import ./proposal_cards { ProposalCards }
+import ./rules/address { OwnTag }
 import ./rules/catalog { Catalog }
 import ./rules/changes { Move }
 import ./rules/homes { Evidence, Suggestion, Verdict }
@@ -13,8 +15,8 @@ import ./suggestion_card { SuggestionCard }
 
 data Case { stray: Bookmark, verdict: Verdict }
 
-fn cases_in(index: Catalog) -> List<Case> {
-  evidence = Evidence.of(index)
+fn cases_in(index: Catalog, tags: List<OwnTag>) -> List<Case> {
+  evidence = Evidence.of(index, tags)
   index.strays().map(it => Case { stray: it.bookmark, verdict: evidence.verdict(it.bookmark) })
 }
 
@@ -29,12 +31,14 @@ fn file(suggestions: [Suggestion]) {
 
 pub view StraysPanel() {
   // The verdicts don't depend on the choices, so that making one doesn't weigh them all again.
-  live weighed = cases_in(desk.index)
+  live weighed = cases_in(desk.index, ignored_parts.own_tags)
   live cases = @weighed.filter(case => not desk.chosen.left.has(case.stray))
   live offers = @cases.filter_map(case => offer_for(case))
   live others = @cases.filter(case => offer_for(case) is none)
-  live proposed =
-    proposals_for(@others.map(case => case.stray).filter(it => not desk.chosen.dismissed.has(it)))
+  live proposed = proposals_for(
+    @others.map(case => case.stray).filter(it => not desk.chosen.dismissed.has(it)),
+    ignored_parts.own_tags,
+  )
 
   <PanelHeading
     title="Homes for strays"

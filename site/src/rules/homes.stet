@@ -1,5 +1,5 @@
 // Suggests a folder for a stray, from the words and sites of the bookmarks that are already filed.
-import ./address { Ignored, Parts, all_ignored, is_same_link, link_of }
+import ./address { Ignored, OwnTag, Parts, all_ignored, is_same_link, link_of }
 import ./catalog { Catalog, Filed }
 import ./clues { Clue, clues_of, points_for }
 import ./outline { Bookmark, top_id }
@@ -15,12 +15,14 @@ pub type Suggestion {
   pub readonly stray: Bookmark,
   pub readonly folder: Int,
   pub readonly supporters: List<Supporter>,
+  // The person's own tags, by which the supporters were told apart.
+  tags: List<OwnTag>,
 }
   // Weak evidence yields no suggestion. These numbers are written out, so that a slip in the
   // constants above is caught.
   claim @supporters.size >= 2 and worth(@supporters) >= 3
   claim every supporter in @supporters { is_like(@stray, supporter) }
-  claim are_different_links(@supporters)
+  claim are_different_links(@supporters, @tags)
   claim every stem: Text { not rests_on(@supporters, stem) }
 
 // With `split`, the evidence was strong, but a rival folder had nearly as much.
@@ -40,13 +42,13 @@ spec fn rests_on(supporters: [Supporter], stem: Text) -> Bool {
 }
 
 // One link that was saved many times never passes for a crowd.
-spec fn are_different_links(supporters: [Supporter]) -> Bool {
+spec fn are_different_links(supporters: [Supporter], tags: List<OwnTag>) -> Bool {
   every later in 0..supporters.size {
     every earlier in 0..later {
       not is_same_link(
         supporters[earlier].filed.bookmark.address,
         supporters[later].filed.bookmark.address,
-        Ignored { scheme: true, www: true, last_slash: true },
+        Ignored { scheme: true, www: true, last_slash: true, tags },
       )
     }
   }
@@ -80,7 +82,6 @@ fn has_site_or_two_words(supporters: [Supporter]) -> Bool {
 }
 
 type Witness { filed: Filed, link: Parts, clues: List<Clue> }
-  claim @link == link_of(@filed.bookmark.address, all_ignored)
   claim @clues == clues_of(@filed.bookmark)
 
 // The positions of the witnesses that have a clue, and how many of them each folder holds.
@@ -89,22 +90,33 @@ type Spread { witnesses: List<Int> = [], by_folder: Map<Int, Tally> = Map() }
 // `first` is the position of the folder's first such witness. The others may all be its copies.
 type Tally { first: Int, count: Int = 0, has_two_links: Bool = false }
 
-pub type Evidence { catalog: Catalog, witnesses: List<Witness>, spreads: Map<Clue, Spread> }
+pub type Evidence {
+  catalog: Catalog,
+  tags: List<OwnTag>,
+  witnesses: List<Witness>,
+  spreads: Map<Clue, Spread>,
+}
   claim every witness in @witnesses { @catalog.bookmarks.values().has(witness.filed) }
   claim every witness in @witnesses { not @catalog.is_stray(witness.filed) }
+  claim every witness in @witnesses { witness.link == link_for(witness.filed, @tags) }
 
-pub fn Evidence.of(catalog: Catalog) -> Evidence {
-  claim identical(result.catalog, catalog)
+spec fn link_for(filed: Filed, tags: List<OwnTag>) -> Parts {
+  link_of(filed.bookmark.address, Ignored { ..all_ignored, tags })
+}
 
+pub fn Evidence.of(catalog: Catalog, tags: List<OwnTag>) -> Evidence {
+  claim identical(result.catalog, catalog) and result.tags == tags
+
+  ignored = Ignored { ..all_ignored, tags }
   var witnesses = List<Witness>(), seen = Set<(Int, Parts)>()
   for filed in catalog.bookmarks.values() {
-    link = link_of(filed.bookmark.address, all_ignored)
+    link = link_of(filed.bookmark.address, ignored)
     if not catalog.is_stray(filed) and seen.put((filed.folder, link)) {
       witnesses.push(Witness { filed, link, clues: clues_of(filed.bookmark) })
     }
   }
 
-  Evidence { catalog, spreads: spreads_of(witnesses, catalog), witnesses }
+  Evidence { catalog, tags, spreads: spreads_of(witnesses, catalog), witnesses }
 }
 
 fn spreads_of(witnesses: [Witness], catalog: Catalog) -> Map<Clue, Spread> {
@@ -129,7 +141,7 @@ fn spreads_of(witnesses: [Witness], catalog: Catalog) -> Map<Clue, Spread> {
 // Goes down from the top for as long as one folder has strong evidence, and twice any rival's.
 pub fn Evidence.verdict(self, stray: Bookmark) -> Verdict {
   claim if result is :home(it) {
-    it.stray == stray and are_filed_in(@catalog, it.folder, it.supporters)
+    it.stray == stray and it.tags == @tags and are_filed_in(@catalog, it.folder, it.supporters)
   }
 
   clues = clues_of(stray)
@@ -145,7 +157,7 @@ pub fn Evidence.verdict(self, stray: Bookmark) -> Verdict {
       return if verdict is :weak { :split } else { verdict }
     }
 
-    verdict = :home(Suggestion { stray, folder, supporters })
+    verdict = :home(Suggestion { stray, folder, supporters, tags: @tags })
     outer = folder
   }
 }
@@ -175,7 +187,7 @@ fn Spread.points_to(self, folder: Int) -> Bool {
 }
 
 fn Evidence.supporters_in(self, folder: Int, clues: [Clue]) -> List<Supporter> {
-  claim are_filed_in(@catalog, folder, result) and are_different_links(result)
+  claim are_filed_in(@catalog, folder, result) and are_different_links(result, @tags)
   claim every it in result {
     not it.shared.is_empty()
       and every clue in it.shared { clues.has(clue) and clues_of(it.filed.bookmark).has(clue) }
@@ -184,7 +196,7 @@ fn Evidence.supporters_in(self, folder: Int, clues: [Clue]) -> List<Supporter> {
   telling = clues.filter(clue => @spreads.get(clue) is some(spread) and spread.points_to(folder))
   var supporters = List<Supporter>(), links = Set<Parts>()
   for position in telling.flat_map(clue => @spreads[clue].witnesses) {
-    invariant every it in supporters { links.has(link_of(it.filed.bookmark.address, all_ignored)) }
+    invariant every it in supporters { links.has(link_for(it.filed, @tags)) }
 
     witness = @witnesses[position]
     shared = telling.filter(clue => witness.clues.has(clue))

@@ -16,9 +16,14 @@ const filed = """
     Sunny Lisbon beaches - YouTube | https://youtube.com/watch?v=3
   """
 
-fn verdict_for(title: Str, address: Str = "https://new.com", outline: Str = filed) -> Text {
+fn verdict_for(
+  title: Str,
+  address: Str = "https://new.com",
+  outline: Str = filed,
+  tags: List<OwnTag> = [],
+) -> Text {
   catalog = Catalog.of(library_of(outline).top)
-  match Evidence.of(catalog).verdict(Bookmark { id: 99, title, address }) {
+  match Evidence.of(catalog, tags).verdict(Bookmark { id: 99, title, address }) {
     :home(it) =>
       "{catalog.path(it.folder)}: {it.supporters.map(one => "{one.filed.bookmark.id}").join(" ")}"
     :split => "split"
@@ -40,6 +45,13 @@ test "a word that two links have is too little, and so is all that one link has"
     outline: "Pies\n Flaky butter pie crust https://a.com/1",
   ) == "weak"
   expect verdict_for("Sourdough", outline: "") == "weak"
+}
+
+test "two addresses that differ by a tag of one's own are one link, on its site alone" {
+  outline = "Hotels\n One https://inn.com/h?aid=1\n Two https://inn.com/h?aid=2"
+  (site, verdict) = each(("inn.com", "weak"), ("agoda.com", "Hotels: 2 3"))
+  tags = [OwnTag { name: "aid", site }]
+  expect verdict_for("Spa", address: "https://inn.com/9", outline: outline, tags: tags) == verdict
 }
 
 test "evidence that's spread over subfolders points to the folder that holds them" {

@@ -1,6 +1,7 @@
 // The evidence rule as README.md words it, worked out slowly on drawn outlines. It shares no code
 // with homes.stet, and knows each link's clues from how the link was made.
 import sim
+import ./address { OwnTag }
 import ./catalog { Catalog }
 import ./helpers { library_of }
 import ./homes { Evidence }
@@ -23,8 +24,10 @@ type Answer = home(Text, List<(Text, List<Text>)>) | split | weak
 
 fn Link.address(self) -> Text { "https://{@site}/{@page}{@words.join("")}" }
 
+// On a.com, "aid" is a tag of the person's own.
 fn Link.row(self) -> Text {
-  "The {@words.join(" with ")} | {@address()}{sim.one_of(["", "?gclid=1"])}\n"
+  own = if @site == "a.com" { "?aid={Sim.below(3)}" } else { "" }
+  "The {@words.join(" with ")} | {@address()}{sim.one_of([Text(""), "?gclid=1", own])}\n"
 }
 
 fn Link.clues(self) -> List<Text> { (@words + [@site]).filter(clue => clue != "youtube.com") }
@@ -97,7 +100,8 @@ fn expected_answer(filed: [Use], stray: Link, above: Str) -> Answer {
 
 fn real_answer(filed: [Use], stray: Link) -> Answer {
   catalog = Catalog.of(library_of(stray.row() + list_of(filed)).top)
-  suggestion = match Evidence.of(catalog).verdict(catalog.bookmarks[1].bookmark) {
+  evidence = Evidence.of(catalog, [OwnTag { name: "aid", site: "a.com" }])
+  suggestion = match evidence.verdict(catalog.bookmarks[1].bookmark) {
     :home(it) => it
     :split => return :split
     :weak => return :weak

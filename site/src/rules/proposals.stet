@@ -1,5 +1,5 @@
 // Proposes new folders for the leftovers that share a site, or two words.
-import ./address { Ignored, Parts, all_ignored, is_same_link, link_of }
+import ./address { Ignored, OwnTag, Parts, all_ignored, is_same_link, link_of }
 import ./clues { Clue, clues_of, spelling }
 import ./outline { Bookmark }
 import ./words { may_be_one_word }
@@ -16,9 +16,14 @@ pub fn Theme.clues(self) -> List<Clue> {
   }
 }
 
-pub type Proposal { pub readonly theme: Theme, pub readonly members: List<Bookmark> }
+pub type Proposal {
+  pub readonly theme: Theme,
+  pub readonly members: List<Bookmark>,
+  // The person's own tags, by which the links were told apart.
+  tags: List<OwnTag>,
+}
   claim every member in @members { shares(member, @theme) }
-  claim has_three_links(@members)
+  claim has_three_links(@members, @tags)
 
 spec fn shares(member: Bookmark, theme: Theme) -> Bool {
   clues = clues_of(member)
@@ -28,16 +33,23 @@ spec fn shares(member: Bookmark, theme: Theme) -> Bool {
   }
 }
 
-spec fn has_three_links(members: [Bookmark]) -> Bool {
+spec fn has_three_links(members: [Bookmark], tags: List<OwnTag>) -> Bool {
   any a in members {
     any b in members {
-      any c in members { are_apart(a, b) and are_apart(a, c) and are_apart(b, c) }
+      any c in members {
+        are_apart(a, b, tags) and are_apart(a, c, tags) and are_apart(b, c, tags)
+      }
     }
   }
 }
 
-spec fn are_apart(a: Bookmark, b: Bookmark) -> Bool {
-  not is_same_link(a.address, b.address, Ignored { scheme: true, www: true, last_slash: true })
+spec fn are_apart(a: Bookmark, b: Bookmark, tags: List<OwnTag>) -> Bool {
+  not is_same_link(a.address, b.address, Ignored {
+    scheme: true,
+    www: true,
+    last_slash: true,
+    tags,
+  })
 }
 
 // The site, or the two words as the first member spells and orders them.
@@ -47,11 +59,15 @@ pub fn Proposal.name(self) -> Text {
 }
 
 type Candidate { bookmark: Bookmark, link: Parts, clues: List<Clue> }
-  claim @link == link_of(@bookmark.address, all_ignored)
   claim @clues == clues_of(@bookmark)
 
 // The search below isn't proved, so this checks each group that it comes up with.
-fn Proposal.of(theme: Theme, group: [Candidate]) -> Proposal? {
+fn Proposal.of(theme: Theme, group: [Candidate], tags: List<OwnTag>) -> Proposal? {
+  proved require every it in group {
+    it.link == link_of(it.bookmark.address, Ignored { ..all_ignored, tags })
+  }
+
+  claim if result is some(proposal) { proposal.tags == tags }
   claim if result is some(proposal) { proposal.members == group.map(it => it.bookmark) }
 
   is_shared = group.all(it => match theme {
@@ -63,7 +79,7 @@ fn Proposal.of(theme: Theme, group: [Candidate]) -> Proposal? {
   second = try group.first_where(it => it.link != first.link)
   has_third = group.any(it => it.link != first.link and it.link != second.link)
   if is_shared and has_third {
-    Proposal { theme, members: group.map(it => it.bookmark) }
+    Proposal { theme, members: group.map(it => it.bookmark), tags }
   } else {
     none
   }
@@ -75,15 +91,16 @@ type Cluster { theme: Theme, positions: List<Int>, rank: List<Int> }
 fn goes_before(a: Cluster, b: Cluster) -> Bool { a.rank < b.rank }
 
 // `leftovers` are in outline order, and so are each proposal's members, and the first members.
-pub fn proposals_for(leftovers: [Bookmark]) -> List<Proposal> {
+pub fn proposals_for(leftovers: [Bookmark], tags: List<OwnTag>) -> List<Proposal> {
   claim every it: Bookmark { result.count(proposal => proposal.members.has(it)) <= 1 }
   claim every proposal in result {
-    every it in proposal.members { leftovers.has(it) }
+    proposal.tags == tags and every it in proposal.members { leftovers.has(it) }
   }
 
+  ignored = Ignored { ..all_ignored, tags }
   candidates = leftovers.map(it => Candidate {
     bookmark: it,
-    link: link_of(it.address, all_ignored),
+    link: link_of(it.address, ignored),
     clues: clues_of(it),
   })
 
@@ -94,7 +111,7 @@ pub fn proposals_for(leftovers: [Bookmark]) -> List<Proposal> {
   var found = List<(Int, Proposal)>(), taken = Set<Int>()
   while queue.pop(goes_before) is some(cluster) {
     invariant every one in found {
-      every it in one.1.members { leftovers.has(it) }
+      one.1.tags == tags and every it in one.1.members { leftovers.has(it) }
     }
 
     invariant every it: Bookmark {
@@ -108,7 +125,7 @@ pub fn proposals_for(leftovers: [Bookmark]) -> List<Proposal> {
       continue
     }
 
-    proposal = Proposal.of(cluster.theme, free.map(at => candidates[at]))
+    proposal = Proposal.of(cluster.theme, free.map(at => candidates[at]), tags)
       else panic("a cluster has its theme in three links")
     prove every it in proposal.members { leftovers.has(it) }
     taken.extend(proposal.members.map(it => it.id))

@@ -2,9 +2,10 @@ import ./catalog { Catalog }
 import ./helpers { library_of }
 
 // Each proposal's name, with the numbers of its members' rows.
-fn proposed(rows: [Text]) -> List<Text> {
+fn proposed(rows: [Text], tags: List<OwnTag> = []) -> List<Text> {
   strays = Catalog.of(library_of(rows.join("\n")).top).strays().map(it => it.bookmark)
-  proposals_for(strays).map(it => "{it.name()}: {it.members.map(one => "{one.id}").join(" ")}")
+  proposals_for(strays, tags)
+    .map(it => "{it.name()}: {it.members.map(one => "{one.id}").join(" ")}")
 }
 
 // Each title gets a site of its own.
@@ -12,7 +13,7 @@ fn titled(titles: [Text]) -> List<Text> {
   List.filled_by(titles.size, n => "{titles[n]} | https://s{n}.com/")
 }
 
-expect proposals_for([]).is_empty()
+expect proposals_for([], []).is_empty()
 
 test "two links are too few, but the copies of three are all members" {
   rows: List<Text> = [
@@ -22,6 +23,12 @@ test "two links are too few, but the copies of three are all members" {
   ]
   expect proposed(rows).is_empty()
   expect proposed(rows + ["Pen | https://a.com/3"]) == ["a.com: 1 2 3 4"]
+}
+
+test "addresses that differ by a tag of one's own are one link, on its site alone" {
+  rows = List.filled_by(3, n => "Hotel | https://inn.com/h?aid={n}")
+  expect proposed(rows, tags: [OwnTag { name: "aid", site: "inn.com" }]).is_empty()
+  expect proposed(rows, tags: [OwnTag { name: "aid", site: "agoda.com" }]) == ["inn.com: 1 2 3"]
 }
 
 test "one word is too little, even with its plural or a filler" {

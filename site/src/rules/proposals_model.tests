@@ -1,6 +1,7 @@
 // The rule for proposals as README.md words it, worked out slowly on drawn lists. It shares no code
 // with proposals.stet, and knows each bookmark's link and words from how it was made.
 import sim
+import ./address { OwnTag }
 import ./outline { Bookmark }
 import ./proposals { proposals_for }
 
@@ -17,8 +18,11 @@ fn drawn_row(id: Int) -> Row {
   }
 }
 
+// On a.com, "aid" is a tag of the person's own.
 fn Row.bookmark(self) -> Bookmark {
-  (start, end) = sim.one_of([("https://", ""), ("http://www.", "/?gclid=1")])
+  own = if @site == "a.com" { "?aid={@id}" } else { "" }
+  (start, end) =
+    sim.one_of([("https://", Text("")), ("http://www.", "/?gclid=1"), ("https://", own)])
   Bookmark { id: @id, title: "The {@words.join(" with ")}", address: "{start}{@site}/{@page}{end}" }
 }
 
@@ -52,6 +56,7 @@ fn expected(rows: [Row]) -> List<(List<Int>, Text)> {
 
 test "the proposals, with their names and order, are those that the written rule gives" (size: u8) {
   rows = List.filled_by(6 + size % 20, id => drawn_row(id))
-  proposals = proposals_for(rows.map(row => row.bookmark()))
+  proposals =
+    proposals_for(rows.map(row => row.bookmark()), [OwnTag { name: "aid", site: "a.com" }])
   expect proposals.map(it => (it.members.map(one => one.id), it.name())) == expected(rows)
 }
