@@ -12,7 +12,7 @@ live keepers = @unsettled.flat_map(group => staying_in(group))
 live spare_count = @unsettled.sum(group => group.copies.size) - @keepers.size
 
 fn staying_in(group: Group) -> List<Int> {
-  desk.chosen.staying(group, desk.index, ignored_parts.own_tags)
+  desk.chosen.staying(group, desk.index, ignored_parts.tags)
 }
 
 fn choose(group: Group, chosen: [Bookmark]) { desk.choose(it => it.keep(group, chosen)) }
@@ -40,7 +40,7 @@ pub view DuplicatesPanel() {
 }
 
 view Copies(group: Group) {
-  keeper = desk.chosen.keeper_of(group, desk.index, ignored_parts.own_tags)
+  keeper = desk.chosen.keeper_of(group, desk.index, ignored_parts.tags)
   staying = staying_in(group)
   name = group.copies[0].bookmark.label()
 
@@ -71,7 +71,7 @@ view Copies(group: Group) {
         </label>
       }
     </fieldset>
-    if group.is_doubtful(ignored_parts.own_tags) {
+    if group.is_doubtful(ignored_parts.tags) {
       <p class="doubt muted">
         "A title here may hold part of an address, so these could be different pages. "
         "They all stay unless you pick one."

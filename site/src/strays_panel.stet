@@ -31,13 +31,13 @@ fn file(suggestions: [Suggestion]) {
 
 pub view StraysPanel() {
   // The verdicts don't depend on the choices, so that making one doesn't weigh them all again.
-  live weighed = cases_in(desk.index, ignored_parts.own_tags)
+  live weighed = cases_in(desk.index, ignored_parts.tags)
   live cases = @weighed.filter(case => not desk.chosen.left.has(case.stray))
   live offers = @cases.filter_map(case => offer_for(case))
   live others = @cases.filter(case => offer_for(case) is none)
   live proposed = proposals_for(
     @others.map(case => case.stray).filter(it => not desk.chosen.dismissed.has(it)),
-    ignored_parts.own_tags,
+    ignored_parts.tags,
   )
 
   <PanelHeading

@@ -3,6 +3,7 @@ import ./rules/catalog { Catalog }
 import ./rules/changes { Change }
 import ./rules/library { Refusal }
 import ./rules/outline { top_id }
+import ./rules/own_tags { TagRefusal }
 import ./rules/record { Removal }
 
 pub table excuse(refusal: Refusal) -> Str {
@@ -13,6 +14,14 @@ pub table excuse(refusal: Refusal) -> Str {
   :left_in_place  => "That bookmark has been left in place."
   :blank_name     => "A folder needs a name."
   :catch_all_name => "That's a catch-all name, so these would still be strays."
+}
+
+pub table tag_excuse(refusal: TagRefusal) -> Str {
+  :blank_name      => "A tag needs a name."
+  :bad_name        => "A name can only have the letters A to Z, digits, “_”, “-” and “.”."
+  :blank_site      => "A tag needs a site, such as booking.com."
+  :bad_site        => "Give the site as the outline shows it, with no space, “/”, “?”, “#” or “*”."
+  :already_ignored => "That tag is already ignored on that site."
 }
 
 // `before` is the outline as it was, and `removals` is what the change added to the record.

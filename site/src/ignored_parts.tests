@@ -1,0 +1,115 @@
+import test_tabs { BrowserTab, css, open_tab }
+import ./helpers { cleaned, go_to, paste, tab_with }
+
+with test_tabs
+
+const hotel = """
+  Holidays
+    Artemide | https://www.booking.com/h?aid=304142
+  Artemide | https://www.booking.com/h?aid=397594
+  """
+
+const songs = """
+  Song | https://youtu.be/x?si=1
+  Song | https://youtu.be/x
+  Song | https://youtu.be/x?si=2&t=30
+  """
+
+fn add(tab: BrowserTab, name: Str, site: Str) {
+  go_to(tab, "duplicates")
+  tab.type("Tag name", name)
+  tab.type("Site", site)
+  tab.click("Add tag")
+}
+
+fn shown(tab: BrowserTab, selector: Str) -> List<Text> {
+  go_to(tab, "duplicates")
+  tab.texts(css(selector))
+}
+
+fn listed(tab: BrowserTab) -> List<Text> { shown(tab, ".own-tags li") }
+
+fn typed(tab: BrowserTab) -> (Text, Text) { (tab.value("Tag name"), tab.value("Site")) }
+
+fn record(tab: BrowserTab) -> List<Text> {
+  go_to(tab, "removals")
+  tab.texts(css(".fact"))
+}
+
+test "a tag makes two copies a group, and neither adding nor removing it is an edit" {
+  set_time_limit(120s)
+  tab = tab_with(hotel)
+  expect listed(tab).is_empty() and tab.is_visible("No link is saved twice.")
+  untouched = tab.stored(:unsent, "work") else panic("the list is saved")
+  add(tab, "aid", " WWW.Booking.com ")
+  expect listed(tab) == ["aid on booking.com"] and typed(tab) == ("", "")
+  expect tab.stored(:unsent, "work") == untouched
+  expect tab.texts(css(".address del")) == ["?aid=304142", "?aid=397594"]
+  expect tab.texts(css(".choice .whereabouts, .fate"))
+    == ["Holidays", "Stays", "Not in a folder", "Goes"]
+  tab.click("Remove 1 spare copy")
+  kept = "https://www.booking.com/h?aid=304142"
+  facts: List<Text> = [
+    "Artemide",
+    "https://www.booking.com/h?aid=397594",
+    "Top level",
+    "Same link as {kept}, kept in Holidays",
+  ]
+  expect cleaned(tab) == "Holidays\n  Artemide | {kept}" and record(tab) == facts
+
+  go_to(tab, "duplicates")
+  tab.click("Remove aid on booking.com")
+  expect cleaned(tab) == "Holidays\n  Artemide | {kept}" and record(tab) == facts
+  tab.click("Undo")
+  expect cleaned(tab) == hotel
+  expect listed(tab).is_empty() and tab.is_visible("No link is saved twice.")
+}
+
+test "tags outlast a reload and the list, and show in another tab" {
+  set_time_limit(120s)
+  tab = tab_with(songs)
+  add(tab, "si", "youtu.be")
+  marks: List<Text> = ["https://youtu.be/x?si=1", "Goes", "https://youtu.be/x", "Stays"]
+  expect shown(tab, ".choice .address, .fate") == marks
+  tab.reload()
+  for it in [tab, open_tab("/")] {
+    expect listed(it) == ["si on youtu.be"] and shown(it, ".choice .address, .fate") == marks
+  }
+
+  paste(tab, hotel, "Replace my list")
+  expect listed(tab) == ["si on youtu.be"]
+  go_to(tab, "cleaned")
+  tab.click("Clear my list")
+  expect listed(tab) == ["si on youtu.be"]
+}
+
+test "a tag that's refused gets a reason, and what was typed stays" {
+  set_time_limit(120s)
+  tab = tab_with(hotel)
+  add(tab, "aid", "booking.com")
+  refused = [
+    ("", "a.com", "A tag needs a name."),
+    ("aid=1", "a.com", "A name can only have"),
+    ("a&b", "a.com", "A name can only have"),
+    ("fbclid", "a.com", "That tag is already ignored"),
+    ("utm_x", "a.com", "That tag is already ignored"),
+    ("aid", "", "A tag needs a site"),
+    ("aid", "www.", "A tag needs a site"),
+    ("aid", "*.booking.com", "Give the site as"),
+    ("aid", "https://booking.com/", "Give the site as"),
+    ("aid", "www.booking.com", "That tag is already ignored"),
+  ]
+  for (name, site, reason) in refused {
+    add(tab, name, site)
+    expect tab.texts(css(".own-tags .alert"))[0].starts_with(reason)
+    expect listed(tab) == ["aid on booking.com"] and typed(tab) == (name, site)
+  }
+
+  tab.type("Site", "agoda.com")
+  expect tab.count(css(".own-tags .alert")) == 0
+  tab.press("enter")
+  add(tab, "AID", "booking.com")
+  expect listed(tab) == ["aid on booking.com", "aid on agoda.com", "AID on booking.com"]
+  tab.click("Remove aid on booking.com")
+  expect listed(tab) == ["aid on agoda.com", "AID on booking.com"]
+}
