@@ -16,7 +16,8 @@ code { padding: 0; background: none; font-size: 0.75rem; }
   overflow-wrap: anywhere;
 }
 .own-tags li button { flex: none; }
-.own-tags form { display: flex; flex-flow: row wrap; align-items: end; gap: 0.5rem; }
-.own-tags label { flex: 1 1 7rem; min-width: 0; max-width: 14rem; }
+.own-tags form { display: flex; flex-flow: row wrap; gap: 0.5rem; }
+.own-tags form button { align-self: end; }
+.own-tags label { flex: 1 1 8.5rem; min-width: 0; max-width: 14rem; }
 .own-tags input { width: 100%; }
 .own-tags .alert { margin: 0.5rem 0 0; }

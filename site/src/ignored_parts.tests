@@ -1,4 +1,4 @@
-import test_tabs { BrowserTab, css, open_tab }
+import test_tabs { BrowserTab, css, open_blank_tab, open_tab }
 import ./helpers { cleaned, go_to, paste, tab_with }
 
 with test_tabs
@@ -112,4 +112,84 @@ test "a tag that's refused gets a reason, and what was typed stays" {
   expect listed(tab) == ["aid on booking.com", "aid on agoda.com", "AID on booking.com"]
   tab.click("Remove aid on booking.com")
   expect listed(tab) == ["aid on agoda.com", "AID on booking.com"]
+}
+
+test "two tabs that are typed in at once both add their tags, and a switch erases none" {
+  set_time_limit(120s)
+  (tab, other) = (tab_with(hotel), open_tab("/"))
+  for it in [tab, other] {
+    go_to(it, "duplicates")
+    it.type("Tag name", "aid")
+    it.type("Site", "booking.com")
+  }
+
+  for it in [tab, other] { it.click("Add tag") }
+  expect other.is_visible("That tag is already ignored on that site.")
+  add(other, "aid", "agoda.com")
+  tab.click("http or https")
+  expect listed(tab) == ["aid on booking.com", "aid on agoda.com"]
+  other.click("Remove aid on booking.com")
+  expect listed(tab) == ["aid on agoda.com"] and tab.is_visible("No link is saved twice.")
+  expect other.is_checked("http or https") and not tab.is_disabled("Undo")
+}
+
+test "switches that were saved before there were tags open as they were" {
+  tab = open_tab("/")
+  tab.store(:local, "ignored", `{"scheme":true,"www":false,"last_slash":true}`)
+  tab.reload()
+  expect listed(tab).is_empty()
+  add(tab, "aid", "booking.com")
+  switches = ["http or https", "A leading www.", "A slash that ends the path"]
+  expect switches.map(label => tab.is_checked(label)) == [true, false, true]
+}
+
+test "a tag can be added when the browser can't save it" {
+  tab = tab_with(hotel)
+  tab.set_storage_full(true)
+  add(tab, "aid", "booking.com")
+  add(tab, "si", "youtu.be")
+  expect listed(tab) == ["aid on booking.com", "si on youtu.be"]
+}
+
+test "under Strays, addresses that differ by a tag are one link for as long as it's listed" {
+  set_time_limit(120s)
+  tab = tab_with("""
+    Hotels
+      One | https://inn.com/h?aid=1
+      Two | https://inn.com/h?aid=2
+    Spa | https://inn.com/spa
+    https://bus.com/?aid=1
+    https://bus.com/?aid=2
+    https://bus.com/?aid=3
+    """)
+  for site in ["inn.com", "bus.com"] { add(tab, "aid", site) }
+  go_to(tab, "strays")
+  expect tab.count(css(".home")) == 0 and not tab.is_visible("A new folder for “bus.com”?")
+  other = open_tab("/")
+  go_to(other, "duplicates")
+  other.click("Remove aid on bus.com")
+  other.click("Remove aid on inn.com")
+  expect tab.texts(css(".home")) == ["Hotels"] and tab.is_visible("A new folder for “bus.com”?")
+}
+
+test "the page's shortcuts leave a tag's fields their keys" {
+  tab = tab_with(hotel)
+  go_to(tab, "duplicates")
+  for key in ["/", "ctrl+z"] { tab.press_in("Site", key) }
+  expect tab.is_focused("Site") and tab.is_disabled("Redo")
+}
+
+test "a long tag can be added and removed on a phone" {
+  set_time_limit(120s)
+  tab = open_blank_tab()
+  tab.add_touch_screen()
+  tab.resize(320, 700)
+  tab.visit("/")
+  name = "affiliate".repeat(12)
+  add(tab, name, "booking.com")
+  expect listed(tab) == ["{name} on booking.com"]
+  expect tab.attribute("Tag name", "autocapitalize") == "none"
+  for part in ["html", ".stage", ".own-tags"] { expect not tab.overflows_horizontally(css(part)) }
+  tab.tap("Remove {name} on booking.com")
+  expect listed(tab).is_empty()
 }
