@@ -2,6 +2,7 @@
 // person's own tracking tags.
 import icons { Icon }
 import storage
+import ./desk
 import ./rules/address { Ignored, OwnTag, tracking_names, tracking_prefix }
 import ./rules/own_tags { TagRefusal, add_tag, label_of }
 import ./wording { tag_excuse }
@@ -45,7 +46,10 @@ view OwnTags() {
   var site = ""
   var refused: TagRefusal? = none
 
+  // Every edit, undo and redo of the list or its record goes through `desk.reach`.
   fn add() {
+    claim never uses desk.reach
+
     (typed_name, typed_site) = (copy @name, copy @site)
     @saved.change(it => add_tag(edit it.tags, typed_name, typed_site)) catch refusal {
       @refused = refusal
@@ -56,6 +60,8 @@ view OwnTags() {
   }
 
   fn remove(tag: OwnTag) {
+    claim never uses desk.reach
+
     @saved.change(it => it.tags.retain(other => other != tag))
     @refused = none
   }

@@ -184,6 +184,39 @@ pub proof fn other_parameters_count(first: Str, second: Str, ignored: Ignored, p
   claim not is_same_link(first, second, ignored)
 }
 
+// Nor does a tag of one's own reach another site. Addresses on two sites are never one link, and
+// the tags for other sites make no difference to whether two addresses are.
+pub proof fn sites_stay_apart(first: Str, second: Str, ignored: Ignored) {
+  require site_of(first) != site_of(second)
+  claim not is_same_link(first, second, ignored)
+}
+
+pub proof fn other_sites_tags_change_nothing(
+  first: Str,
+  second: Str,
+  one: Ignored,
+  other: Ignored,
+) {
+  require one.scheme == other.scheme and one.www == other.www and one.last_slash == other.last_slash
+  require every tag: OwnTag {
+    if tag.site == site_of(first) { one.tags.has(tag) == other.tags.has(tag) }
+  }
+
+  claim is_same_link(first, second, one) == is_same_link(first, second, other)
+
+  (a, b) = (parts_of(first), parts_of(second))
+  if a.site() != b.site() { return }
+  site = a.site()
+  prove every it: Text {
+    is_listed_tag(it, site, one.tags) == is_listed_tag(it, site, other.tags)
+  }
+
+  prove a.parameters.filter(it => not is_listed_tag(it, site, one.tags))
+    == a.parameters.filter(it => not is_listed_tag(it, site, other.tags))
+  prove b.parameters.filter(it => not is_listed_tag(it, site, one.tags))
+    == b.parameters.filter(it => not is_listed_tag(it, site, other.tags))
+}
+
 pub data Piece { text: Text, is_ignored: Bool = false }
 
 // The whole address, cut up for showing which of its parts don't count.

@@ -7,6 +7,16 @@ const site_marks = ascii_set("/?#*")
 pub type TagRefusal = blank_name | bad_name | blank_site | bad_site | already_ignored
 
 pub fn add_tag(edit tags: List<OwnTag>, typed_name: Str, typed_site: Str) {
+  claim if fails { identical(tags, old tags) }
+  claim if succeeds {
+    tags.last() is some(tag) and tags == old tags + [tag] and not (old tags).has(tag)
+  }
+
+  // A blank site would stand for every address that has none.
+  claim if succeeds {
+    tags.last() is some(tag) and tag.name != "" and tag.site != ""
+  }
+
   name = unicode.trim(typed_name)
   lowered = unicode.lower(unicode.trim(typed_site))
   site = lowered.strip_prefix("www.") else lowered
