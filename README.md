@@ -130,13 +130,27 @@ covers the calls that return, and not one that panics.
 **Addresses that differ beyond the ignorable parts are never duplicates.**
 - Proved: an address is cut into parts without losing a byte, and no parameter runs past an `&` or a
   `#`. Two addresses are the same link exactly when those parts agree, apart from tracking tags and
-  what's switched on. The tags are exactly those in a list that the claims keep apart from the code's.
-  With no tags and no switches, any difference keeps two addresses apart.
+  what's switched on. The tags are exactly your own for that site, and those in a list that the claims
+  keep apart from the code's. With no tags and no switches, any difference keeps two addresses apart.
 - Proved: all the copies in a group are the same link, any two bookmarks in the catalog that are the
   same link share a group, and removing copies leaves at least one of every link.
 - Only tested: that the page shows that list of tags, that it has no common parameter such as `p` or
   `id`, that a `www.`, a last slash or a script is recognized, that the copy you pick stays, and
   which groups are kept whole at first.
+
+**A tag of your own never makes duplicates of addresses on another site.**
+- Proved: addresses on two different sites are never the same link, and whether two addresses on one
+  site are doesn't depend on the tags for any other.
+- Proved: a tag that's added goes at the end of yours, is new, and has a name and a site. One that's
+  refused leaves them as they were.
+- Only tested: reading the site from an address, which the outline does with the same function, tidying
+  what you type, which tags are refused, and removing and saving them. So is that the page passes them
+  on to Duplicates, suggestions and proposals.
+
+**Adding or removing a tag changes no bookmark, and nothing in the record.**
+- Checked by the compiler: neither `add` nor `remove` in ignored_parts.stet can get to `desk.reach`,
+  which makes every edit, undo and redo. The tags are saved with the switches, apart from the list.
+- Only tested: that the buttons do nothing else.
 
 **A suggestion shows its support, and weak evidence yields none.**
 - Proved: a suggestion has at least two supporters and three points, at two for a site and one for a
@@ -206,6 +220,8 @@ page test tidies 5,000 bookmarks.
 - In the download for a browser, a bare site gets `http://` in front, even one with a port such as
   `nas.local:5000`. The text has it as pasted.
 - Folders can be 20 deep, and only one that has no bookmarks can be deleted.
+- A site's port is part of it, as the outline shows. The outline leaves a capital that isn't ASCII as
+  it is, so no tag can match `BÜCHER.de`, though one can match `bücher.de`.
 - The list, its record, your choices and the switches outlast a reload, and show in other tabs. The
   50 steps of undo don't, and a change to the list in another tab clears them.
 - The choices are "Keep them all", the copy that you pick, "Not there", "No thanks" and "Leave it
@@ -226,5 +242,7 @@ dialog, toasts, tabs, tooltips, shortcuts and combobox. These were left:
   can't be told from one after its last child. The outline uses sortable's `dragging` helper instead.
 - **data_table's `Search`** clears every tick when its text changes, so the leftovers have a plain
   field in its place.
+- **combobox's `MultiSelect`** makes a chip of whatever is typed in its one field. A tag of your own
+  takes two fields, and has to stay in them if it's refused.
 - **diff_view** would show each moved bookmark as removed and added, and bury the real removals.
 - **menus** weren't needed, since a row's few actions fit in a bar under the outline.
