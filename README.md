@@ -104,23 +104,29 @@ A *leftover* is a stray with no suggestion on offer, for any reason.
 
 ## The rules, and how they're kept
 
-The rules are in site/src/rules, which has no vars or views. The compiler checks that the eight edits
-that app.stet lists go through `changed` in changes.stet, so add any new one to that list. A proof
-covers the calls that return, and not one that panics.
+What's *proved* holds for every input. What's *checked on every call* is tested as the page runs, and
+the step goes no further if it fails. What's *only tested* has been tried on examples.
+
+These gaps apply to all the rules:
+- The proofs are about the code in site/src/rules, and don't cover a call that panics. What the page
+  passes to that code, what it draws, and dragging, undo and saving are only tested.
+- Duplicates and Strays work from an index of the outline. It's proved that the index makes up no
+  bookmark, and misses none as long as no two items share an id. That they don't, and which folder the
+  index has each bookmark in, are only tested.
 
 **The address that you paste is the address in the outline.**
-- Proved: once rows have been read into lines, loading or adding them puts each line's bookmark in the
-  outline once, with its title and address, and no others. Adding keeps the old bookmarks and the
-  record. Each bookmark in the outline has a line from which the cleaned list is written.
-- Only tested: reading a row into a line, writing either download, and which folder a line goes in.
-  pasting.tests builds rows from drawn titles and addresses in 16 layouts. It checks that both come
-  back, and that two addresses that differ by one character survive a merge and aren't grouped. It
-  also takes addresses with drawn schemes through a merge and both downloads.
+- Proved: once your list has been read, each bookmark that was found goes in the outline once, with its
+  title and address, and no others do. Adding a list keeps the old bookmarks and the record. Every
+  bookmark in the outline is passed on to be written in the cleaned list.
+- Only tested: finding the title and address in a row or a browser's file, which folder each goes in,
+  and writing either download. pasting.tests tries random titles and addresses in 16 layouts.
+- Known to fail: an address with a parameter such as `&reg_id=` in a browser's file is changed, and one
+  in curly quotes or square brackets keeps the closing mark. REVIEWS.md has these and others.
 
 **Merging never loses a distinct address.**
 - Proved: after a merge, every address that was in the outline is still in it, byte for byte, under
   each title that it had. The same holds for moving, renaming or adding a folder, and for moving a
-  bookmark or putting one back.
+  bookmark or putting one back. A row that was read as a folder has no address, so it isn't covered.
 - Checked on every call: when a copy is dropped, here or under Duplicates, the one that stays is
   looked up, and the whole edit is refused if it's missing. The proofs rest on that check.
 - Only tested: that a sensible edit is accepted, that the right subfolders join, that each bookmark
@@ -128,39 +134,39 @@ covers the calls that return, and not one that panics.
   these with a plain model.
 
 **Addresses that differ beyond the ignorable parts are never duplicates.**
-- Proved: an address is cut into parts without losing a byte, and no parameter runs past an `&` or a
-  `#`. Two addresses are the same link exactly when those parts agree, apart from tracking tags and
-  what's switched on. The tags are exactly your own for that site, and those in a list that the claims
-  keep apart from the code's. With no tags and no switches, any difference keeps two addresses apart.
-- Proved: all the copies in a group are the same link, any two bookmarks in the catalog that are the
-  same link share a group, and removing copies leaves at least one of every link.
-- Only tested: that the page shows that list of tags, that it has no common parameter such as `p` or
-  `id`, that a `www.`, a last slash or a script is recognized, that the copy you pick stays, and
-  which groups are kept whole at first.
+- Proved: two addresses are the same link exactly when they agree, apart from tracking tags and what's
+  switched on. Only the fixed tags and your own for that site are ignored, and a tag never hides the
+  next parameter or what follows a `#`. If neither address has a tag and the switches are off, any
+  difference keeps them apart.
+- Proved: all the copies in a group are the same link, any two bookmarks that are the same link share
+  a group, and removing copies leaves at least one of every link.
+- Only tested: that the page lists those same fixed tags, that none is a common parameter such as `p`
+  or `id`, that a `www.`, a last slash or a script is recognized, that removing copies takes just those
+  marked "Goes", and which groups are kept whole at first.
 
 **A tag of your own never makes duplicates of addresses on another site.**
-- Proved: addresses on two different sites are never the same link, and whether two addresses on one
-  site are doesn't depend on the tags for any other.
+- Proved: addresses on two different sites are never the same link. Your tags for one site make no
+  difference to which addresses are the same link on another.
 - Proved: a tag that's added goes at the end of yours, is new, and has a name and a site. One that's
   refused leaves them as they were.
-- Only tested: reading the site from an address, which the outline does with the same function, tidying
-  what you type, which tags are refused, and removing and saving them. So is that the page passes them
-  on to Duplicates, suggestions and proposals.
+- Only tested: reading the site from an address, which the outline does in the same way, that the tag
+  that's added is the one you typed, which tags are refused, and removing one.
 
 **Adding or removing a tag changes no bookmark, and nothing in the record.**
-- Checked by the compiler: neither `add` nor `remove` in ignored_parts.stet can get to `desk.reach`,
-  which makes every edit, undo and redo. The tags are saved with the switches, apart from the list.
-- Only tested: that the buttons do nothing else.
+- Checked by the compiler: the code that adds or removes a tag can't call `desk.reach`, the function
+  through which edits, undo and redo are saved.
+- Only tested: that it changes the list in no other way, and that the buttons do nothing else. The tags
+  are saved with the switches, apart from the list.
 
 **A suggestion shows its support, and weak evidence yields none.**
 - Proved: a suggestion has at least two supporters and three points, at two for a site and one for a
-  word, and no two supporters are the same link. Each is a bookmark that the catalog has inside the
-  suggested folder and doesn't count as a stray, and both it and the stray have every clue that it's
-  credited with. Those clues are never just one word. Every bookmark in the catalog is in the outline.
-- Only tested: which folder the catalog has each bookmark in, that no two items share an id, reading
-  clues from titles and addresses, that a word and its plural are one word, when a clue points to a
-  folder, and choosing between folders. homes_model.tests compares each verdict with a plain model.
-  The fillers, general sites and catch-all names are written out again in tests, which try every entry.
+  word. No two supporters are the same link. Each is inside the suggested folder, isn't a stray, and
+  shares with the stray every clue that it gets points for. Those clues are never just one word.
+- Only tested: reading clues from titles and addresses, that a word and its plural are one word, and
+  that a supporter's clue counts once. So is choosing the folder: that it has two thirds of a clue's
+  uses and twice any rival's points, that it's no catch-all, and that strong evidence does get a
+  suggestion. homes_model.tests compares each answer with a plain model, and other tests try every
+  filler, general site and catch-all name.
 
 **A proposal has three different links that share its site or two words, and none overlap.**
 - Proved: no bookmark is in two proposals, and each member is one of the leftovers that were passed in.
@@ -172,31 +178,40 @@ covers the calls that return, and not one that panics.
 
 **No button under Strays or Duplicates moves or removes a bookmark that's left in place.**
 - Proved: such a bookmark is always among the copies that are marked to stay.
-- Checked on every call: `tidied` in changes.stet refuses a whole edit unless each such bookmark is
-  still in its folder afterward. It's proved that none is missed, going by the catalog.
-- Only tested: that such a bookmark gets no suggestion, proposal or tick box. Nothing makes a new
-  button use the check, so have it call `desk.tidy`, and not `desk.apply`.
+- Checked on every call: an edit is refused unless each such bookmark is still in its folder afterward.
+  It's proved that the check misses none.
+- Only tested: that each button uses that check, and that such a bookmark gets no suggestion, proposal
+  or tick box.
 
 **Filing moves exactly the bookmarks that you chose, and loses none.**
-- Proved: when a proposal or the ticked rows are filed, the bookmarks with the given ids end up directly
-  in one folder, which is the one that was picked, if any. Every other bookmark stays in its folder,
-  none is lost or repeated, and the record doesn't change.
-- Only tested: that the page gives the right ids, that a sensible filing is accepted, the order, and
-  finding, making or refusing a folder by its name. The model of edits covers all but the first.
+- Proved, for a proposal or the ticked rows: the bookmarks to be filed end up directly in one folder,
+  which is the one that was picked, if any. Every other bookmark stays in its folder, none is lost or
+  repeated, and the record doesn't change.
+- Proved, for "File it", "File all" and "Choose a folder": only that no address is lost.
+- Only tested: that those three move the right bookmarks to the right folder, that your choice of
+  bookmarks and folder reaches the proved code, that a sensible filing is accepted, the order, and
+  finding, making or refusing a folder by its name.
 
 **Every removal is recorded.**
-- Proved: after any edit, each bookmark is in the outline or the record as many times as before.
-- Only tested, against the model of edits: that removed folders are recorded, and the place and reason
-  given for each removal.
+- Proved: a bookmark that an edit takes out of the outline goes in the record, and none is made up or
+  repeated. Replacing or clearing the list isn't such an edit, and starts a new record.
+- Only tested: that removed folders are recorded, the place and reason given for each removal, and
+  writing the record's download.
 
 **A reload never changes which copies are marked to go, or which suggestions are on offer.**
-- Proved: given your choices, no other copy is picked to stay in place of one that you chose to keep.
-- Only tested: making the choices, saving them, and carrying them through undo. choices.tests takes
-  drawn steps and reloads in two tabs, and compares what both show with a plain model. It takes
-  "No thanks" and "Leave it here" through one fixed run of such steps.
+- Only tested: making your choices, saving them, and carrying them through a reload or undo.
+  choices.tests takes random steps and reloads in two tabs, and compares both with a plain model. It
+  takes "No thanks" and "Leave it here" through one fixed run of such steps.
+- Proved: a copy that you chose to keep is never marked to go. But a merge can still drop it as an
+  exact copy, and your choice doesn't pass to the one that's left.
+- The rule needs room to save, and a browser gives about 5 MB. Past that, the page says that it
+  couldn't save, so download your list before you reload.
 
-All the rest is only tested, including dragging, undo, saving, and everything that the page draws. One
-page test tidies 5,000 bookmarks.
+All the rest is only tested. One page test tidies 5,000 bookmarks.
+
+If you add an edit, send it through `changed` in changes.stet, and add it to the eight that app.stet
+has the compiler check. A new button under Strays or Duplicates has to call `desk.tidy`, and not
+`desk.apply`, or it will skip the check on what's left in place.
 
 ## Other things that you may notice
 
