@@ -70,3 +70,102 @@ I saw each of these. Most are gaps that README.md names, and the first two can l
   bookmarks, each merge or undo there takes 0.8 s. With 300 among 9,000 it takes 3.4 s, so taking them one
   by one would mean minutes of waiting. Merging the two top folders avoids that. The slow case that
   README.md names for Strays took 1.2 s a step, with 500 strays and 1,000 supporters.
+
+## 2027-01-08, a second look, at 5c84eb4
+
+I drove the built page in Chromium, where the review above hadn't been: choices that meet undo and merges,
+a failed save beside a second tab, a killed browser, the titles that big sites give their pages, rows with
+two addresses, lists from spreadsheets and word processors, other encodings, a file cut short, and double
+clicks. Merging a folder into its parent, leaving a copy in place, and reading back the browser's download
+all went rightly. With one export of 10,100 bookmarks loaded twice, removing every spare copy took 2 s.
+I saw no claim broken. The code hasn't changed, so bugs 1 to 3 above are still open.
+
+### Bugs
+
+**4. Undo in a tab that couldn't save erases another tab's saved work, for good.** Paste this, and open
+the page in a second tab.
+
+    Recipes
+      Soup | https://a.com/1
+    Recipes (old)
+      Pie | https://a.com/2
+
+In the first tab, "Add to my list" a file that's too large to save. Mine had 25,000 rows of about 190
+characters. In the second, choose "Merge these", and add `Jam | https://a.com/3`. Both steps are saved, as
+a third tab shows. Now press Undo in the first tab.
+
+- Right: Jam and the merge survive. README.md says of the steps of undo that "a change to the list in
+  another tab clears them", and it does when the added list is small.
+- Seen: both tabs go back to the four rows above. Jam is in neither the list nor the record, the second
+  tab's Undo is disabled, and a reload doesn't help. The first tab had warned only that its own changes
+  couldn't be saved, and the second gave no warning.
+
+**5. A second address on a row is taken for part of a tracking tag, and removed as a copy.** Paste these,
+and choose "Remove 1 spare copy".
+
+    Hotel | https://a.com/x
+    Hotel | https://a.com/x?utm_source=news or https://b.com/y
+
+- Right: `https://b.com/y` stays in the list. README.md says that where a line has several addresses, "one
+  is the bookmark's and the rest stay in its title". Even if the whole column is one address, SPEC.md rules
+  out duplicates that differ by more than the ignorable parts.
+- Seen: `?utm_source=news or https://b.com/y` is all struck out, and that row says "Goes". Afterward b.com
+  is only in the record, as "Same link as https://a.com/x". It's the same without the `or`.
+
+**6. What a general site puts in every title is enough for a suggestion.** Paste this, and open Strays.
+
+    Recipes
+      paella - Buscar con Google | https://www.google.com/search?q=paella
+      gazpacho - Buscar con Google | https://www.google.com/search?q=gazpacho
+    hipoteca - Buscar con Google | https://www.google.com/search?q=hipoteca
+
+- Right: "Too little evidence", as with ` - Google Search`. The three share no subject. README.md says that
+  listed sites aren't clues, nor are "their paths, or the end of a title that names them".
+- Seen: Recipes is suggested for the mortgage, since "2 links there share “Buscar” or “con”".
+- It happens in English too. With two links in Recipes and one stray, each of these got the suggestion. I
+  wrote the titles from memory.
+
+| Site | Each title | Clues shown |
+|-|-|-|
+| archive.org | ends in ` : Free Download, Borrow, and Streaming : Internet Archive` | Download, Borrow, Streaming, Internet |
+| drive.google.com | is its address without `https://`, as in `drive.google.com/file/d/1aa/view` | drive, file, view |
+| reddit.com | is `Reddit - Dive into anything` | Dive, anything |
+
+Three unrelated strays from archive.org also get a proposal for a folder named "Download Borrow".
+
+**7. After an undo, "Not there" passes to a folder that it was never said of.** Paste these.
+
+    Leek soup | https://soups.com/1
+    Miso soup | https://soups.com/2
+    Pea soup | https://soups.com/3
+
+Under Strays, tick the first two and file them in a new folder, Travel. Travel is suggested for Pea soup,
+so say "Not there". Undo, and file the same two in a new folder, Soups.
+
+- Right: Soups is suggested for Pea soup, since only Travel was turned down.
+- Seen: there's no suggestion, and the row says "You turned the suggestion down", after a reload too.
+  "Ask me again" then brings up Soups.
+
+**8. More rows get a broken address, as in bug 2.**
+
+| Row | Right address | Seen |
+|-|-|-|
+| `Soup (see https://a.com/x)` | `https://a.com/x` | `https://a.com/x)` |
+| `"Soup","https://a.com/4","Recipes"` | `https://a.com/4` | `https://a.com/4","Recipes` |
+| `https://a.com/8\|Red soup` | `https://a.com/8` | `https://a.com/8\|Red`, titled `soup` |
+
+### For the owner to decide
+
+I saw each of these. The first can lose a link.
+
+- **Should a row with a title and a site be deleted as an empty folder?** `Bank | www.mybank.com` is a
+  folder if a note is indented under it. `Wiki | intranet/wiki` and `Почта | почта.рф` are folders even
+  without one. "Delete empty folders" takes all three, and the record has no "Put back" for them.
+- **Should "Not there" follow a folder through a merge?** Turn down Soups (old) for a stray, and merge it
+  into Soups. Soups is then suggested, with the very same supporters.
+- **Where should a bookmark go back to if its folder was deleted?** Remove the only link in Recipes › Winter
+  as a copy, delete the empty folder, and put the link back. It lands in no folder, though Recipes is there.
+- **Should a browser's file that's cut short get a warning?** One that ends in the middle of an address is
+  accepted, with a last bookmark titled `<DT><A HREF=` at `https://m.c`.
+- **Should the switches outlast a crash, as the list does?** I merged, turned a switch on, and killed the
+  browser a second later. The merge came back and the switch didn't. Tags are saved with the switches.
