@@ -1,5 +1,5 @@
-import test_tabs { open_tab }
-import ./helpers { cleaned, go_to, tab_with, totals }
+import test_tabs { BrowserTab, css, open_tab }
+import ./helpers { cleaned, go_to, paste, tab_with, totals }
 
 with test_tabs
 
@@ -68,4 +68,54 @@ test "a list that's too large to save can still be tidied and taken away" {
   tab.click("Tidy this list")
   tab.click("Merge these folders like A")
   expect cleaned(tab) == "A\n  https://a.com\n  https://b.com"
+}
+
+const two_folders = "Recipes\n Soup | https://a.com/1\nRecipes (old)\n Pie | https://a.com/2"
+const merged = "Recipes\n  Soup | https://a.com/1\n  Pie | https://a.com/2"
+const merge_button = "Merge these folders like Recipes"
+
+fn says_it_is_behind(tab: BrowserTab) -> Bool {
+  tab.is_visible("The list has changed in another tab.")
+}
+
+// The first tab has added Big, and had no room to save it. There's room again now.
+fn tabs_after_a_failed_save() -> (BrowserTab, BrowserTab) {
+  (first, second) = (tab_with(two_folders), open_tab("/"))
+  first.set_storage_full(true)
+  paste(first, "Big | https://b.com/1", "Add to my list")
+  first.set_storage_full(false)
+  (first, second)
+}
+
+test "a tab that couldn't save never saves over what another has saved since" {
+  set_time_limit(120s)
+  (first, second) = tabs_after_a_failed_save()
+  second.click(merge_button)
+  paste(second, "Jam | https://a.com/3", "Add to my list")
+  was_warned = says_it_is_behind(first)
+  go_to(first, "cleaned")
+  first.click("Download the list")
+  expect first.downloads()[0].text().ends_with("Big | https://b.com/1\n")
+  go_to(first, "folders")
+  first.click(each("Undo", merge_button))
+  first.reload()
+  for tab in [second, first] {
+    expect cleaned(tab) == "{merged}\nJam | https://a.com/3" and not says_it_is_behind(tab)
+    go_to(tab, "removals")
+    expect tab.texts(css(".fact")) == ["Recipes (old)", "Top level", "Folder merged into Recipes"]
+  }
+
+  expect was_warned
+}
+
+test "a tab that has missed nothing saves again once there's room" {
+  set_time_limit(120s)
+  (first, second) = tabs_after_a_failed_save()
+  expect not says_it_is_behind(first)
+  first.click(merge_button)
+  for tab in [first, second] {
+    expect cleaned(tab) == "{merged}\nBig | https://b.com/1" and not says_it_is_behind(tab)
+    tab.reload()
+    expect cleaned(tab) == "{merged}\nBig | https://b.com/1"
+  }
 }
