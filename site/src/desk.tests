@@ -1,3 +1,4 @@
+import random
 import test_tabs { BrowserTab, css, open_tab }
 import ./helpers { cleaned, go_to, paste, tab_with, totals }
 
@@ -117,5 +118,78 @@ test "a tab that has missed nothing saves again once there's room" {
     expect cleaned(tab) == "{merged}\nBig | https://b.com/1" and not says_it_is_behind(tab)
     tab.reload()
     expect cleaned(tab) == "{merged}\nBig | https://b.com/1"
+  }
+}
+
+type Step = edit_list | choose | undo | redo | reload
+
+// Returns false if there's nothing to undo or redo.
+fn perform(tab: BrowserTab, step: Step) -> Bool {
+  match step {
+    :edit_list => {
+      tab.click("New folder")
+      tab.type(css("dialog input"), "Spare")
+      tab.press("enter")
+    }
+    :choose => {
+      go_to(tab, "strays")
+      is_left = totals(tab).ends_with("0 strays")
+      tab.click(if is_left { "Ask me again: Bank" } else { "Leave it here: Bank" })
+    }
+    :undo | :redo => {
+      button = if step == :undo { "Undo" } else { "Redo" }
+      if tab.is_disabled(button) { return false }
+      tab.click(button)
+    }
+    :reload => tab.reload()
+  }
+
+  true
+}
+
+// `last_shown` is the latest saved text that a tab has shown.
+data Side { last_shown: Text?, has_unsaved_work: Bool = false, is_behind: Bool = false }
+
+// Each tab has a browser of its own, and the test carries the saves across, so that a tab can also
+// sleep through one, as it does when it's frozen.
+test "whatever fails or goes unheard, a tab saves exactly when it has room and has missed nothing" {
+  set_time_limit(240s)
+  tabs = [tab_with("Bank | https://b.com/"), open_tab("/", browser: "other")]
+  tabs[0].reload()
+  steps = Step.all[..] + [Step.edit_list, :choose, :undo]
+  var latest = tabs[0].stored(:unsent, "work"), latest_totals = totals(tabs[0])
+  tabs[1].store(:unsent, "work", latest)
+  var sides = List.filled(2, Side { last_shown: latest }), rng = random.new(each(1, 2, 3, 4))
+  for _ in 0..30 {
+    (at, step) = (rng.below(2), steps[rng.below(steps.size)])
+    (has_room, is_heard) = (rng.below(3) > 0, rng.below(3) > 0)
+    (tab, other) = (tabs[at], tabs[1 - at])
+    tab.set_storage_full(not has_room)
+    was_taken = perform(tab, step)
+    tab.set_storage_full(false)
+    if not was_taken { continue }
+
+    if step == :reload {
+      sides[at] = Side { last_shown: latest }
+    } else if sides[at].is_behind or sides[at].last_shown != latest {
+      sides[at].is_behind = true
+    } else if not has_room {
+      sides[at].has_unsaved_work = true
+    } else if tab.stored(:unsent, "work") != latest {
+      (latest, latest_totals) = (tab.stored(:unsent, "work"), totals(tab))
+      sides[at] = Side { last_shown: latest }
+      other.store(:unsent, "work", latest, is_heard: is_heard)
+      edit hearer = sides[1 - at]
+      if is_heard and hearer.has_unsaved_work { hearer.is_behind = true }
+      if is_heard and not hearer.is_behind { hearer.last_shown = latest }
+    } else {
+      sides[at].has_unsaved_work = false
+    }
+
+    expect tab.stored(:unsent, "work") == latest
+    for which, side in sides {
+      expect says_it_is_behind(tabs[which]) == side.is_behind
+      if side == Side { last_shown: latest } { expect totals(tabs[which]) == latest_totals }
+    }
   }
 }

@@ -151,6 +151,20 @@ test "a tag can be added when the browser can't save it" {
   expect listed(tab) == ["aid on booking.com", "si on youtu.be"]
 }
 
+test "a tab that couldn't save a tag never saves over another tab's" {
+  set_time_limit(120s)
+  (first, second) = (tab_with(hotel), open_tab("/"))
+  first.set_storage_full(true)
+  add(first, "aid", "booking.com")
+  first.set_storage_full(false)
+  add(second, "si", "youtu.be")
+  add(first, "ref", "a.com")
+  first.click("A leading www.")
+  first.click("Remove aid on booking.com")
+  first.reload()
+  expect listed(first) == ["si on youtu.be"] and listed(second) == ["si on youtu.be"]
+}
+
 test "under Strays, addresses that differ by a tag are one link for as long as it's listed" {
   set_time_limit(120s)
   tab = tab_with("""
