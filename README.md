@@ -207,6 +207,15 @@ These gaps apply to all the rules:
 - The rule needs room to save, and a browser gives about 5 MB. Past that, the page says that it
   couldn't save, so download your list before you reload.
 
+**No tab saves over another tab's work that it hasn't shown you.**
+- A tab misses another's save if it's frozen, or has a change that it couldn't save. It then says that
+  the list has changed in another tab, and saves neither the list nor its choices until it's reloaded.
+  What it shows can still be tidied and downloaded. One that has missed nothing saves at its next step
+  for which there's room.
+- Only tested: that it holds back when it should, and only then. desk.tests takes random steps in two
+  tabs whose saves fail or go unheard. Every save of the list has to go through `desk.save`.
+- A browser has no lock on its storage, so if two tabs save within a few milliseconds, one may be lost.
+
 All the rest is only tested. One page test tidies 5,000 bookmarks.
 
 If you add an edit, send it through `changed` in changes.stet, and add it to the eight that app.stet

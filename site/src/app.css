@@ -1,5 +1,6 @@
 .app { display: flex; flex-direction: column; height: 100dvh; }
 main { flex: 1; min-height: 0; }
+.behind { margin: 0; border-radius: 0; }
 
 .one-pane { display: grid; grid-template: minmax(0, 1fr) auto / minmax(0, 1fr); height: 100%; }
 .one-pane nav { display: flex; width: auto; margin: 0.5rem 0.75rem; }

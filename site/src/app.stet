@@ -60,6 +60,7 @@ view Page() {
     }}
   >
     <TopBar/>
+    if desk.is_behind { <BehindNotice/> }
     <main>
       if @is_narrow {
         <OnePaneAtATime/>
@@ -90,6 +91,16 @@ view OnePaneAtATime() {
         <Icon name={icons.sparkles}/>"Tidy"
       </button>
     </nav>
+  </div>
+}
+
+view BehindNotice() {
+  <div class="alert warning behind" role="alert">
+    <p>
+      <strong>"The list has changed in another tab."</strong>
+      " Nothing that you do here is saved. To keep what's shown, download it under Cleaned list. "
+      "Then reload to see the saved list."
+    </p>
   </div>
 }
 

@@ -1,5 +1,5 @@
 // The list that's being tidied, with its choices and its undo history. The list and the choices are
-// saved in the browser after each change.
+// saved in the browser after each change, unless that would erase what another tab has saved.
 import json { Json }
 import storage
 import extra/undo
@@ -13,6 +13,7 @@ import ./rules/lines { Line }
 import ./wording
 
 const example_text: Str = embed "example.txt"
+const storage_key = "work"
 
 data Work {
   library: Library,
@@ -30,23 +31,36 @@ fn Work.caught_up_with(self, latest: Work) -> Work {
 }
 
 live saved = storage.slot(
-  "work",
+  storage_key,
   example(),
   to_text: encoded,
   area: :unsent,
   on.outside_change: follow_other_tab(),
 )
 
+// The latest saved text that this tab has shown.
+var seen = stored_text()
+
+// What this tab shows once it has missed another's save. It then saves nothing until a reload.
+var set_aside: Work? = none
+
+// A slot stops following the other tabs while it has a change that it couldn't save.
+live other_tabs =
+  storage.watch(storage_key, on.outside_change: if @saved.has_failed { check_for_missed_save() })
+
+live shown = @set_aside else @saved.value
+
 var history = undo.History<Work>.new(max_steps: 50)
 
 // Where this tab's last step, undo or redo led.
 var reached: Work? = none
 
-pub live current = @saved.value.library
-pub live chosen = @saved.value.choices
-pub live list_number = @saved.value.list_number
-pub live is_example = @saved.value.is_example
+pub live current = @shown.library
+pub live chosen = @shown.choices
+pub live list_number = @shown.list_number
+pub live is_example = @shown.is_example
 pub live is_unreadable = @saved.is_unreadable
+pub live is_behind = @set_aside is not none
 pub live index = Catalog.of(@current.top)
 pub live strays = @index.strays(@chosen.left)
 
@@ -80,7 +94,7 @@ fn warn(refusal: Refusal) { toasts.show(wording.excuse(refusal), kind: :warning)
 
 fn adopt(change: Change, library: Library) {
   news = wording.news(change, @index, library.removals_since(@current))
-  commit(Work { ..@saved.value, library }, news)
+  commit(Work { ..@shown, library }, news)
 }
 
 pub fn replace_with(lines: [Line]) {
@@ -90,30 +104,50 @@ pub fn replace_with(lines: [Line]) {
 pub fn add(lines: [Line]) {
   var library = @current
   library.add_lines(lines)
-  commit(Work { ..@saved.value, library, is_example: false }, "Added to your list.")
+  commit(Work { ..@shown, library, is_example: false }, "Added to your list.")
 }
 
 pub fn erase() { start_list(example(), "Cleared your list and its record.") }
 
 // Making a choice isn't a step of undo.
 pub fn choose(make_choice: pure fn(edit Choices)) {
-  @saved.change(work => make_choice(edit work.choices))
+  var work = copy @shown
+  make_choice(edit work.choices)
+  save(work)
 }
 
 fn start_list(work: Work, news: Text) {
-  commit(Work { ..work, list_number: @saved.value.list_number + 1 }, news)
+  commit(Work { ..work, list_number: @shown.list_number + 1 }, news)
 }
 
 fn commit(work: Work, news: Text) {
-  @history.record(@saved.value)
+  @history.record(@shown)
   reach(work)
   offer_undo(news)
 }
 
 fn reach(work: Work) {
   @reached = work
-  @saved.set(work.caught_up_with(@saved.value))
+  save(work.caught_up_with(@shown))
 }
+
+// A tab that was frozen hasn't heard of every save, so this looks for itself.
+fn save(work: Work) {
+  check_for_missed_save()
+  if @is_behind {
+    @set_aside = work
+    return
+  }
+
+  @saved.set(work)
+  @seen = stored_text()
+}
+
+fn check_for_missed_save() {
+  if stored_text() is some(text) and text != @seen { @set_aside = @shown }
+}
+
+fn stored_text() -> Text? { Storage.get(:unsent, storage_key) }
 
 // Any later step takes this toast away, so its button can only undo what it describes.
 action offer_undo(news: Text) {
@@ -123,20 +157,22 @@ action offer_undo(news: Text) {
 }
 
 pub fn step_back() {
-  var work = copy @saved.value
+  var work = copy @shown
   if @history.undo(edit work) { reach(work) }
   offer_undo.stop()
 }
 
 pub fn step_forward() {
-  var work = copy @saved.value
+  var work = copy @shown
   if @history.redo(edit work) { reach(work) }
   offer_undo.stop()
 }
 
 // Undoing past a change that was made in another tab would erase it, unless it's only a choice.
 fn follow_other_tab() {
-  if @reached?.caught_up_with(@saved.value) == @saved.value { return }
+  if @is_behind { return }
+  @seen = stored_text()
+  if @reached?.caught_up_with(@shown) == @shown { return }
   @history.clear()
   offer_undo.stop()
 }

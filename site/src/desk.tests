@@ -121,6 +121,28 @@ test "a tab that has missed nothing saves again once there's room" {
   }
 }
 
+test "a tab hasn't missed anything if the same list is saved again, or none is left to erase" {
+  tab = tab_with(two_folders)
+  text = tab.stored(:unsent, "work") else panic("the list is saved")
+  (stored, is_heard) = each<(Text?, Bool)>(("{text} ", true), (none, false))
+  tab.store(:unsent, "work", stored, is_heard: is_heard)
+  tab.click(merge_button)
+  expect not says_it_is_behind(tab)
+  tab.reload()
+  expect cleaned(tab) == merged
+}
+
+test "a tab that's behind says so in either of a phone's panes, and can still be tidied" {
+  set_time_limit(120s)
+  (first, second) = tabs_after_a_failed_save()
+  paste(second, "Jam | https://a.com/3", "Add to my list")
+  first.resize(390, 800)
+  first.click(merge_button)
+  expect cleaned(first) == "{merged}\nBig | https://b.com/1" and says_it_is_behind(first)
+  first.click("Browse")
+  expect says_it_is_behind(first) and not first.overflows_horizontally(css("html"))
+}
+
 type Step = edit_list | choose | undo | redo | reload
 
 // Returns false if there's nothing to undo or redo.
