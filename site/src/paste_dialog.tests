@@ -1,4 +1,4 @@
-import test_tabs { css, open_tab }
+import test_tabs { BrowserTab, css, open_tab }
 import ./helpers { cleaned, go_to, row, tab_with, totals }
 
 with test_tabs
@@ -153,4 +153,31 @@ test "a folder whose name has a scheme's form comes back from the cleaned list, 
   tab.paste("Your list", list)
   tab.click("Replace my list")
   expect totals(tab) == "1 bookmark, 2 folders, 1 stray" and cleaned(tab) == list
+}
+
+test "the addresses in a browser's file arrive as written, and come back from its download" {
+  addresses = [
+    "https://hotels.com/find?city=4&reg_id=12",
+    "https://n.org/a?u=3&amp_js_v=0.1",
+    "https://law.org/v?act=3&sect_id=7&copy",
+    "https://a.com/?a=1&#38",
+  ]
+  entries = addresses.map(it => "<DT><A HREF=\"{it}\">Page</A>\n").join("")
+    + `<DT><A HREF="https://a.com/?a=1&amp;b=&#39;x&#39;&amp;amp;c">Fish &amp; chips</A>`
+  expected =
+    addresses.map(it => "Page | {it}\n").join("") + "Fish & chips | https://a.com/?a=1&b='x'&amp;c"
+  tab = open_tab("/")
+  open_export(tab, "export.html", "<DL><p>\n{entries}\n</DL><p>\n")
+  tab.click("Tidy this list")
+  expect cleaned(tab) == expected
+  tab.click("Download for a browser to import")
+  open_export(tab, "download.html", tab.downloads()[0].text())
+  tab.click("Replace my list")
+  expect cleaned(tab) == expected
+}
+
+fn open_export(tab: BrowserTab, name: Str, text: Str) {
+  tab.add_file(name, "text/html", text)
+  tab.click("Paste a list")
+  tab.drop_files(css(".drop-zone"), [name])
 }
