@@ -162,3 +162,41 @@ test "a browser is given a scheme for an address that was pasted without one" {
   file = write(nest(indented.read("Soup | www.a.com/soup"), 1))
   expect file.contains(`<A HREF="http://www.a.com/soup">Soup</A>`)
 }
+
+const whole_escapes: List<(Text, Text)> = [
+  ("&amp;", "&"),
+  ("&AMP;", "&"),
+  ("&quot;", `"`),
+  ("&copy;", "©"),
+  ("&notin;", "∉"),
+  ("&#39;", "'"),
+  ("&#x26;", "&"),
+  ("&amp;amp;", "&amp;"),
+  ("&#38;#38;", "&#38;"),
+  ("&amp;reg", "&reg"),
+]
+
+// None of these ends in a way that the next piece could make a whole escape of.
+const plain_pieces: List<Text> = [
+  "&", "&&", "&#", "&#38", "&#x26", "&amp", "&lt", "&reg", "&copy", "&sect", "&not", "&notit;",
+  "&nothing;", "&#38x;", "&#;", "&;", "&é", "_id", "=1", "=;", "-", "/", " ", "\r\n", ">", "%26",
+  "é",
+]
+
+test "an address arrives as written, apart from its whole escapes" (are_escapes: List<Bool>) {
+  var written = "https://a.com/?a=1", address = "https://a.com/?a=1"
+  for is_escape in are_escapes {
+    plain = sim.one_of(plain_pieces)
+    (piece, meaning) = if is_escape { sim.one_of(whole_escapes) } else { (plain, plain) }
+    written.add(piece)
+    address.add(meaning)
+  }
+
+  tag = sim.one_of([
+    `<A HREF="$">`,
+    `<a ICON="&reg" href='$' HREF="other">`,
+    `</><A TITLE='HREF="other"' Href = "$"/>`,
+  ])
+  file = "\u{feff}<DL><DT>{tag.replace("$", written)}&reg_id &amp;amp;</A></DL>"
+  expect indented.read(as_list(file)) == [Line { indent: 0, title: "®_id &amp;", address }]
+}
