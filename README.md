@@ -118,10 +118,13 @@ These gaps apply to all the rules:
 - Proved: once your list has been read, each bookmark that was found goes in the outline once, with its
   title and address, and no others do. Adding a list keeps the old bookmarks and the record. Every
   bookmark in the outline is passed on to be written in the cleaned list.
+- In a browser's file, only an escape that ends in `;`, such as `&amp;` or `&#39;`, stands for another
+  character of an address, and it's read once. The rest stays as written. Titles are read as HTML.
 - Only tested: finding the title and address in a row or a browser's file, which folder each goes in,
-  and writing either download. pasting.tests tries random titles and addresses in 16 layouts.
-- Known to fail: an address with a parameter such as `&reg_id=` in a browser's file is changed, and one
-  in curly quotes or square brackets keeps the closing mark. REVIEWS.md has these and others.
+  and writing either download. pasting.tests tries random titles and addresses in 16 layouts, and
+  browser_file.tests tries random addresses with whole and broken escapes.
+- Known to fail: an address in curly quotes or square brackets keeps the closing mark. REVIEWS.md has
+  this and others.
 
 **Merging never loses a distinct address.**
 - Proved: after a merge, every address that was in the outline is still in it, byte for byte, under

@@ -1,6 +1,7 @@
 // Reads and writes the HTML file in which browsers export and import their bookmarks.
 import html
 import unicode
+import html/scan
 import ./address { starts_with_site }
 import ./indented
 import ./lines { Line }
@@ -70,13 +71,15 @@ fn rows_in_file(rows: [Str]) -> Int {
 }
 
 fn read(text: Str) -> List<Line> {
-  var lines = List<Line>(), indent = 0, is_in_title = false
-  for token in html.tokenizer(text) {
+  var lines = List<Line>(), indent = 0, is_in_title = false, tokens = html.tokenizer(text)
+  loop {
+    start = tokens.position
+    token = tokens.next() else break
     match token {
       :start(tag) if tag.name == "dl" => indent += 1
       :end(name) if name == "dl" => indent = max(indent - 1, 0)
       :start(tag) if tag.name == "h3" or (tag.name == "a" and tag.get("href") is not none) => {
-        lines.push(Line { indent, title: "", address: tag.get("href") })
+        lines.push(Line { indent, title: "", address: address_in(text[start..tokens.position]) })
         is_in_title = true
       }
       :end(name) if name == "h3" or name == "a" => is_in_title = false
@@ -88,6 +91,31 @@ fn read(text: Str) -> List<Line> {
   // Most browsers wrap everything in one list, which needn't be indented.
   margin = lines.map(line => line.indent).min() else 0
   lines.map(line => Line { ..line, indent: line.indent - margin, title: line.title.trim() })
+}
+
+// Browsers write a bare "&" in an address, and the tokenizer would read the "&reg" of "&reg_id=12"
+// as "®". So the address is taken from the tag's own text.
+fn address_in(tag: Str) -> Text? {
+  name_start =
+    tag.bytes.find_where(byte => byte is 'a'..='z' | 'A'..='Z') else panic("a tag has a name")
+  var attributes = List<scan.Attribute>()
+  _ = scan.tag(tag, name_start, edit attributes) else panic("the tokenizer has read this tag")
+  href =
+    try attributes.first_where(it => tag[it.name_start..it.name_end].equals_no_case_ascii("href"))
+  with_whole_escapes_read(tag[href.value_start..href.value_end])
+}
+
+fn with_whole_escapes_read(written: Str) -> Text {
+  (start, some(rest)) = written.cut('&') else return written
+  var address = Text(start)
+  for part in rest.split('&') {
+    address.add(match html.parse_reference(part, true) {
+      some((meaning, size)) if part[size - 1] == ';' => "{meaning}{part[size..]}"
+      else => "&{part}"
+    })
+  }
+
+  address
 }
 
 pub fn write(top: Folder) -> Text { "{opening}\n{write_folder(top, "")}" }

@@ -183,6 +183,9 @@ const plain_pieces: List<Text> = [
   "é",
 ]
 
+expect as_list("<DL>\n<A HREF='https://a.com/\r\n&reg'></A>\n</DL>")
+  == "[\"\",\"https://a.com/\\r\\n&reg\"]\n"
+
 test "an address arrives as written, apart from its whole escapes" (are_escapes: List<Bool>) {
   var written = "https://a.com/?a=1", address = "https://a.com/?a=1"
   for is_escape in are_escapes {
@@ -197,6 +200,6 @@ test "an address arrives as written, apart from its whole escapes" (are_escapes:
     `<a ICON="&reg" href='$' HREF="other">`,
     `</><A TITLE='HREF="other"' Href = "$"/>`,
   ])
-  file = "\u{feff}<DL><DT>{tag.replace("$", written)}&reg_id &amp;amp;</A></DL>"
+  file = "\u{feff}<DL><p>\n<DT>{tag.replace("$", written)}&reg_id &amp;amp;</A>\n</DL><p>"
   expect indented.read(as_list(file)) == [Line { indent: 0, title: "®_id &amp;", address }]
 }
