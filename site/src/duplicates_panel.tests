@@ -145,3 +145,21 @@ test "a choice to keep holds as copies are reordered, leave, come back and join"
     for title in chosen.words() { expect staying.has(title) }
   }
 }
+
+test "a second address after a tracking tag isn't removed as part of it" {
+  rows = [
+    "",
+    "?utm_source=news or https://b.com/y",
+    "?utm_source=news https://b.com/y",
+    "?utm_campaign=spring sale",
+    "?utm_campaign=spring%20sale",
+    "?utm_source=https://b.com/y",
+  ].map(it => "Hotel | https://a.com/x{it}")
+  tab = tab_with(rows.join("\n"))
+  go_to(tab, "duplicates")
+  expect tab.texts(css("[data-stage='duplicates'] + .badge")) == ["1"]
+  expect tab.texts(css(".address del"))
+    == ["?utm_campaign=spring%20sale", "?utm_source=https://b.com/y"]
+  tab.click("Remove 2 spare copies")
+  expect cleaned(tab) == rows[..4].join("\n")
+}

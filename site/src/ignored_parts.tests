@@ -143,6 +143,12 @@ test "switches that were saved before there were tags open as they were" {
   expect switches.map(label => tab.is_checked(label)) == [true, false, true]
 }
 
+test "a tag of one's own doesn't hide a second address either" {
+  tab = tab_with("Inn | https://booking.com/h\nInn | https://booking.com/h?aid=1 https://b.com/y")
+  add(tab, "aid", "booking.com")
+  expect listed(tab) == ["aid on booking.com"] and tab.is_visible("No link is saved twice.")
+}
+
 test "a tag can be added when the browser can't save it" {
   tab = tab_with(hotel)
   tab.set_storage_full(true)
