@@ -184,6 +184,15 @@ pub proof fn other_parameters_count(first: Str, second: Str, ignored: Ignored, p
   claim not is_same_link(first, second, ignored)
 }
 
+// Nor does a tag hide what was written after it. A space may be where a second address or a note
+// begins, so a parameter that has one is in both addresses, whatever its name.
+pub proof fn words_after_a_tag_count(first: Str, second: Str, ignored: Ignored, parameter: Text) {
+  require parts_of(first).parameters.has(parameter)
+  require parameter.char_list().any(it => it.is_space())
+  require not parts_of(second).parameters.has(parameter)
+  claim not is_same_link(first, second, ignored)
+}
+
 // Nor does a tag of one's own reach another site. Addresses on two sites are never one link, and
 // the tags for other sites make no difference to whether two addresses are.
 pub proof fn sites_stay_apart(first: Str, second: Str, ignored: Ignored) {

@@ -90,6 +90,23 @@ test "it counts on any other site, under any other name, and where a fixed tag w
   expect not differs_by_tag(pattern)
 }
 
+test "no tag has any kind of space in it, though it may have an escaped one" {
+  spaces = " \t\n\r\u{b}\u{c}\u{85}\u{a0}\u{1680}\u{2000}\u{2009}\u{200a}\u{200b}\u{2028}"
+    + "\u{2029}\u{202f}\u{205f}\u{3000}\u{feff}"
+  (start, rest) = each(
+    ("aid=1", "$"),
+    ("gclid=$", ""),
+    ("utm_source=", "$"),
+    ("utm_a", "b=$"),
+    ("utm_term=à", "https://b.com/$"),
+  )
+  for space in spaces.chars {
+    expect not differs_by_tag("booking.com/?{start}{space}{rest}")
+  }
+
+  for mark in ["%20", "+", "é"] { expect differs_by_tag("booking.com/?{start}{mark}{rest}") }
+}
+
 test "each switch ignores its own part" (ignored: Ignored) {
   expect is_same_link("https://a.com/x", "http://a.com/x", ignored) == ignored.scheme
   expect is_same_link("https://a.com/x", "https://www.a.com/x", ignored) == ignored.www
