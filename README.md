@@ -77,7 +77,8 @@ A *leftover* is a stray with no suggestion on offer, for any reason.
   each of your own on its site. Three switches, all off at first, add http or https, a leading `www.`,
   and a slash that ends the path.
   Letter case, the order of parameters and anything after `#` always count, and so does all that
-  looks like a tag inside a `javascript:` or `data:` address.
+  looks like a tag inside a `javascript:` or `data:` address. A parameter that holds any kind of space,
+  even one with no width, is never a tag. `%20` and `+` aren't spaces.
 - **What does a merge drop?** Only a bookmark whose title and address are exactly those of an earlier
   one in the same merged folder. Copies with tags or other titles are left for you to choose between.
 - **What's a stray?** A bookmark in no folder, or only in catch-all folders such as "Unsorted" and
@@ -139,8 +140,8 @@ These gaps apply to all the rules:
 **Addresses that differ beyond the ignorable parts are never duplicates.**
 - Proved: two addresses are the same link exactly when they agree, apart from tracking tags and what's
   switched on. Only the fixed tags and your own for that site are ignored, and a tag never hides the
-  next parameter or what follows a `#`. If neither address has a tag and the switches are off, any
-  difference keeps them apart.
+  next parameter or what follows a `#`. A parameter with a space in it always counts. If neither address
+  has a tag and the switches are off, any difference keeps them apart.
 - Proved: all the copies in a group are the same link, any two bookmarks that are the same link share
   a group, and removing copies leaves at least one of every link.
 - Only tested: that the page lists those same fixed tags, that none is a common parameter such as `p`

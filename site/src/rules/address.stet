@@ -127,6 +127,7 @@ spec fn is_listed_tag(parameter: Str, site: Str, tags: [OwnTag]) -> Bool {
   (is_listed_name(name) or any tag in tags { tag.name == name and tag.site == site })
     and not parameter.has(';')
     and not parameter.has('?')
+    and not parameter.char_list().any(it => it.is_space() or it is '\u{200b}' | '\u{feff}')
 }
 
 pub fn is_tracking_tag(parameter: Str, site: Str, tags: [OwnTag]) -> Bool {
@@ -135,9 +136,17 @@ pub fn is_tracking_tag(parameter: Str, site: Str, tags: [OwnTag]) -> Bool {
   // Some servers read a ";" or a second "?" as the start of another parameter, which may matter.
   if parameter.has(';') or parameter.has('?') { return false }
   (name, _) = parameter.cut('=')
-  name.starts_with(tracking_prefix)
+  is_listed = name.starts_with(tracking_prefix)
     or tracking_names.has(name)
     or tags.any(tag => tag.name == name and tag.site == site)
+
+  // What follows a space may be a second address.
+  is_listed and not has_space(parameter)
+}
+
+// Unicode's list of spaces leaves out the two that have no width.
+fn has_space(text: Str) -> Bool {
+  text.char_list().any(it => it.is_space() or it is '\u{200b}' | '\u{feff}')
 }
 
 // What's left of an address once its ignorable parts are gone.
