@@ -1,5 +1,5 @@
 import test_tabs { BrowserTab, css }
-import ./helpers { cleaned, go_to, row, tab_with, totals }
+import ./helpers { cleaned, go_to, paste, row, tab_with, totals }
 
 with test_tabs
 
@@ -104,4 +104,32 @@ test "a list with no strays says so" {
   tab = tab_with("A\n https://a.com")
   go_to(tab, "strays")
   expect tab.is_visible("Every bookmark has a home.")
+}
+
+test "what a general site puts in every title earns no suggestion and no proposal" {
+  set_time_limit(120s)
+  pattern = each(
+    "$ - Buscar con Google | https://www.google.com/search?q=$",
+    "$ : Free Download, Borrow, and Streaming : Internet Archive | https://archive.org/details/$",
+    "drive.google.com/file/d/$/view | https://drive.google.com/file/d/$/view",
+    "Reddit - Dive into anything | https://www.reddit.com/r/$/",
+  )
+  rows = ["paella", "gazpacho", "hipoteca"].map(it => pattern.replace("$", it))
+  tab = tab_with("Recipes\n {rows[0]}\n {rows[1]}\n{rows[2]}")
+  go_to(tab, "strays")
+  expect tab.texts(css(".home, .unplaced small")) == ["Too little evidence"]
+  paste(tab, rows.join("\n"), "Replace my list")
+  expect tab.texts(css(".stage h3")) == ["No suggestion for 3 strays"]
+}
+
+test "the rest of such a title still counts" {
+  tab = tab_with("""
+    Baking
+      Sourdough starter - YouTube | https://www.youtube.com/watch?v=1
+      GitHub - ann/sourdough-starter | https://github.com/ann/s
+    sourdough starter - Buscar con Google | https://www.google.com/search?q=s
+    """)
+  go_to(tab, "strays")
+  expect tab.texts(css(".home, .because"))
+    == ["Baking", "2 links there share “sourdough” or “starter”"]
 }
