@@ -1,3 +1,5 @@
+import sim
+
 // This is written out again, so that a name can't come or go unnoticed.
 const expected_sites = """
   amazon archive bbc bing duckduckgo ebay facebook github google instagram linkedin medium nytimes
@@ -66,4 +68,73 @@ test "where a link may be about anything, its subject is its only clue" {
     expect clues == stems_of(subject).map(stem => Clue.word(stem))
     expect clues_for("", address.replace("#", "rye")).all(clue => clue == :word("rye"))
   }
+}
+
+// Each general site with what its titles call it, and the other names that some go by.
+fn named_sites() -> List<(Text, Text)> {
+  others: List<(Text, Text)> = [
+    ("nytimes.com", "The New York Times"),
+    ("theguardian.com", "the Guardian"),
+    ("youtu.be", "YouTube"),
+    ("x.com", "Twitter"),
+    ("twitter.com", "X"),
+    ("fr.wikipedia.org", "Wikipédia"),
+  ]
+  expected_sites.words().list().map(name => ("{name}.com", name.upper_ascii())) + others
+}
+
+const marks: List<Text> = [" - ", " – ", " — ", " | ", " : "]
+
+fn drawn_words() -> Text {
+  List.filled_by(Sim.below(3), _ => Text(sim.one_of(["buscar", "con", "suche", "la"]))).join(" ")
+}
+
+test "whatever a general site adds to a subject, the subject's words are the only clues" (
+  has_phrase: Bool,
+  has_ending: Bool,
+) {
+  (site, name) = sim.one_of(named_sites())
+  subject = ["rye", "leek", "download", "dive"].filter(_ => Sim.below(2) == 0)
+  var title = subject.join(sim.one_of(marks + [" "]))
+  if has_phrase {
+    phrase = sim.one_of(["Free Download, Borrow, and Streaming", "Dive into anything"])
+    title = sim.one_of(["{title}{sim.one_of(marks)}{phrase}", "{phrase} {title}"])
+  }
+
+  if has_ending {
+    title.add("{sim.one_of(marks)}{drawn_words()} {name} {drawn_words()}")
+  }
+
+  expect clues_for(title, "https://www.{site}/1") == subject.map(word => Clue.word(word))
+}
+
+test "a title that's only its own address on a general site has no clues" {
+  starts = ["", "www.", "https://", "https://www.", "http://www."]
+  for (site, _) in named_sites() {
+    page = "{site}/file/view?q=rye#leek"
+    for title in starts {
+      for address in starts {
+        expect clues_for("{title}{page}", "{address}{page}").is_empty()
+      }
+    }
+  }
+}
+
+test "the rest of a title counts, and so do the same words on any other site" {
+  (title, address, words) = each(
+    ("Rye - rafting the Amazon", "https://youtube.com/1", "rye rafting"),
+    ("Rye : Amazon rafting", "https://youtube.com/1", "rye rafting"),
+    ("Rye - googled leek", "https://google.com/1", "rye googled leek"),
+    ("Rye - leek: Internet Archive - pie", "https://archive.org/1", "rye leek internet pie"),
+    ("Buscar con Google", "https://google.com/1", "buscar con"),
+    ("Rye - YouTube Music", "https://google.com/1", "rye"),
+    ("google.com/rye", "https://google.com/leek", "rye"),
+    ("Leek google.com/rye", "https://google.com/rye", "leek rye"),
+    ("Rye - Buscar con Google", "https://a.com/1", "rye buscar con"),
+    ("Dive into anything", "https://a.com/1", "dive anything"),
+    ("a.com/rye", "https://a.com/rye", "rye"),
+    ("Rye - Buscar con Google", "https://bit.ly/1", "rye buscar con"),
+  )
+  expect clues_for(title, address).filter(clue => clue is :word(_))
+    == words.words().list().map(word => Clue.word(word))
 }
