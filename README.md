@@ -87,8 +87,14 @@ A *leftover* is a stray with no suggestion on offer, for any reason.
   links, and has two thirds of its filed uses. A link is one use in each folder that it's saved in.
   Each different link there gives one point for a word and two for the site. A suggestion takes two
   links, three points, and twice the points of any folder beside it. Filler words aren't clues. Nor
-  are link shorteners and listed sites such as YouTube, or their paths, or the end of a title that
-  names them. The word lists are English, so a filler in another language can count.
+  are link shorteners and listed general sites such as YouTube, or their paths. The word lists are
+  English, so a filler in another language can count.
+- **What in a general site's titles isn't a clue?** An ending that has that site's name anywhere, after
+  the last ` - `, ` – `, ` — `, ` | ` or ` : `. A title that's only the bookmark's own address, with or
+  without its scheme or `www.`. And the stock phrases "Free Download, Borrow, and Streaming" and "Dive
+  into anything", as they're spelled here. A title can't show that a phrase is stock, so others can
+  still count. There and on a link shortener, an ending that starts with any general site's name is no
+  clue either, if a dash or a bar sets it off.
 - **Is one word enough?** No. The supporters have to be credited with the site, or with two different
   words between them. A folder with one word still counts as a rival. If it has more points than the
   rest, the folder that holds it is suggested, or at the top there's "Too little evidence". A word

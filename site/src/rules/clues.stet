@@ -1,5 +1,6 @@
 // What a bookmark has that might say where it belongs.
-import ./address { parts_of, site_of }
+import text_search
+import ./address { Parts, parts_of, site_of }
 import ./outline { Bookmark }
 import ./words { runs_of, singular, stem_of, stems_of }
 
@@ -11,6 +12,14 @@ const general_sites: List<Text> = [
 ]
 
 const spelled_out_names: List<Text> = ["New York Times", "Guardian"]
+
+// What a general site calls itself, besides the name in its address.
+const other_names: List<(Text, Text)> = [
+  ("nytimes", "New York Times"), ("theguardian", "Guardian"), ("twitter", "X"), ("x", "Twitter"),
+  ("youtu", "YouTube"),
+]
+
+const stock_phrases: List<Text> = ["Free Download, Borrow, and Streaming", "Dive into anything"]
 const link_shorteners: List<Text> = ["amzn.to", "bit.ly", "goo.gl", "t.co", "tinyurl.com"]
 const general_stems: List<Text> = general_sites.map(name => singular(name))
 
@@ -22,9 +31,13 @@ pub table points_for(clue: Clue) -> Int {
 }
 
 fn is_telling(site: Str) -> Bool {
-  not site.is_empty()
-    and not link_shorteners.has(site)
-    and not site.split('.').list().any(part => general_sites.has(part))
+  not site.is_empty() and not link_shorteners.has(site) and general_names_of(site).is_empty()
+}
+
+// The names that a general site goes by. Any other site has none.
+fn general_names_of(site: Str) -> List<Text> {
+  listed = site.split('.').list().filter(part => general_sites.has(part)).map(part => Text(part))
+  listed + other_names.filter(it => listed.has(it.0)).map(it => it.1)
 }
 
 pub fn clues_of(bookmark: Bookmark) -> List<Clue> {
@@ -49,18 +62,44 @@ pub fn spelling(clue: Clue, bookmark: Bookmark) -> Text {
 // A bookmark that has no title may still have words in its path. But a site that's no clue mustn't
 // come back in as the words that all its pages have, such as "/watch" or " - Google Search".
 fn wording_of(bookmark: Bookmark) -> Text {
-  has_title = bookmark.label() != bookmark.address
-  if not is_telling(site_of(bookmark.address)) {
-    return if has_title { without_signature(bookmark.title) } else { "" }
+  (title, address) = (bookmark.title, bookmark.address)
+  has_title = bookmark.label() != address
+  site = site_of(address)
+  if is_telling(site) {
+    return if has_title { title } else { parts_of(address).page.cut('/').1 else "" }
   }
 
-  if has_title { bookmark.title } else { parts_of(bookmark.address).page.cut('/').1 else "" }
+  if not has_title { return "" }
+  names = general_names_of(site)
+  var wording = without_signature(title, names)
+  if names.is_empty() { return wording }
+  if without_scheme_or_www(title) == without_scheme_or_www(address) { return "" }
+  for phrase in stock_phrases { wording = wording.replace(phrase, " ") }
+
+  wording
 }
 
-fn without_signature(title: Str) -> Text {
+fn without_scheme_or_www(address: Str) -> Parts {
+  Parts { ..parts_of(address), scheme: "", www: "" }
+}
+
+// An ending is a signature if it has one of the page's `own_names` anywhere, or starts with the
+// name of any general site. Only the first kind can be set off by a colon.
+fn without_signature(title: Str, own_names: [Text]) -> Text {
   barred = title.replace(" - ", " | ").replace(" – ", " | ").replace(" — ", " | ")
+  if barred.replace(" : ", " | ").cut_last_text(" | ") is (start, some(end))
+      and own_names.any(name => mentions(end, name)) {
+    return start
+  }
+
   (start, some(end)) = barred.cut_last_text(" | ") else return title
   names_a_site = (stems_of(end).first() is some(stem) and general_stems.has(stem))
     or spelled_out_names.any(name => end.contains(name))
   if names_a_site { start } else { title }
+}
+
+// Whether a text has a name as whole words, ignoring case and accents.
+fn mentions(text: Str, name: Str) -> Bool {
+  (runs, wanted) = (runs_of(text_search.fold(text)), runs_of(text_search.fold(name)))
+  any at in 0..runs.size { runs[at..].starts_with(wanted) }
 }

@@ -65,7 +65,10 @@ test "where a link may be about anything, its subject is its only clue" {
   subject = each("rye", "rye - leek", "leek | rye")
   for (title, address) in general_pages {
     clues = clues_for(title.replace("#", subject), address.replace("#", "rye"))
-    expect clues == stems_of(subject).map(stem => Clue.word(stem))
+
+    // These two names aren't set off, so a subject's last part is in the ending that has them.
+    counted = if title is "# / X" | "# at DuckDuckGo" { subject.cut(' ').0 } else { subject }
+    expect clues == stems_of(counted).map(stem => Clue.word(stem))
     expect clues_for("", address.replace("#", "rye")).all(clue => clue == :word("rye"))
   }
 }
