@@ -256,3 +256,47 @@ test "whatever is done in two tabs, both show the last choices that were made fo
     }
   }
 }
+
+const three_soups =
+  "Leek soup | https://soups.com/1\nMiso soup | https://soups.com/2\nPea soup | https://soups.com/3"
+
+const turned_down = "You turned the suggestion down"
+
+fn file_two_soups(tab: BrowserTab, name: Str) {
+  go_to(tab, "strays")
+  for id in [1, 2] { tab.click(css("tr:has([data-stray='{id}']) input")) }
+  tab.click("File in a new folder…")
+  tab.type(css("dialog input"), name)
+  tab.click(css("dialog button", text: "Make the folder"))
+}
+
+test "Not there stays with a folder that's undone, and doesn't pass to the next" {
+  set_time_limit(120s)
+  tab = tab_with(three_soups)
+  file_two_soups(tab, "Travel")
+  tab.click("Not there: Pea soup")
+  tab.click("Undo")
+  tab.click("Redo")
+  expect offers(tab) == [turned_down]
+  tab.click("Undo")
+  if each(false, true) { tab.reload() }
+  file_two_soups(tab, "Soups")
+  expect offers(tab) == ["Soups"]
+}
+
+test "nor does it pass on from a folder that was undone before an older page saved the list" {
+  tab = open_tab("/")
+  soups = ["Leek", "Miso", "Pea"]
+  bookmarks = List.filled_by(3, at => {
+    "\{\"id\":{at + 1},\"title\":\"{soups[at]} soup\",\"address\":\"https://soups.com/{at + 1}\"}"
+  })
+
+  items = bookmarks.map(it => "\{\"bookmark\":{it}}").join(",")
+  saved = `{"library":{"top":{"id":0,"name":"","items":[ITEMS]},"removals":[],"next_id":4},`
+    + `"is_example":false,"choices":{"kept":[],"declined":[[PEA,4]],"left":[],"dismissed":[]},`
+    + `"list_number":1}`
+  tab.store(:unsent, "work", saved.replace("ITEMS", items).replace("PEA", bookmarks[2]))
+  tab.reload()
+  file_two_soups(tab, "Soups")
+  expect offers(tab) == ["Soups"] and tab.stored_keys(:unsent) == ["work"]
+}
