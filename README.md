@@ -217,6 +217,11 @@ These gaps apply to all the rules:
 - The rule needs room to save, and a browser gives about 5 MB. Past that, the page says that it
   couldn't save, so download your list before you reload.
 
+**"Not there" never hides a folder that you didn't turn down.**
+- It holds for the folder that you said it of, through renaming, undo, redo and reloads. A folder that's
+  made or pasted later is another folder, whatever its name.
+- Only tested: choices.tests takes random steps of those kinds, and compares them with a plain model.
+
 **No tab saves over another tab's work that it hasn't shown you.**
 - A tab misses another's save if it's frozen, or has a change that it couldn't save. It then says that
   the list has changed in another tab, and saves neither the list nor its choices until it's reloaded.

@@ -377,3 +377,17 @@ test "however folders come and go, one is hidden exactly when it was itself turn
     expect is_hidden == (homes.now is some(home) and homes.declined.has(home))
   }
 }
+
+test "a tab that was frozen can't redo a folder into another tab's Not there" {
+  set_time_limit(120s)
+  (frozen, other) = (tab_with(three_soups), open_tab("/", browser: "other"))
+  file_two_soups(frozen, "Soups")
+  frozen.click("Undo")
+  other.store(:unsent, "work", frozen.stored(:unsent, "work"))
+  file_two_soups(other, "Travel")
+  other.click("Not there: Pea soup")
+  other.click("Undo")
+  expect not frozen.is_disabled("Redo")
+  frozen.store(:unsent, "work", other.stored(:unsent, "work"))
+  expect frozen.is_disabled("Redo")
+}

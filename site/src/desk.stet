@@ -30,6 +30,13 @@ fn Work.caught_up_with(self, latest: Work) -> Work {
   if @list_number == latest.list_number { Work { ..self, choices: latest.choices } } else { self }
 }
 
+// "Not there" outlasts a folder that's undone, so no later folder may have that one's id.
+fn Work.with_ids_reserved(take self) -> Work {
+  for (_, folder) in @choices.declined { @library.reserve(folder) }
+
+  self
+}
+
 live saved = storage.slot(
   storage_key,
   example(),
@@ -48,7 +55,7 @@ var set_aside: Work? = none
 live other_tabs =
   storage.watch(storage_key, on.outside_change: if @saved.has_failed { check_for_missed_save() })
 
-live shown = @set_aside else @saved.value
+live shown = (@set_aside else @saved.value).with_ids_reserved()
 
 var history = undo.History<Work>.new(max_steps: 50)
 
@@ -127,8 +134,8 @@ fn commit(work: Work, news: Text) {
 }
 
 fn reach(work: Work) {
-  @reached = work
   save(work.caught_up_with(@shown))
+  @reached = @shown
 }
 
 // A tab that was frozen hasn't heard of every save, so this looks for itself.

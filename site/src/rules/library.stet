@@ -52,6 +52,9 @@ pub fn Library.add_lines(edit self, lines: [Line]) {
   @next_id += lines.size
 }
 
+// No item that's made from now on gets this id.
+pub fn Library.reserve(edit self, id: Int) { @next_id = max(@next_id, id + 1) }
+
 // What one change has added to the record.
 pub fn Library.removals_since(self, before: Library) -> List<Removal> {
   @removals[min(before.removals.size, @removals.size)..]
