@@ -130,8 +130,7 @@ These gaps apply to all the rules:
 - Only tested: finding the title and address in a row or a browser's file, which folder each goes in,
   and writing either download. pasting.tests tries random titles and addresses in 16 layouts, and
   browser_file.tests tries random addresses with whole and broken escapes.
-- Known to fail: an address in curly quotes or square brackets keeps the closing mark. REVIEWS.md has
-  this and others.
+- Known to fail: a mark that touches an address in a row can end up in it. See Limits.
 
 **Merging never loses a distinct address.**
 - Proved: after a merge, every address that was in the outline is still in it, byte for byte, under
@@ -237,6 +236,27 @@ If you add an edit, send it through `changed` in changes.stet, and add it to the
 has the compiler check. A new button under Strays or Duplicates has to call `desk.tidy`, and not
 `desk.apply`, or it will skip the check on what's left in place.
 
+## Limits
+
+REVIEWS.md has the inputs for these, and the questions that they raise.
+
+- **A mark that touches an address can end up in it, and break the link.** That goes for a comma or a
+  full stop, and for the closing mark in `“https://a.com”`, `'https://a.com'`, `[https://a.com]` and
+  `(see https://a.com)`. It also goes for `Soup:https://a.com`, `Soup-https://a.com`,
+  `https://a.com|Soup` and quoted CSV. Nothing warns of it, so set an address off with ` | `.
+- **So can words.** All of a column that starts with an address is the address, as in
+  `https://a.com/x Lentil soup | NYT`. So is the rest of a row from a `javascript:` in its title.
+- **A link can be read as a folder, and deleted as an empty one** with no "Put back". That happens to
+  `Wiki | intranet/wiki` and `Почта | почта.рф`, and to `Bank | www.mybank.com` with a note under it.
+- A row of a Markdown checklist, `- [ ] [Soup](https://a.com)`, gets a garbled title.
+- A browser's file that's cut short gets no warning, and its last bookmark may be garbled.
+- "Imported From Firefox" and "Unsorted Bookmarks" aren't catch-alls, so they can be suggested.
+- "Not there" doesn't follow a folder that's merged into another.
+- A bookmark whose folder has been deleted is put back in no folder.
+- A tag of your own misses an address that has `WWW.` or `HTTPS://` in capitals.
+- If the browser is killed, the last minute's changes to the switches and tags may be lost.
+- Folders is slow with hundreds of offered merges: 3 s a step for 300 among 9,000 bookmarks.
+
 ## Other things that you may notice
 
 - A line with no address is a folder. So is one such as `Amazon.com`, `reddit.com/r/bread` or
@@ -251,7 +271,6 @@ has the compiler check. A new button under Strays or Duplicates has to call `des
   link that starts the line comes first. Then come a script or an address with `://`, one such as
   `mailto:…`, a bare site with a path, and a bare site. Within a kind, one that starts a column
   usually wins, and then a site that starts with `www.` or has a common ending such as .com.
-- A comma or a full stop that touches the end of an address is part of it.
 - A row of the cleaned list that would be misread is written as `["title", "address"]`. A folder
   whose name alone would be read as a bookmark is written as `["re:Invent"]`, and stays a folder.
 - Rows and browsers' files can be pasted together, in any order.

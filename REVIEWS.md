@@ -1,5 +1,8 @@
 # Reviews
 
+Bugs 1 and 4 to 7 have since been fixed. The other bugs and the questions are still open, and README.md
+gives them as limits.
+
 ## 2027-01-08, at 0ef2c76
 
 I drove the built page in Chromium, and gave some forty odd rows to the readers with `stet eval`. I tried
