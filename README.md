@@ -214,7 +214,8 @@ These gaps apply to all the rules:
 - Proved: a copy that you chose to keep is never marked to go. But a merge can still drop it as an
   exact copy, and your choice doesn't pass to the one that's left.
 - The rule needs room to save, and a browser gives about 5 MB. Past that, the page says that it
-  couldn't save, so download your list before you reload.
+  couldn't save, so download your list before you reload. Do the same if it says that the list has
+  changed in another tab.
 
 **"Not there" never hides a folder that you didn't turn down.**
 - It holds for the folder that you said it of, through renaming, undo, redo and reloads. A folder that's
