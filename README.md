@@ -94,7 +94,8 @@ A *leftover* is a stray with no suggestion on offer, for any reason.
   without its scheme or `www.`. And the stock phrases "Free Download, Borrow, and Streaming" and "Dive
   into anything", as they're spelled here. A title can't show that a phrase is stock, so others can
   still count. There and on a link shortener, an ending that starts with any general site's name is no
-  clue either, if a dash or a bar sets it off.
+  clue either, if a dash or a bar sets it off. Nor is such an ending if it has "New York Times" or
+  "Guardian" anywhere, so `Paella - Daily Guardian Report` on YouTube has only "Paella" as a clue.
 - **Is one word enough?** No. The supporters have to be credited with the site, or with two different
   words between them. A folder with one word still counts as a rival. If it has more points than the
   rest, the folder that holds it is suggested, or at the top there's "Too little evidence". A word
@@ -255,6 +256,8 @@ REVIEWS.md has the inputs for these, and the questions that they raise.
 - "Not there" doesn't follow a folder that's merged into another.
 - A bookmark whose folder has been deleted is put back in no folder.
 - A tag of your own misses an address that has `WWW.` or `HTTPS://` in capitals.
+- A tab that has failed to save a tag, and then missed another tab's, goes on saying only that it
+  couldn't save. It doesn't save over the other's.
 - If the browser is killed, the last minute's changes to the switches and tags may be lost.
 - Folders is slow with hundreds of offered merges: 3 s a step for 300 among 9,000 bookmarks.
 
