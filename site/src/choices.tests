@@ -1,23 +1,15 @@
 // What becomes of "Keep them all", the copy that was picked to stay, and "Not there".
 import random
 import test_tabs { BrowserTab, css, open_tab }
-import ./helpers { go_to, paste, tab_with, totals }
+import ./helpers {
+  add_folder, card_headings, clear_list, fates, file_in_new_folder, go_to, offers, paste, record,
+  tab_with, totals,
+}
 
 with test_tabs
 
 const two_copies = "Work\n Mail | https://m.com/\nHome\n Mail | https://m.com/\n"
 const one_offer = "Tech\n Jam | https://a.com/1\n Ink | https://a.com/2\nPaper | https://a.com/3\n"
-
-fn fates(tab: BrowserTab) -> List<Text> {
-  go_to(tab, "duplicates")
-  tab.texts(css(".fate"))
-}
-
-// Each folder that's on offer, and then why each other stray has none.
-fn offers(tab: BrowserTab) -> List<Text> {
-  go_to(tab, "strays")
-  tab.texts(css(".home, .unplaced small"))
-}
 
 fn keep_all(tab: BrowserTab) {
   go_to(tab, "duplicates")
@@ -69,8 +61,7 @@ test "clearing the list leaves no address behind in a choice" {
   tab = tab_with(two_copies + one_offer)
   keep_all(tab)
   turn_down(tab)
-  go_to(tab, "cleaned")
-  tab.click("Clear my list")
+  clear_list(tab)
   text = tab.stored(:unsent, "work") else panic("the example is saved")
   expect not text.contains("//m.com") and not text.contains("//a.com")
   tab.click("Undo")
@@ -88,8 +79,7 @@ test "a list that was saved without choices opens with its record, and with none
   tab.store(:unsent, "work", saved)
   tab.reload()
   expect fates(tab) == ["Stays", "Goes"]
-  go_to(tab, "removals")
-  expect tab.texts(css(".fact")) == ["Junk", "https://j.com/", "Top level", "Deleted by hand"]
+  expect record(tab) == ["Junk", "https://j.com/", "Top level", "Deleted by hand"]
 }
 
 test "a list that was saved before strays could be left opens with its choices" {
@@ -107,36 +97,30 @@ test "a list that was saved before strays could be left opens with its choices" 
 
 const one_proposal = "https://p.com/1\nhttps://p.com/2\nhttps://p.com/3\nBank | https://b.com/"
 
-fn headings(tab: BrowserTab) -> List<Text> {
-  go_to(tab, "strays")
-  tab.texts(css(".stage h3"))
-}
-
 test "No thanks and Leave it here go wherever the other choices do" {
   set_time_limit(120s)
   fresh: List<Text> = ["A new folder for “p.com”?", "No suggestion for 4 strays"]
   answered: List<Text> = ["No suggestion for 3 strays", "Left in place"]
   (tab, other) = (tab_with(one_proposal), open_tab("/"))
   paste(tab, two_copies, "Add to my list")
-  expect headings(tab) == fresh and headings(other) == fresh
+  expect card_headings(tab) == fresh and card_headings(other) == fresh
   tab.click("No thanks: p.com")
   other.click("Leave it here: Bank")
   other.reload()
-  expect headings(tab) == answered and headings(other) == answered
+  expect card_headings(tab) == answered and card_headings(other) == answered
   tab.click("Undo")
-  expect headings(other) == answered and totals(other) == "4 bookmarks, 0 folders, 3 strays"
+  expect card_headings(other) == answered and totals(other) == "4 bookmarks, 0 folders, 3 strays"
   paste(tab, two_copies, "Add to my list")
-  expect headings(other) == answered
+  expect card_headings(other) == answered
   paste(tab, one_proposal, "Replace my list")
-  expect headings(other) == fresh
+  expect card_headings(other) == fresh
   tab.click("Undo")
-  expect headings(other) == answered
-  go_to(tab, "cleaned")
-  tab.click("Clear my list")
+  expect card_headings(other) == answered
+  clear_list(tab)
   text = tab.stored(:unsent, "work") else panic("the example is saved")
   expect not text.contains("//p.com") and not text.contains("//b.com")
   tab.click("Undo")
-  expect headings(tab) == answered and headings(other) == answered
+  expect card_headings(tab) == answered and card_headings(other) == answered
 }
 
 test "choices can be made in a list that's too large to save" {
@@ -213,20 +197,13 @@ fn perform(tab: BrowserTab, step: Step, is_example: Bool) {
     :pick_home => pick_home(tab)
     :turn_down => turn_down(tab)
     :add => paste(tab, "News\n https://n.com/{totals(tab).cut(' ').0}", "Add to my list")
-    :new_folder => {
-      tab.click("New folder")
-      tab.type(css("dialog input"), "Spare")
-      tab.press("enter")
-    }
+    :new_folder => add_folder(tab, "Spare")
     :replace => paste(
       tab,
       two_copies + one_offer,
       if is_example { "Tidy this list" } else { "Replace my list" },
     )
-    :clear => {
-      go_to(tab, "cleaned")
-      tab.click("Clear my list")
-    }
+    :clear => clear_list(tab)
     :undo => tab.click("Undo")
     :redo => tab.click("Redo")
     :reload => tab.reload()
@@ -262,25 +239,17 @@ const three_soups =
 
 const turned_down = "You turned the suggestion down"
 
-fn file_two_soups(tab: BrowserTab, name: Str) {
-  go_to(tab, "strays")
-  for id in [1, 2] { tab.click(css("tr:has([data-stray='{id}']) input")) }
-  tab.click("File in a new folder…")
-  tab.type(css("dialog input"), name)
-  tab.click(css("dialog button", text: "Make the folder"))
-}
-
 test "Not there stays with a folder that's undone, and doesn't pass to the next" {
   set_time_limit(120s)
   tab = tab_with(three_soups)
-  file_two_soups(tab, "Travel")
+  file_in_new_folder(tab, [1, 2], "Travel")
   tab.click("Not there: Pea soup")
   tab.click("Undo")
   tab.click("Redo")
   expect offers(tab) == [turned_down]
   tab.click("Undo")
   if each(false, true) { tab.reload() }
-  file_two_soups(tab, "Soups")
+  file_in_new_folder(tab, [1, 2], "Soups")
   expect offers(tab) == ["Soups"]
 }
 
@@ -297,7 +266,7 @@ test "nor does it pass on from a folder that was undone before an older page sav
     + `"list_number":1}`
   tab.store(:unsent, "work", saved.replace("ITEMS", items).replace("PEA", bookmarks[2]))
   tab.reload()
-  file_two_soups(tab, "Soups")
+  file_in_new_folder(tab, [1, 2], "Soups")
   expect offers(tab) == ["Soups"] and tab.stored_keys(:unsent) == ["work"]
 }
 
@@ -342,7 +311,7 @@ fn Homes.follow(edit self, step: FolderStep, turn: Int) {
 
 fn perform_on_soups(tab: BrowserTab, step: FolderStep, turn: Int) {
   match step {
-    :file_two => file_two_soups(tab, "Soups")
+    :file_two => file_in_new_folder(tab, [1, 2], "Soups")
     :paste_two => paste(tab, "Soups\n https://soups.com/4\n https://soups.com/5", "Add to my list")
     :rename => {
       tab.click(css(".outline .name", showing: "Soups"))
@@ -381,10 +350,10 @@ test "however folders come and go, one is hidden exactly when it was itself turn
 test "a tab that was frozen can't redo a folder into another tab's Not there" {
   set_time_limit(120s)
   (frozen, other) = (tab_with(three_soups), open_tab("/", browser: "other"))
-  file_two_soups(frozen, "Soups")
+  file_in_new_folder(frozen, [1, 2], "Soups")
   frozen.click("Undo")
   other.store(:unsent, "work", frozen.stored(:unsent, "work"))
-  file_two_soups(other, "Travel")
+  file_in_new_folder(other, [1, 2], "Travel")
   other.click("Not there: Pea soup")
   other.click("Undo")
   expect not frozen.is_disabled("Redo")

@@ -1,6 +1,6 @@
 import random
 import test_tabs { BrowserTab, css, open_tab }
-import ./helpers { cleaned, go_to, paste, tab_with, totals }
+import ./helpers { add_folder, cleaned, clear_list, go_to, paste, record, tab_with, totals }
 
 with test_tabs
 
@@ -47,8 +47,7 @@ test "two tabs share the list, and one can't undo the other's work" {
 
 test "a list can be cleared from the browser, and a slip undone" {
   tab = tab_with("https://private.com")
-  go_to(tab, "cleaned")
-  tab.click("Clear my list")
+  clear_list(tab)
   expect totals(tab) == example_totals
   expect tab.stored(:unsent, "work") is some(text) and not text.contains("private.com")
   tab.click("Undo that")
@@ -64,9 +63,7 @@ test "a saved list that can't be read is reported" {
 test "a list that's too large to save can still be tidied and taken away" {
   tab = open_tab("/")
   tab.set_storage_full(true)
-  tab.click("Paste a list")
-  tab.paste("Your list", "A\n https://a.com\nA\n https://b.com")
-  tab.click("Tidy this list")
+  paste(tab, "A\n https://a.com\nA\n https://b.com", "Tidy this list")
   tab.click("Merge these folders like A")
   expect cleaned(tab) == "A\n  https://a.com\n  https://b.com"
 }
@@ -102,8 +99,7 @@ test "a tab that couldn't save never saves over what another has saved since" {
   first.reload()
   for tab in [second, first] {
     expect cleaned(tab) == "{merged}\nJam | https://a.com/3" and not says_it_is_behind(tab)
-    go_to(tab, "removals")
-    expect tab.texts(css(".fact")) == ["Recipes (old)", "Top level", "Folder merged into Recipes"]
+    expect record(tab) == ["Recipes (old)", "Top level", "Folder merged into Recipes"]
   }
 
   expect was_warned
@@ -148,11 +144,7 @@ type Step = edit_list | choose | undo | redo | reload
 // Returns false if there's nothing to undo or redo.
 fn perform(tab: BrowserTab, step: Step) -> Bool {
   match step {
-    :edit_list => {
-      tab.click("New folder")
-      tab.type(css("dialog input"), "Spare")
-      tab.press("enter")
-    }
+    :edit_list => add_folder(tab, "Spare")
     :choose => {
       go_to(tab, "strays")
       is_left = totals(tab).ends_with("0 strays")

@@ -1,5 +1,5 @@
 import test_tabs { BrowserTab, css }
-import ./helpers { cleaned, go_to, row, tab_with }
+import ./helpers { cleaned, go_to, row, tab_at, tab_with }
 
 with test_tabs
 
@@ -16,18 +16,12 @@ const list = """
   Slashed | https://b.com/rye/
   """
 
-fn opened() -> BrowserTab {
-  tab = tab_with(list)
-  go_to(tab, "duplicates")
-  tab
-}
-
 fn titles(tab: BrowserTab) -> Text {
   cleaned(tab).lines().map(line => line.cut('|').0.trim()).join(", ")
 }
 
 test "each group shows its copies, where they are, what's ignored and which one stays" {
-  tab = opened()
+  tab = tab_at("duplicates", list)
   expect tab.texts(css("[data-stage='duplicates'] + .badge")) == ["2"]
   expect tab.texts(css(".copy strong")) == ["Tagged", "Plain", "Shared", "Rye", "Rye again"]
   expect tab.texts(css(".whereabouts"))
@@ -40,14 +34,14 @@ test "each group shows its copies, where they are, what's ignored and which one 
 }
 
 test "the person can pick another copy, and settle just that group" {
-  tab = opened()
+  tab = tab_at("duplicates", list)
   tab.click(css(".copy strong", text: "Shared"))
   tab.click("Remove the rest: Tagged")
   expect titles(tab) == "Food, Other soup, Rye, Shared, Rye again, Insecure, Wide, Slashed"
 }
 
 test "a group that's to be kept whole is left alone, even after a visit to another stage" {
-  tab = opened()
+  tab = tab_at("duplicates", list)
   tab.click("Keep them all: Tagged")
   go_to(tab, "folders")
   go_to(tab, "duplicates")
@@ -61,7 +55,7 @@ test "each switch brings in just its own disguise" {
     ("A leading www.", "Insecure, Slashed"),
     ("A slash that ends the path", "Insecure, Wide"),
   )
-  tab = opened()
+  tab = tab_at("duplicates", list)
   tab.click(label)
   tab.click("Remove 4 spare copies")
   expect titles(tab) == "Food, Plain, Other soup, Rye, {left}"
@@ -74,16 +68,14 @@ test "the page lists the tracking tags, and ignores each one that it lists" {
     """.words()
     .list()
   untagged = "https://a.com/?p=1\nhttps://a.com/?p=2"
-  tab = tab_with(untagged + names.map(name => "\nhttps://a.com/?p=1&{name}=x").join(""))
-  go_to(tab, "duplicates")
+  tab = tab_at("duplicates", untagged + names.map(name => "\nhttps://a.com/?p=1&{name}=x").join(""))
   expect tab.texts(css(".tags code")).join(" ") == names.join(" ")
   tab.click("Remove 18 spare copies")
   expect cleaned(tab) == untagged
 }
 
 test "the switches add up, strike out just their own parts, and outlast a reload" {
-  tab = tab_with("https://b.com/rye?p=1#top\nhttp://www.b.com/rye/?p=1#top")
-  go_to(tab, "duplicates")
+  tab = tab_at("duplicates", "https://b.com/rye?p=1#top\nhttp://www.b.com/rye/?p=1#top")
   for label in ["http or https", "A leading www.", "A slash that ends the path"] {
     expect tab.is_visible("No link is saved twice.")
     tab.click(label)
@@ -97,8 +89,7 @@ test "the switches add up, strike out just their own parts, and outlast a reload
 }
 
 test "rows that may be different pages stay, unless the person picks one" {
-  tab = tab_with("https://a.com/Tax 2023.pdf\nhttps://a.com/Tax 2024.pdf\nb.com\nb.com")
-  go_to(tab, "duplicates")
+  tab = tab_at("duplicates", "https://a.com/Tax 2023.pdf\nhttps://a.com/Tax 2024.pdf\nb.com\nb.com")
   expect tab.texts(css(".fate")) == ["Stays", "Stays", "Stays", "Goes"]
   expect tab.count(css(".doubt")) == 1
   tab.click("Remove 1 spare copy")
@@ -108,8 +99,7 @@ test "rows that may be different pages stay, unless the person picks one" {
 }
 
 test "copies that were to be kept aren't marked to go after a merge" {
-  tab = tab_with("Old food\n One https://a.com?gclid=1\nFood\n Two https://a.com")
-  go_to(tab, "duplicates")
+  tab = tab_at("duplicates", "Old food\n One https://a.com?gclid=1\nFood\n Two https://a.com")
   tab.click("Keep them all: One")
   go_to(tab, "folders")
   tab.click("Merge these folders like Food")
@@ -155,8 +145,7 @@ test "a second address after a tracking tag isn't removed as part of it" {
     "?utm_campaign=spring%20sale",
     "?utm_source=https://b.com/y",
   ].map(it => "Hotel | https://a.com/x{it}")
-  tab = tab_with(rows.join("\n"))
-  go_to(tab, "duplicates")
+  tab = tab_at("duplicates", rows.join("\n"))
   expect tab.texts(css("[data-stage='duplicates'] + .badge")) == ["1"]
   expect tab.texts(css(".address del"))
     == ["?utm_campaign=spring%20sale", "?utm_source=https://b.com/y"]

@@ -1,5 +1,5 @@
 import test_tabs { BrowserTab, css, open_blank_tab, open_tab }
-import ./helpers { cleaned, go_to, paste, tab_with }
+import ./helpers { cleaned, clear_list, go_to, paste, record, tab_at, tab_with, texts_at }
 
 with test_tabs
 
@@ -22,27 +22,17 @@ fn add(tab: BrowserTab, name: Str, site: Str) {
   tab.click("Add tag")
 }
 
-fn shown(tab: BrowserTab, selector: Str) -> List<Text> {
-  go_to(tab, "duplicates")
-  tab.texts(css(selector))
-}
-
-fn listed(tab: BrowserTab) -> List<Text> { shown(tab, ".own-tags li") }
+fn listed_tags(tab: BrowserTab) -> List<Text> { texts_at(tab, "duplicates", ".own-tags li") }
 
 fn typed(tab: BrowserTab) -> (Text, Text) { (tab.value("Tag name"), tab.value("Site")) }
-
-fn record(tab: BrowserTab) -> List<Text> {
-  go_to(tab, "removals")
-  tab.texts(css(".fact"))
-}
 
 test "a tag makes two copies a group, and neither adding nor removing it is an edit" {
   set_time_limit(120s)
   tab = tab_with(hotel)
-  expect listed(tab).is_empty() and tab.is_visible("No link is saved twice.")
+  expect listed_tags(tab).is_empty() and tab.is_visible("No link is saved twice.")
   untouched = tab.stored(:unsent, "work") else panic("the list is saved")
   add(tab, "aid", " WWW.Booking.com ")
-  expect listed(tab) == ["aid on booking.com"] and typed(tab) == ("", "")
+  expect listed_tags(tab) == ["aid on booking.com"] and typed(tab) == ("", "")
   expect tab.stored(:unsent, "work") == untouched
   expect tab.texts(css(".address del")) == ["?aid=304142", "?aid=397594"]
   expect tab.texts(css(".choice .whereabouts, .fate"))
@@ -62,7 +52,7 @@ test "a tag makes two copies a group, and neither adding nor removing it is an e
   expect cleaned(tab) == "Holidays\n  Artemide | {kept}" and record(tab) == facts
   tab.click("Undo")
   expect cleaned(tab) == hotel
-  expect listed(tab).is_empty() and tab.is_visible("No link is saved twice.")
+  expect listed_tags(tab).is_empty() and tab.is_visible("No link is saved twice.")
 }
 
 test "tags outlast a reload and the list, and show in another tab" {
@@ -70,17 +60,17 @@ test "tags outlast a reload and the list, and show in another tab" {
   tab = tab_with(songs)
   add(tab, "si", "youtu.be")
   marks: List<Text> = ["https://youtu.be/x?si=1", "Goes", "https://youtu.be/x", "Stays"]
-  expect shown(tab, ".choice .address, .fate") == marks
+  expect texts_at(tab, "duplicates", ".choice .address, .fate") == marks
   tab.reload()
   for it in [tab, open_tab("/")] {
-    expect listed(it) == ["si on youtu.be"] and shown(it, ".choice .address, .fate") == marks
+    expect listed_tags(it) == ["si on youtu.be"]
+      and texts_at(it, "duplicates", ".choice .address, .fate") == marks
   }
 
   paste(tab, hotel, "Replace my list")
-  expect listed(tab) == ["si on youtu.be"]
-  go_to(tab, "cleaned")
-  tab.click("Clear my list")
-  expect listed(tab) == ["si on youtu.be"]
+  expect listed_tags(tab) == ["si on youtu.be"]
+  clear_list(tab)
+  expect listed_tags(tab) == ["si on youtu.be"]
 }
 
 test "a tag that's refused gets a reason, and what was typed stays" {
@@ -102,16 +92,16 @@ test "a tag that's refused gets a reason, and what was typed stays" {
   for (name, site, reason) in refused {
     add(tab, name, site)
     expect tab.texts(css(".own-tags .alert"))[0].starts_with(reason)
-    expect listed(tab) == ["aid on booking.com"] and typed(tab) == (name, site)
+    expect listed_tags(tab) == ["aid on booking.com"] and typed(tab) == (name, site)
   }
 
   tab.type("Site", "agoda.com")
   expect tab.count(css(".own-tags .alert")) == 0
   tab.press("enter")
   add(tab, "AID", "booking.com")
-  expect listed(tab) == ["aid on booking.com", "aid on agoda.com", "AID on booking.com"]
+  expect listed_tags(tab) == ["aid on booking.com", "aid on agoda.com", "AID on booking.com"]
   tab.click("Remove aid on booking.com")
-  expect listed(tab) == ["aid on agoda.com", "AID on booking.com"]
+  expect listed_tags(tab) == ["aid on agoda.com", "AID on booking.com"]
 }
 
 test "two tabs that are typed in at once both add their tags, and a switch erases none" {
@@ -127,9 +117,9 @@ test "two tabs that are typed in at once both add their tags, and a switch erase
   expect other.is_visible("That tag is already ignored on that site.")
   add(other, "aid", "agoda.com")
   tab.click("http or https")
-  expect listed(tab) == ["aid on booking.com", "aid on agoda.com"]
+  expect listed_tags(tab) == ["aid on booking.com", "aid on agoda.com"]
   other.click("Remove aid on booking.com")
-  expect listed(tab) == ["aid on agoda.com"] and tab.is_visible("No link is saved twice.")
+  expect listed_tags(tab) == ["aid on agoda.com"] and tab.is_visible("No link is saved twice.")
   expect other.is_checked("http or https") and not tab.is_disabled("Undo")
 }
 
@@ -137,7 +127,7 @@ test "switches that were saved before there were tags open as they were" {
   tab = open_tab("/")
   tab.store(:local, "ignored", `{"scheme":true,"www":false,"last_slash":true}`)
   tab.reload()
-  expect listed(tab).is_empty()
+  expect listed_tags(tab).is_empty()
   add(tab, "aid", "booking.com")
   switches = ["http or https", "A leading www.", "A slash that ends the path"]
   expect switches.map(label => tab.is_checked(label)) == [true, false, true]
@@ -146,7 +136,7 @@ test "switches that were saved before there were tags open as they were" {
 test "a tag of one's own doesn't hide a second address either" {
   tab = tab_with("Inn | https://booking.com/h\nInn | https://booking.com/h?aid=1 https://b.com/y")
   add(tab, "aid", "booking.com")
-  expect listed(tab) == ["aid on booking.com"] and tab.is_visible("No link is saved twice.")
+  expect listed_tags(tab) == ["aid on booking.com"] and tab.is_visible("No link is saved twice.")
 }
 
 test "a tag can be added when the browser can't save it" {
@@ -154,7 +144,7 @@ test "a tag can be added when the browser can't save it" {
   tab.set_storage_full(true)
   add(tab, "aid", "booking.com")
   add(tab, "si", "youtu.be")
-  expect listed(tab) == ["aid on booking.com", "si on youtu.be"]
+  expect listed_tags(tab) == ["aid on booking.com", "si on youtu.be"]
 }
 
 test "a tab that couldn't save a tag never saves over another tab's" {
@@ -168,7 +158,7 @@ test "a tab that couldn't save a tag never saves over another tab's" {
   first.click("A leading www.")
   first.click("Remove aid on booking.com")
   first.reload()
-  expect listed(first) == ["si on youtu.be"] and listed(second) == ["si on youtu.be"]
+  expect listed_tags(first) == ["si on youtu.be"] and listed_tags(second) == ["si on youtu.be"]
 }
 
 test "under Strays, addresses that differ by a tag are one link for as long as it's listed" {
@@ -193,8 +183,7 @@ test "under Strays, addresses that differ by a tag are one link for as long as i
 }
 
 test "the page's shortcuts leave a tag's fields their keys" {
-  tab = tab_with(hotel)
-  go_to(tab, "duplicates")
+  tab = tab_at("duplicates", hotel)
   for key in ["/", "ctrl+z"] { tab.press_in("Site", key) }
   expect tab.is_focused("Site") and tab.is_disabled("Redo")
 }
@@ -207,9 +196,9 @@ test "a long tag can be added and removed on a phone" {
   tab.visit("/")
   name = "affiliate".repeat(12)
   add(tab, name, "booking.com")
-  expect listed(tab) == ["{name} on booking.com"]
+  expect listed_tags(tab) == ["{name} on booking.com"]
   expect tab.attribute("Tag name", "autocapitalize") == "none"
   for part in ["html", ".stage", ".own-tags"] { expect not tab.overflows_horizontally(css(part)) }
   tab.tap("Remove {name} on booking.com")
-  expect listed(tab).is_empty()
+  expect listed_tags(tab).is_empty()
 }

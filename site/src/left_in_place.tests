@@ -1,5 +1,7 @@
 import test_tabs { BrowserTab, css, open_tab }
-import ./helpers { cleaned, go_to, row, tab_with, totals }
+import ./helpers {
+  cleaned, fates, go_to, left_rows, move_to, record, row, tab_at, tab_with, totals,
+}
 
 with test_tabs
 
@@ -14,15 +16,9 @@ const good_food = """
   """
 
 fn leaving(title: Str, list: Str) -> BrowserTab {
-  tab = tab_with(list)
-  go_to(tab, "strays")
+  tab = tab_at("strays", list)
   tab.click("Leave it here: {title}")
   tab
-}
-
-fn listed(tab: BrowserTab) -> List<Text> {
-  go_to(tab, "strays")
-  tab.texts(css(".left strong, .left .whereabouts"))
 }
 
 test "a bookmark that's left is no stray and no evidence, and its mark follows it" {
@@ -35,14 +31,11 @@ test "a bookmark that's left is no stray and no evidence, and its mark follows i
   tab.reload()
   expect totals(tab) == "5 bookmarks, 2 folders, 0 strays"
   expect cleaned(tab).starts_with("Bookmarks bar\n  Good Food | https://g.com/\n  Recipes\n")
-  expect listed(tab) == ["Good Food", "Bookmarks bar"] and tab.is_visible("Left in place")
-  tab.click(row(2))
-  tab.click("Move to…")
-  tab.type("Find a folder", "Recipes")
-  tab.press("enter")
-  expect listed(tab).is_empty() and not tab.is_visible("Left in place")
+  expect left_rows(tab) == ["Good Food", "Bookmarks bar"] and tab.is_visible("Left in place")
+  move_to(tab, 2, "Recipes")
+  expect left_rows(tab).is_empty() and not tab.is_visible("Left in place")
   tab.click("Undo")
-  expect listed(tab) == ["Good Food", "Bookmarks bar"]
+  expect left_rows(tab) == ["Good Food", "Bookmarks bar"]
 }
 
 test "one that has no suggestion can be left too, and then deleted and put back" {
@@ -50,10 +43,10 @@ test "one that has no suggestion can be left too, and then deleted and put back"
   expect tab.texts(css(".unplaced strong")) == ["News"]
   tab.click(row(1))
   tab.click("Delete")
-  expect listed(tab).is_empty() and totals(tab) == "1 bookmark, 0 folders, 1 stray"
+  expect left_rows(tab).is_empty() and totals(tab) == "1 bookmark, 0 folders, 1 stray"
   go_to(tab, "removals")
   tab.click("Put back Mail")
-  expect listed(tab) == ["Mail", "Not in a folder"]
+  expect left_rows(tab) == ["Mail", "Not in a folder"]
 }
 
 test "asking again takes back all that was said of one bookmark, and nothing else" {
@@ -65,7 +58,7 @@ test "asking again takes back all that was said of one bookmark, and nothing els
 
   expect tab.texts(css(".stray .title")) == ["Pie"] and not tab.is_visible("Ask me again: Pie")
   expect tab.texts(css(".unplaced strong")) == ["Flan"] and tab.is_visible("Ask me again: Flan")
-  expect listed(tab) == ["Good Food", "Bookmarks bar"]
+  expect left_rows(tab) == ["Good Food", "Bookmarks bar"]
 }
 
 const three_copies = """
@@ -79,20 +72,9 @@ const three_copies = """
 
 // Leaves the first of the strays that are titled Mail.
 fn leaving_mail(list: Str) -> BrowserTab {
-  tab = tab_with(list)
-  go_to(tab, "strays")
+  tab = tab_at("strays", list)
   tab.click(css("[data-stray='2'] button", text: "Leave it here"))
   tab
-}
-
-fn fates(tab: BrowserTab) -> List<Text> {
-  go_to(tab, "duplicates")
-  tab.texts(css(".fate"))
-}
-
-fn record(tab: BrowserTab) -> List<Text> {
-  go_to(tab, "removals")
-  tab.texts(css(".fact.note"))
 }
 
 test "under Duplicates it always stays, and its copies are marked as if it weren't left" {
@@ -101,13 +83,13 @@ test "under Duplicates it always stays, and its copies are marked as if it weren
   tab.click("Remove 1 spare copy")
   expect fates(tab) == ["Stays", "Stays"] and tab.is_disabled("Remove the rest: Mail")
   expect not tab.is_visible("Remove 1 spare copy")
-  expect record(tab) == ["Unsorted", "Exact copy of one kept in Work"]
+  expect record(tab) == ["Mail", "https://m.com/", "Unsorted", "Exact copy of one kept in Work"]
   tab.click("Undo")
   go_to(tab, "duplicates")
   tab.click(css(".whereabouts", text: "Unsorted"))
   expect fates(tab) == ["Stays", "Goes", "Stays"]
   tab.click("Remove the rest: Mail")
-  expect record(tab) == ["Work", "Exact copy of one kept in Unsorted"]
+  expect record(tab) == ["Mail", "https://m.com/", "Work", "Exact copy of one kept in Unsorted"]
 }
 
 test "under Duplicates only its row says that it's left in place, until it's asked about again" {
@@ -126,10 +108,7 @@ test "if it would have stayed anyway, its copy still goes" {
 
 test "once it's in a folder of one's own, it's a copy like any other" {
   tab = leaving_mail(three_copies)
-  tab.click(row(2))
-  tab.click("Move to…")
-  tab.type("Find a folder", "Work")
-  tab.press("enter")
+  move_to(tab, 2, "Work")
   expect fates(tab) == ["Stays", "Goes", "Goes"] and not tab.is_visible("Left in place")
 }
 
@@ -141,5 +120,5 @@ test "a dialog that was opened under Strays can't move what another tab has sinc
   other.click("Leave it here: Mail")
   tab.press("enter")
   expect tab.is_visible("That bookmark has been left in place.")
-  expect listed(tab) == ["Mail", "Not in a folder"]
+  expect left_rows(tab) == ["Mail", "Not in a folder"]
 }

@@ -1,5 +1,5 @@
 import test_tabs { BrowserTab, css, open_tab, wait }
-import ./helpers { cleaned, go_to, paste, tab_with, totals }
+import ./helpers { cleaned, file_in_new_folder, go_to, make_folder, paste, tab_at, tick, totals }
 
 with test_tabs
 
@@ -13,23 +13,10 @@ const list = """
 
 const filter = "Filter by title or address"
 
-fn opened(text: Str = list) -> BrowserTab {
-  tab = tab_with(text)
-  go_to(tab, "strays")
-  tab
-}
-
-fn tick(tab: BrowserTab, id: Int) { tab.click(css("tr:has([data-stray='{id}']) input")) }
-
 fn ticked(tab: BrowserTab) -> List<Text> { tab.texts(css("tr:has(:checked) .unplaced strong")) }
 
-fn make_folder(tab: BrowserTab, name: Str) {
-  tab.type(css("dialog input"), name)
-  tab.click(css("dialog button", text: "Make the folder"))
-}
-
 test "the rows that match are ticked and filed, in a folder that's picked or named" {
-  tab = opened()
+  tab = tab_at("strays", list)
   expect tab.texts(css(".unplaced .site")) == ["b.com", "c.com", "d.com"]
   tick(tab, 4)
   tab.type(filter, "chicken")
@@ -61,7 +48,7 @@ test "the rows that match are ticked and filed, in a folder that's picked or nam
 }
 
 test "a row loses its tick when it's filtered out, and at a reload" {
-  tab = opened()
+  tab = tab_at("strays", list)
   expect tab.is_disabled("File in a folder…")
   tab.click("Tick all")
   tab.type(filter, "CHICKEN")
@@ -79,7 +66,7 @@ test "a row loses its tick when it's filtered out, and at a reload" {
 }
 
 test "the ticked rows can be left in place, and a row that comes back has no tick" {
-  tab = opened()
+  tab = tab_at("strays", list)
   for id in [3, 5] { tick(tab, id) }
   tab.click("Leave them here")
   expect tab.texts(css(".left strong")) == ["Butter chicken", "Pie"]
@@ -93,14 +80,14 @@ test "the ticked rows can be left in place, and a row that comes back has no tic
 }
 
 test "no catch-all folder is offered, since the rows would still be strays" {
-  tab = opened(text: "Unsorted\n Food\n  Misc\nhttps://a.com")
+  tab = tab_at("strays", "Unsorted\n Food\n  Misc\nhttps://a.com")
   tab.click("Tick all")
   tab.click("File in a folder…")
   expect tab.texts(css("[role='option']")) == ["Unsorted › Food", "Unsorted › Food › Misc"]
 }
 
 test "a tick doesn't pass to a bookmark that another tab puts in its place" {
-  tab = opened()
+  tab = tab_at("strays", list)
   tab.click("Tick all")
   tab.click("File in a folder…")
   paste(open_tab("/"), list.replace("c.com", "e.com"), "Replace my list")
@@ -113,7 +100,7 @@ test "a thousand rows are ticked and filed, though few of them are drawn" {
     1000,
     n => "{List.filled_by(10, word => "w{n}x{word}").join(" ")} | https://s{n}.com/",
   )
-  tab = opened(text: rows.join("\n"))
+  tab = tab_at("strays", rows.join("\n"))
   expect 0 < tab.count(css(".unplaced")) < 100
   tab.type(filter, "w999x")
   expect tab.texts(css(".unplaced .site")) == ["s999.com"]
@@ -128,7 +115,10 @@ test "a thousand rows are ticked and filed, though few of them are drawn" {
 test "on a phone, long names fit, and every route to no strays works" {
   set_time_limit(120s)
   long = "unbroken".repeat(7)
-  tab = opened(text: list + List.filled_by(3, n => "\n{long}{n} | https://{long}.com/{n}").join(""))
+  tab = tab_at(
+    "strays",
+    list + List.filled_by(3, n => "\n{long}{n} | https://{long}.com/{n}").join(""),
+  )
   tab.resize(360, 800)
   wait(10s)
   tab.click("Leave it here: Pie")
@@ -140,9 +130,7 @@ test "on a phone, long names fit, and every route to no strays works" {
   tab.click("File in a folder…")
   tab.click(css("[role='option']"))
   wait(10s)
-  tick(tab, 4)
-  tab.click("File in a new folder…")
-  make_folder(tab, "Money")
+  file_in_new_folder(tab, [4], "Money")
   wait(10s)
   tab.click("Make the folder")
   expect totals(tab) == "7 bookmarks, 3 folders, 0 strays"

@@ -1,5 +1,5 @@
 import test_tabs { BrowserTab, css, open_tab }
-import ./helpers { cleaned, go_to, row, tab_with, totals }
+import ./helpers { cleaned, go_to, move_to, paste, row, tab_with, totals }
 
 with test_tabs
 
@@ -41,9 +41,7 @@ test "a second list can be added to the first, or replace it" {
     ("Replace my list", "1 bookmark, 1 folder, 0 strays"),
   )
   tab = tab_with("https://a.com")
-  tab.click("Paste a list")
-  tab.type("Your list", "B\n https://b.com")
-  tab.click(button)
+  paste(tab, "B\n https://b.com", button)
   expect totals(tab) == expected
 }
 
@@ -75,9 +73,7 @@ test "a new list doesn't inherit the open folders or the choices of the last" {
   tab.click(row(1))
   go_to(tab, "duplicates")
   tab.click("Keep them all: One")
-  tab.click("Paste a list")
-  tab.paste("Your list", "B\n Three https://b.com\n Four https://b.com")
-  tab.click("Replace my list")
+  paste(tab, "B\n Three https://b.com\n Four https://b.com", "Replace my list")
   expect tab.texts(css(".outline .name")) == ["B"]
   expect tab.texts(css(".fate")) == ["Stays", "Goes"]
 }
@@ -143,15 +139,10 @@ test "a folder whose name has a scheme's form comes back from the cleaned list, 
   tab = tab_with("re:Invent\n  Talks | https://a.com/t\nNote: read later")
   expect totals(tab) == "1 bookmark, 2 folders, 0 strays"
   tab.type("Search the outline", "talks")
-  tab.click(row(2))
-  tab.click("Move to…")
-  tab.type("Find a folder", "Top level")
-  tab.press("enter")
+  move_to(tab, 2, "Top level")
   list = cleaned(tab)
   expect list == "[\"re:Invent\"]\nNote: read later\nTalks | https://a.com/t"
-  tab.click("Paste a list")
-  tab.paste("Your list", list)
-  tab.click("Replace my list")
+  paste(tab, list, "Replace my list")
   expect totals(tab) == "1 bookmark, 2 folders, 1 stray" and cleaned(tab) == list
 }
 

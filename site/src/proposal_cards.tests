@@ -1,5 +1,5 @@
 import test_tabs { BrowserTab, css, open_tab }
-import ./helpers { cleaned, go_to, paste, tab_with, totals }
+import ./helpers { cleaned, go_to, paste, tab_at, totals }
 
 with test_tabs
 
@@ -20,12 +20,6 @@ const tech = """
   Glue | https://a.com/5
   """
 
-fn opened(list: Str) -> BrowserTab {
-  tab = tab_with(list)
-  go_to(tab, "strays")
-  tab
-}
-
 // What each card's members share, and then their titles.
 fn cards(tab: BrowserTab) -> List<Text> {
   tab.texts(css(".proposed h3, .member .title"))
@@ -33,7 +27,7 @@ fn cards(tab: BrowserTab) -> List<Text> {
 }
 
 test "a proposal is named and made, in one step of undo" {
-  tab = opened(health)
+  tab = tab_at("strays", health)
   expect cards(tab) == ["“nhs.uk”?", "Couch to 5K", "Knee exercises", "Stretches"]
   expect tab.texts(css(".member mark")) == ["nhs.uk", "nhs.uk", "nhs.uk"]
   expect tab.value("Folder name") == "nhs.uk" and tab.count(css(".unplaced")) == 4
@@ -58,13 +52,16 @@ test "a proposal is named and made, in one step of undo" {
 }
 
 test "the cards follow the list as it grows, and a typed name stays with its own card" {
-  tab = opened("""
-    Rye sourdough starter | https://a.com/1
-    Sourdough starters | https://b.com/2
-    Starter for sourdough pizza dough | https://c.com/3
-    Pizza dough | https://d.com/4
-    Thin pizza dough | https://e.com/5
-    """)
+  tab = tab_at(
+    "strays",
+    """
+      Rye sourdough starter | https://a.com/1
+      Sourdough starters | https://b.com/2
+      Starter for sourdough pizza dough | https://c.com/3
+      Pizza dough | https://d.com/4
+      Thin pizza dough | https://e.com/5
+      """,
+  )
   expect tab.value("Folder name") == "sourdough starter"
   expect tab.texts(css(".member mark")).join(" ")
     == "sourdough starter Sourdough starters Starter sourdough"
@@ -79,7 +76,7 @@ test "the cards follow the list as it grows, and a typed name stays with its own
 }
 
 test "strays that were turned down are proposed, until that's turned down too" {
-  tab = opened(tech)
+  tab = tab_at("strays", tech)
   expect tab.count(css(".suggestion")) == 3 and cards(tab).is_empty()
   for title in ["Glue", "Pens", "Paper"] { tab.click("Not there: {title}") }
   expect cards(tab) == ["“a.com”?", "Paper", "Pens", "Glue"]
@@ -92,7 +89,7 @@ test "strays that were turned down are proposed, until that's turned down too" {
 }
 
 test "a proposal needs three members that are neither left nor turned down" {
-  tab = opened(health)
+  tab = tab_at("strays", health)
   tab.click("Leave it here: Stretches")
   expect cards(tab).is_empty()
   tab.click("Ask me again: Stretches")
@@ -119,7 +116,7 @@ test "every member can be scrolled to, and a typed name outlasts that but not it
   set_time_limit(120s)
   list =
     health + List.filled_by(300, n => "\nPage {n} | https://s{max(n, 150) / 3}.com/{n}").join("")
-  tab = opened(list)
+  tab = tab_at("strays", list)
   name = css(".proposed:has([data-letter='n']) input")
   tab.type(name, "Health")
   var seen = Set<Text>()

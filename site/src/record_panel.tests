@@ -1,5 +1,5 @@
 import test_tabs { BrowserTab, css }
-import ./helpers { cleaned, go_to, row, tab_with }
+import ./helpers { cleaned, go_to, record, row, tab_with }
 
 with test_tabs
 
@@ -29,7 +29,7 @@ fn tidied() -> BrowserTab {
 test "the record says what went, from where and why" {
   tab = tidied()
   expect tab.texts(css("[data-stage='removals'] + .badge")) == ["5"]
-  expect tab.texts(css(".fact")) == [
+  expect record(tab) == [
     "Junk",
     "https://b.com",
     "Top level",

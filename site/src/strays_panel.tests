@@ -1,5 +1,5 @@
-import test_tabs { BrowserTab, css }
-import ./helpers { cleaned, go_to, paste, row, tab_with, totals }
+import test_tabs { css }
+import ./helpers { card_headings, cleaned, go_to, offers, paste, row, tab_at, tab_with, totals }
 
 with test_tabs
 
@@ -21,14 +21,8 @@ const list = """
   Lisbon earthquake | https://h.com
   """
 
-fn opened() -> BrowserTab {
-  tab = tab_with(list)
-  go_to(tab, "strays")
-  tab
-}
-
 test "each suggestion shows its folder and its supporters, and weak evidence gets none" {
-  tab = opened()
+  tab = tab_at("strays", list)
   expect tab.texts(css("[data-stage='strays'] + .badge")) == ["4"]
   expect tab.texts(css(".stray .title, .home")) == ["Onion Soup", "Food › Soups", "Madrid", "Trips"]
   expect tab.texts(css(".because"))
@@ -55,14 +49,14 @@ test "each suggestion shows its folder and its supporters, and weak evidence get
 }
 
 test "a supporter can be shown in the outline, even during a search" {
-  tab = opened()
+  tab = tab_at("strays", list)
   tab.type("Search the outline", "porto")
   tab.click(css(".supporter .title", text: "Pea soup"))
   expect tab.attribute(row(4), "aria-selected") == "true"
 }
 
 test "filing them all moves just those that have a suggestion" {
-  tab = opened()
+  tab = tab_at("strays", list)
   tab.click("File all 2")
   expect cleaned(tab).lines()[8..].join("\n") == """
         Onion Soup | https://g.com
@@ -76,7 +70,7 @@ test "filing them all moves just those that have a suggestion" {
 }
 
 test "a suggestion can be taken, or turned down for a folder of one's own" {
-  tab = opened()
+  tab = tab_at("strays", list)
   tab.click("File it: Madrid")
   tab.click("Not there: Onion Soup")
   expect tab.count(css(".suggestion")) == 0 and tab.is_visible("You turned the suggestion down")
@@ -94,15 +88,13 @@ test "one shared word gets no suggestion, and the page says why" {
       White paint | https://c.com/3
     White bean soup | https://d.com/4
     """)
-  go_to(tab, "strays")
-  expect tab.texts(css(".home, .unplaced small")) == ["Too little evidence"]
+  expect offers(tab) == ["Too little evidence"]
   tab.click("What counts as evidence?")
   expect tab.screen().contains("It also takes the site, or two different words")
 }
 
 test "a list with no strays says so" {
-  tab = tab_with("A\n https://a.com")
-  go_to(tab, "strays")
+  tab = tab_at("strays", "A\n https://a.com")
   expect tab.is_visible("Every bookmark has a home.")
 }
 
@@ -116,10 +108,9 @@ test "what a general site puts in every title earns no suggestion and no proposa
   )
   rows = ["paella", "gazpacho", "hipoteca"].map(it => pattern.replace("$", it))
   tab = tab_with("Recipes\n {rows[0]}\n {rows[1]}\n{rows[2]}")
-  go_to(tab, "strays")
-  expect tab.texts(css(".home, .unplaced small")) == ["Too little evidence"]
+  expect offers(tab) == ["Too little evidence"]
   paste(tab, rows.join("\n"), "Replace my list")
-  expect tab.texts(css(".stage h3")) == ["No suggestion for 3 strays"]
+  expect card_headings(tab) == ["No suggestion for 3 strays"]
 }
 
 test "the rest of such a title still counts" {

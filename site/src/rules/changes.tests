@@ -1,6 +1,6 @@
 import json
 import ./catalog { Catalog }
-import ./helpers { library_of, listed }
+import ./helpers { library_of, outline_of }
 import ./indented
 import ./library { Refusal }
 import ./outline { Bookmark, max_levels, top_id }
@@ -19,7 +19,7 @@ test "bookmarks and folders can be moved, and folders added and renamed" {
     :rename(2, "Bread"),
     :move([Move { id: 2, folder: 6 }, Move { id: 5, folder: 1 }]),
   ])
-  expect listed(library)
+  expect outline_of(library)
     == "A\n  Soup | https://b.com\nC\n  D\n    Bread\n      Rye | https://a.com"
   expect library.removals.is_empty()
 }
@@ -33,7 +33,7 @@ test "filing keeps outline order and exact copies, in a folder that's made besid
     "Misc\n Rye | https://a.com\n Oat | https://o.com\nRye | https://a.com\nPie | https://p.com"
   )
   filed = changed(library, :file([5, 4, 2], :named(" Food ")))
-  expect filed.removals.is_empty() and listed(filed) == """
+  expect filed.removals.is_empty() and outline_of(filed) == """
     Misc
       Oat | https://o.com
       Food
@@ -50,7 +50,7 @@ expect after([:file([], :named("D"))]) fails Refusal.gone
 
 test "deleting an empty folder records the empty folders inside it too" {
   library = after([:delete([3, 1])])
-  expect listed(library) == "C\nSoup | https://b.com"
+  expect outline_of(library) == "C\nSoup | https://b.com"
   expect library.removals.map(it => "{it.title()}, {it.from}: {it.why()}") == [
     "Rye, A › B: Deleted by hand",
     "A, Top level: Empty folder deleted",
@@ -61,7 +61,7 @@ test "deleting an empty folder records the empty folders inside it too" {
 test "a bookmark is put back in its folder, or where that was merged, or else at the top" {
   expect after([:delete([3]), :put_back(3)]) == after([])
   merged = after([:delete([3]), :merge([2], 1), :merge([1], 4), :put_back(3)])
-  expect listed(merged) == "C\n  Rye | https://a.com\nSoup | https://b.com"
+  expect outline_of(merged) == "C\n  Rye | https://a.com\nSoup | https://b.com"
   expect Catalog.of(after([:delete([3, 2]), :put_back(3)]).top).parent_of(3) == top_id
 }
 
@@ -139,6 +139,6 @@ test "each folder and bookmark is always in the outline or the record, once" (
     catalog = Catalog.of(library.top)
     ids = catalog.places.keys() + catalog.bookmarks.keys() + library.removals.map(it => it.id)
     expect ids.sorted() == List.filled_by(total + 1, id => id)
-    expect listed(library).lines().size + library.removals.size == total
+    expect outline_of(library).lines().size + library.removals.size == total
   }
 }

@@ -5,7 +5,7 @@ import sim
 import ./address { Ignored }
 import ./changes { Change, Move, changed }
 import ./filing { Destination }
-import ./helpers { library_of, listed }
+import ./helpers { library_of, outline_of }
 import ./library { Library }
 
 // A folder has no address, and the top level's id is 0.
@@ -24,11 +24,11 @@ fn Model.path(self, id: Int) -> Text {
   if row.parent == 0 { row.title } else { "{@path(row.parent)} › {row.title}" }
 }
 
-fn Model.listed(self, id: Int = 0, margin: Str = "") -> Text {
+fn Model.as_text(self, id: Int = 0, margin: Str = "") -> Text {
   var text = ""
   for row in @inside(id) {
     text.add("{margin}{row.title}{row.address.map(address => " | {address}") else ""}\n")
-    text.add(@listed(id: row.id, margin: "{margin}  "))
+    text.add(@as_text(id: row.id, margin: "{margin}  "))
   }
 
   text
@@ -208,7 +208,7 @@ fn Model.drawn_change(self, kind: Kind) -> Change {
 test "each edit is accepted, done and recorded just as the model says" (kinds: List<Kind>) {
   var model = Model {}
   for _ in 0..3 { model.fill(0, 3) }
-  var real = library_of(model.listed())
+  var real = library_of(model.as_text())
   for kind in [Kind.merge] + kinds.first_items(12) {
     change = model.drawn_change(kind)
     expected = model.changed(change)
@@ -216,7 +216,7 @@ test "each edit is accepted, done and recorded just as the model says" (kinds: L
     expect (actual is none) == (expected is none)
     model = expected else continue
     real = actual else continue
-    expect listed(real) == model.listed().trim_end()
+    expect outline_of(real) == model.as_text().trim_end()
     expect real.removals.map(it => (it.id, it.title(), it.bookmark()?.address, it.from, it.why()))
       == model.record.map(it => (it.row.id, it.row.title, it.row.address, it.from, it.why))
   }

@@ -5,4 +5,4 @@ import ./lines { flatten }
 // Each item's id is the number of its line.
 pub fn library_of(text: Str) -> Library { Library.of(indented.read(text)) }
 
-pub fn listed(library: Library) -> Text { indented.write(flatten(library.top)).trim_end() }
+pub fn outline_of(library: Library) -> Text { indented.write(flatten(library.top)).trim_end() }

@@ -1,4 +1,4 @@
-import ./helpers { library_of, listed }
+import ./helpers { library_of, outline_of }
 import ./record
 
 const kitchens = """
@@ -20,7 +20,7 @@ const kitchens = """
 test "a merge joins subfolders at every level, and drops only exact copies that share a folder" {
   var library = library_of(kitchens)
   library.merge(6, 1)
-  expect listed(library) == """
+  expect outline_of(library) == """
     Recipes
       Baking
         Bread
@@ -54,13 +54,13 @@ test "a merge joins subfolders at every level, and drops only exact copies that 
 test "a folder can be merged into the one that holds it" {
   var library = library_of("A\n  A\n    A\n      https://a.com\n    https://b.com")
   library.merge(2, 1)
-  expect listed(library) == "A\n  A\n    https://a.com\n  https://b.com"
+  expect outline_of(library) == "A\n  A\n    https://a.com\n  https://b.com"
 }
 
 test "a folder can be merged into a later sibling" {
   var library = library_of("A\n  https://a.com\nB\nC")
   library.merge(1, 3)
-  expect listed(library) == "B\n  https://a.com\nC"
+  expect outline_of(library) == "B\n  https://a.com\nC"
 }
 
 test "a merge that makes no sense is refused" {
@@ -94,7 +94,7 @@ test "keeping one copy removes the others wherever they are, and leaves other li
 test "a merge leaves alone the copies in folders that it didn't join" {
   var library = library_of("A\nB\nC\n  https://a.com\n  https://a.com")
   library.merge(1, 2)
-  expect listed(library) == "B\nC\n  https://a.com\n  https://a.com"
+  expect outline_of(library) == "B\nC\n  https://a.com\n  https://a.com"
 }
 
 test "a merge keeps both of two rows that were read as one address" {
@@ -112,11 +112,11 @@ test "a merge keeps both of two rows that were read as one address" {
 test "a merge keeps two short links that differ only in letter case" {
   var library = library_of("A\n Song | youtu.be/AbC\nB\n Song | youtu.be/abc")
   library.merge(3, 1)
-  expect listed(library) == "A\n  Song | youtu.be/AbC\n  Song | youtu.be/abc"
+  expect outline_of(library) == "A\n  Song | youtu.be/AbC\n  Song | youtu.be/abc"
 }
 
 test "subfolders join however their accents were typed, but an accent still counts" {
   var library = library_of("A\n Crème\nB\n CRE\u{300}ME\n Creme")
   library.merge(3, 1)
-  expect listed(library) == "A\n  Crème\n  Creme"
+  expect outline_of(library) == "A\n  Crème\n  Creme"
 }

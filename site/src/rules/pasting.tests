@@ -6,7 +6,7 @@ import ./browser_file
 import ./catalog { Catalog }
 import ./changes { changed }
 import ./duplicates { groups_of }
-import ./helpers { library_of, listed }
+import ./helpers { library_of, outline_of }
 import ./indented
 
 // In a pattern, T stands for the title and A for the address. An address that's set off from its
@@ -233,7 +233,7 @@ test "a word with any scheme is an address, alone or in the last column, and out
     addresses = ["k", "K"].map(end => start + end)
     rows = addresses.map(address => row_of(layout, title, address))
     merged = changed(library_of("A\n {rows[0]}\nB\n {rows[1]}"), :merge([3], 1))
-    for download in [listed(merged), browser_file.as_list(browser_file.write(merged.top))] {
+    for download in [outline_of(merged), browser_file.as_list(browser_file.write(merged.top))] {
       expect bookmarks_in(download) == addresses.map(address => (title, address))
     }
   }
