@@ -210,8 +210,8 @@ These gaps apply to all the rules:
 
 **A reload never changes which copies are marked to go, or which suggestions are on offer.**
 - Only tested: making your choices, saving them, and carrying them through a reload or undo.
-  choices.tests takes random steps and reloads in two tabs, and compares both with a plain model. It
-  takes "No thanks" and "Leave it here" through one fixed run of such steps.
+  choices_model.tests takes random steps and reloads in two tabs, and compares both with a plain model.
+  choices.tests takes "No thanks" and "Leave it here" through one fixed run of such steps.
 - Proved: a copy that you chose to keep is never marked to go. But a merge can still drop it as an
   exact copy, and your choice doesn't pass to the one that's left.
 - The rule needs room to save, and a browser gives about 5 MB. Past that, the page says that it
@@ -221,7 +221,7 @@ These gaps apply to all the rules:
 **"Not there" never hides a folder that you didn't turn down.**
 - It holds for the folder that you said it of, through renaming, undo, redo and reloads. A folder that's
   made or pasted later is another folder, whatever its name.
-- Only tested: choices.tests takes random steps of those kinds, and compares them with a plain model.
+- Only tested: not_there_model.tests takes random steps of those kinds, and compares them with a plain model.
 
 **No tab saves over another tab's work that it hasn't shown you.**
 - A tab misses another's save if it's frozen, or has a change that it couldn't save. It then says that
