@@ -5,7 +5,7 @@ import ./choice_helpers {
   keep_all, one_offer, pick_home, three_soups, turn_down, turned_down, two_copies,
 }
 import ./helpers {
-  card_headings, clear_list, fates, file_in_new_folder, offers, paste, tab_with, totals,
+  card_headings, clear_list, fates, file_in_new_folder, go_to, offers, paste, tab_with, totals,
 }
 
 with test_tabs
@@ -101,6 +101,20 @@ test "Not there stays with a folder that's undone, and doesn't pass to the next"
   if each(false, true) { tab.reload() }
   file_in_new_folder(tab, [1, 2], "Soups")
   expect offers(tab) == ["Soups"]
+}
+
+test "Not there in one tab outlasts the other's undo, and doesn't pass to a namesake" {
+  set_time_limit(120s)
+  (first, second) = (tab_with(three_soups), open_tab("/"))
+  file_in_new_folder(first, [1, 2], "Travel")
+  go_to(second, "strays")
+  second.click("Not there: Pea soup")
+  first.click("Undo")
+  first.click("Redo")
+  expect offers(first) == [turned_down] and offers(second) == [turned_down]
+  first.click("Undo")
+  file_in_new_folder(second, [1, 2], "Travel")
+  expect offers(first) == ["Travel"] and offers(second) == ["Travel"]
 }
 
 test "a tab that was frozen can't redo a folder into another tab's Not there" {

@@ -1,6 +1,8 @@
 import random
 import test_tabs { BrowserTab, css, open_tab }
-import ./helpers { add_folder, cleaned, clear_list, go_to, paste, record, tab_with, totals }
+import ./helpers {
+  add_folder, cleaned, clear_list, go_to, left_rows, paste, record, tab_with, totals,
+}
 
 with test_tabs
 
@@ -137,6 +139,24 @@ test "a tab that's behind says so in either of a phone's panes, and can still be
   expect cleaned(first) == "{merged}\nBig | https://b.com/1" and says_it_is_behind(first)
   first.click("Browse")
   expect says_it_is_behind(first) and not first.overflows_horizontally(css("html"))
+}
+
+test "a tab that has missed a choice can't clear the saved list" {
+  set_time_limit(120s)
+  (first, second) = (tab_with("Bank | https://b.com/"), open_tab("/"))
+  first.set_storage_full(true)
+  paste(first, "Big | https://c.com/1", "Add to my list")
+  first.set_storage_full(false)
+  go_to(second, "strays")
+  second.click("Leave it here: Bank")
+  expect says_it_is_behind(first)
+  clear_list(first)
+  expect totals(first) == example_totals and says_it_is_behind(first)
+  first.reload()
+  for tab in [first, second] {
+    expect totals(tab) == "1 bookmark, 0 folders, 0 strays" and not says_it_is_behind(tab)
+    expect left_rows(tab) == ["Bank", "Not in a folder"]
+  }
 }
 
 type Step = edit_list | choose | undo | redo | reload

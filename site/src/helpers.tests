@@ -36,6 +36,12 @@ pub fn add_folder(tab: BrowserTab, name: Str) {
   tab.press("enter")
 }
 
+pub fn rename_selected(tab: BrowserTab, name: Str) {
+  tab.click("Rename")
+  tab.type("Name", name)
+  tab.press("enter")
+}
+
 pub fn move_to(tab: BrowserTab, id: Int, folder: Str) {
   tab.click(row(id))
   tab.click("Move to…")

@@ -1,5 +1,7 @@
 import test_tabs { BrowserTab, css, open_blank_tab, open_tab }
-import ./helpers { cleaned, clear_list, go_to, paste, record, tab_at, tab_with, texts_at }
+import ./helpers {
+  card_headings, cleaned, clear_list, go_to, paste, record, tab_at, tab_with, texts_at,
+}
 
 with test_tabs
 
@@ -180,6 +182,19 @@ test "under Strays, addresses that differ by a tag are one link for as long as i
   other.click("Remove aid on bus.com")
   other.click("Remove aid on inn.com")
   expect tab.texts(css(".home")) == ["Hotels"] and tab.is_visible("A new folder for “bus.com”?")
+}
+
+test "under Strays the switches all count as on, though they're off under Duplicates" {
+  set_time_limit(120s)
+  tab = tab_with("""
+    Inn | https://inn.com/h?aid=1
+    Inn | http://www.inn.com/h/?aid=2
+    Spa | https://inn.com/spa
+    """)
+  expect card_headings(tab) == ["A new folder for “inn.com”?", "No suggestion for 3 strays"]
+  add(tab, "aid", "inn.com")
+  expect tab.is_visible("No link is saved twice.")
+  expect card_headings(tab) == ["No suggestion for 3 strays"]
 }
 
 test "the page's shortcuts leave a tag's fields their keys" {

@@ -1,6 +1,6 @@
 import test_tabs { BrowserTab, css, open_tab }
 import ./helpers {
-  cleaned, fates, go_to, left_rows, move_to, record, row, tab_at, tab_with, totals,
+  cleaned, fates, go_to, left_rows, move_to, record, rename_selected, row, tab_at, tab_with, totals,
 }
 
 with test_tabs
@@ -59,6 +59,29 @@ test "asking again takes back all that was said of one bookmark, and nothing els
   expect tab.texts(css(".stray .title")) == ["Pie"] and not tab.is_visible("Ask me again: Pie")
   expect tab.texts(css(".unplaced strong")) == ["Flan"] and tab.is_visible("Ask me again: Flan")
   expect left_rows(tab) == ["Good Food", "Bookmarks bar"]
+}
+
+test "the mark counts only while the bookmark's folder has a catch-all name" {
+  set_time_limit(120s)
+  tab = leaving(
+    "Mail",
+    """
+      Unsorted
+        Mail | https://m.com/1
+        Chat | https://m.com/2
+      News | https://m.com/3
+      """,
+  )
+  expect totals(tab) == "3 bookmarks, 1 folder, 2 strays"
+  tab.click(row(1))
+  rename_selected(tab, "Work")
+  expect left_rows(tab).is_empty()
+  expect tab.texts(css(".stray .title, .home, .supporter .title"))
+    == ["News", "Work", "Mail", "Chat"]
+  rename_selected(tab, "Misc")
+  expect left_rows(tab) == ["Mail", "Misc"]
+  expect tab.texts(css(".unplaced strong, .unplaced small"))
+    == ["Chat", "Too little evidence", "News", "Too little evidence"]
 }
 
 const three_copies = """

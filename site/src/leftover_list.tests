@@ -86,6 +86,15 @@ test "no catch-all folder is offered, since the rows would still be strays" {
   expect tab.texts(css("[role='option']")) == ["Unsorted › Food", "Unsorted › Food › Misc"]
 }
 
+test "a row's own Choose a folder offers every other folder, even a catch-all" {
+  tab = tab_at("strays", "Unsorted\n Mail | https://m.com/\nMisc\nWork")
+  tab.click("Choose a folder for Mail")
+  expect tab.texts(css("[role='option']")) == ["Top level", "Misc", "Work"]
+  tab.click(css("[role='option']", text: "Misc"))
+  expect totals(tab) == "1 bookmark, 3 folders, 1 stray"
+  expect cleaned(tab) == "Unsorted\nMisc\n  Mail | https://m.com/\nWork"
+}
+
 test "a tick doesn't pass to a bookmark that another tab puts in its place" {
   tab = tab_at("strays", list)
   tab.click("Tick all")

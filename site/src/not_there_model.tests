@@ -3,7 +3,7 @@
 import random
 import test_tabs { BrowserTab, css }
 import ./choice_helpers { three_soups, turned_down }
-import ./helpers { file_in_new_folder, offers, paste, tab_with }
+import ./helpers { file_in_new_folder, offers, paste, rename_selected, tab_with }
 
 with test_tabs
 
@@ -52,9 +52,7 @@ fn perform(tab: BrowserTab, step: Step, turn: Int) {
     :paste_two => paste(tab, "Soups\n https://soups.com/4\n https://soups.com/5", "Add to my list")
     :rename => {
       tab.click(css(".outline .name", showing: "Soups"))
-      tab.click("Rename")
-      tab.type("Name", "Soups {turn}")
-      tab.press("enter")
+      rename_selected(tab, "Soups {turn}")
     }
     :turn_down => tab.click("Not there: Pea soup")
     :undo => tab.click("Undo")

@@ -1,5 +1,5 @@
 import test_tabs { BrowserTab, css, open_tab }
-import ./helpers { cleaned, go_to, paste, tab_at, totals }
+import ./helpers { card_headings, cleaned, go_to, paste, tab_at, tab_with, totals }
 
 with test_tabs
 
@@ -130,4 +130,17 @@ test "every member can be scrolled to, and a typed name outlasts that but not it
   expect tab.value(name) == "Health"
   paste(tab, list, "Replace my list")
   expect tab.value(name) == "nhs.uk"
+}
+
+test "another site's name in a title's ending hides its words only in certain places" {
+  set_time_limit(120s)
+  (pattern, names) = each<(Text, List<Text>)>(
+    ("$ - Vimeo Staff Picks | https://bit.ly/$", []),
+    ("$ - Daily Guardian Report | https://youtube.com/watch?v=$", []),
+    ("$ : Vimeo Staff Picks | https://bit.ly/$", ["Staff Picks"]),
+    ("$ - Daily Vimeo Report | https://youtube.com/watch?v=$", ["Daily Report"]),
+  )
+  rows = ["paella", "gazpacho", "hipoteca"].map(it => pattern.replace("$", it))
+  expect card_headings(tab_with(rows.join("\n")))
+    == names.map(name => "A new folder for “{name}”?") + ["No suggestion for 3 strays"]
 }

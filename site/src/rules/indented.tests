@@ -105,6 +105,28 @@ test "of several addresses the surest counts, then one with its own column, and 
   expect only_row(row) == (title, address)
 }
 
+test "a common ending beats another, but a path or a column counts for more" {
+  (row, title, address) = each(
+    ("Soup a.com/1 b.de/2", "Soup b.de/2", "a.com/1"),
+    ("Soup b.de/2 a.com", "Soup a.com", "b.de/2"),
+    ("Soup a.com/1 | b.de/2", "Soup a.com/1", "b.de/2"),
+  )
+  expect only_row(row) == (title, address)
+}
+
+expect only_row("Soup mailto:a@a.com javascript:go()") == ("Soup mailto:a@a.com", "javascript:go()")
+expect only_row("about:config | a.com/1") == ("a.com/1", "about:config")
+
+test "a row that has lines under it is a bookmark only if its address is a sure one" {
+  (row, title, address) = each<(Text, Text, Text?)>(
+    ("Soup about:config", "Soup", "about:config"),
+    ("Soup | a.com/1", "Soup", "a.com/1"),
+    ("Soup a.com/1", "Soup a.com/1", none),
+    ("Soup | b.de/2", "Soup | b.de/2", none),
+  )
+  expect read("{row}\n  https://a.com")[0] == Line { indent: 0, title, address }
+}
+
 test "a Markdown link ends at its own brackets" {
   (row, title, address) = each(
     ("[Tax](https://a.com/x[1](2))", "Tax", "https://a.com/x[1](2)"),
