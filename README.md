@@ -163,7 +163,7 @@ These gaps apply to all the rules:
   that's added is the one you typed, which tags are refused, and removing one.
 
 **Adding or removing a tag changes no bookmark, and nothing in the record.**
-- Checked by the compiler: the code that adds or removes a tag can't call `desk.reach`, the function
+- Checked by the compiler: the code that adds or removes a tag can't call `saving.show_and_save`,
   through which edits, undo and redo are saved.
 - Only tested: that it changes the list in no other way, and that the buttons do nothing else. The tags
   are saved with the switches, apart from the list.
@@ -229,7 +229,7 @@ These gaps apply to all the rules:
   What it shows can still be tidied and downloaded. One that has missed nothing saves at its next step
   for which there's room.
 - Only tested: that it holds back when it should, and only then. desk.tests takes random steps in two
-  tabs whose saves fail or go unheard. Every save of the list has to go through `desk.save`.
+  tabs whose saves fail or go unheard. Every save of the list has to go through saving.stet.
 - A browser has no lock on its storage, so if two tabs save within a few milliseconds, one may be lost.
 
 All the rest is only tested. One page test tidies 5,000 bookmarks.

@@ -5,11 +5,13 @@ import widgets/toasts
 import widgets/tooltips
 import ./desk
 import ./drops { DragCard }
+import ./history
 import ./item_dialogs { ItemDialogs }
 import ./outline_pane { OutlinePane }
 import ./paste_dialog
 import ./rules/changes
 import ./rules/library { Library }
+import ./saving
 import ./selection
 import ./workbench { Workbench }
 
@@ -53,14 +55,14 @@ view Page() {
   <div
     class="app"
     on.keydown={match @listener.press(event, commands) {
-      some(:undo) => desk.step_back()
-      some(:redo) => desk.step_forward()
+      some(:undo) => history.step_back()
+      some(:redo) => history.step_forward()
       some(:search) => Window.focus("search")
       none => {}
     }}
   >
     <TopBar/>
-    if desk.is_behind { <BehindNotice/> }
+    if saving.is_behind { <BehindNotice/> }
     <main>
       if @is_narrow {
         <OnePaneAtATime/>
@@ -115,8 +117,8 @@ view TopBar() {
       class="ghost icon"
       aria-label="Undo"
       data-tip="Undo"
-      disabled={not desk.can_undo}
-      on.click={desk.step_back()}
+      disabled={not history.can_undo}
+      on.click={history.step_back()}
     >
       <Icon name={icons.undo_2}/>
     </button>
@@ -124,8 +126,8 @@ view TopBar() {
       class="ghost icon"
       aria-label="Redo"
       data-tip="Redo"
-      disabled={not desk.can_redo}
-      on.click={desk.step_forward()}
+      disabled={not history.can_redo}
+      on.click={history.step_forward()}
     >
       <Icon name={icons.redo_2}/>
     </button>

@@ -2,9 +2,9 @@
 // person's own tracking tags.
 import icons { Icon }
 import storage
-import ./desk
 import ./rules/address { Ignored, OwnTag, tracking_names, tracking_prefix }
 import ./rules/own_tags { TagRefusal, add_tag, label_of }
+import ./saving
 import ./wording { tag_excuse }
 
 // Use `change` on this and not `set`, which could erase a tag that another tab has just added.
@@ -46,9 +46,9 @@ view OwnTags() {
   var site = ""
   var refused: TagRefusal? = none
 
-  // Every edit, undo and redo of the list or its record goes through `desk.reach`.
+  // Every change to the list, its record or its choices goes through `saving.show_and_save`.
   fn add() {
-    claim never uses desk.reach
+    claim never uses saving.show_and_save
 
     (typed_name, typed_site) = (copy @name, copy @site)
     @saved.change(it => add_tag(edit it.tags, typed_name, typed_site)) catch refusal {
@@ -60,7 +60,7 @@ view OwnTags() {
   }
 
   fn remove(tag: OwnTag) {
-    claim never uses desk.reach
+    claim never uses saving.show_and_save
 
     @saved.change(it => it.tags.retain(other => other != tag))
     @refused = none

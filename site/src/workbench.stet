@@ -6,6 +6,7 @@ import ./duplicates_panel { DuplicatesPanel }
 import ./folders_panel { FoldersPanel }
 import ./paste_dialog
 import ./record_panel { RecordPanel }
+import ./saving
 import ./strays_panel { StraysPanel }
 
 table Stage  | label: Str {
@@ -32,7 +33,7 @@ pub view Workbench() {
   <section class="workbench" aria-label="Tidying">
     if desk.is_example {
       <p class="example">
-        if desk.is_unreadable { <strong>"Your saved list couldn't be read. "</strong> }
+        if saving.is_unreadable { <strong>"Your saved list couldn't be read. "</strong> }
         "These bookmarks are made up, for you to try things on. "
         <button class="link" on.click={paste_dialog.open()}>"Paste your own"</button>
       </p>
