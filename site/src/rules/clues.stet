@@ -2,26 +2,18 @@
 import text_search
 import ./address { Parts, parts_of, site_of }
 import ./outline { Bookmark }
+import ./site_kinds { GeneralSite, kind_of }
 import ./words { runs_of, singular, stem_of, stems_of }
 
-// These sites cover every subject, so neither they nor their names in a title are clues.
-const general_sites: List<Text> = [
-  "amazon", "archive", "bbc", "bing", "duckduckgo", "ebay", "facebook", "github", "google",
-  "instagram", "linkedin", "medium", "nytimes", "pinterest", "reddit", "theguardian", "tiktok",
-  "twitter", "vimeo", "wikipedia", "x", "youtu", "youtube",
-]
+// A general site's name is no clue in any title.
+const general_stems: List<Text> = GeneralSite.all.map(site => singular(site.name))
 
-const spelled_out_names: List<Text> = ["New York Times", "Guardian"]
-
-// What a general site calls itself, besides the name in its address.
-const other_names: List<(Text, Text)> = [
-  ("nytimes", "New York Times"), ("theguardian", "Guardian"), ("twitter", "X"), ("x", "Twitter"),
-  ("youtu", "YouTube"),
-]
-
+const full_names: List<Text> = GeneralSite.all.filter_map(site => site.full_name)
 const stock_phrases: List<Text> = ["Free Download, Borrow, and Streaming", "Dive into anything"]
-const link_shorteners: List<Text> = ["amzn.to", "bit.ly", "goo.gl", "t.co", "tinyurl.com"]
-const general_stems: List<Text> = general_sites.map(name => singular(name))
+
+// Besides a bar, these can set off a title's ending.
+const dashes: List<Text> = [" - ", " – ", " — "]
+const dashes_and_colon: List<Text> = dashes + [" : "]
 
 pub type Clue = site(Text) | word(stem: Text)
 
@@ -30,20 +22,10 @@ pub table points_for(clue: Clue) -> Int {
   :word(_) => 1
 }
 
-fn is_telling(site: Str) -> Bool {
-  not site.is_empty() and not link_shorteners.has(site) and general_names_of(site).is_empty()
-}
-
-// The names that a general site goes by. Any other site has none.
-fn general_names_of(site: Str) -> List<Text> {
-  listed = site.split('.').list().filter(part => general_sites.has(part)).map(part => Text(part))
-  listed + other_names.filter(it => listed.has(it.0)).map(it => it.1)
-}
-
 pub fn clues_of(bookmark: Bookmark) -> List<Clue> {
   var clues = List<Clue>()
   site = site_of(bookmark.address)
-  if is_telling(site) { clues.push(:site(site)) }
+  if kind_of(site) is :specific { clues.push(:site(site)) }
   for stem in stems_of(wording_of(bookmark)) {
     if not general_stems.has(stem) { clues.push(:word(stem)) }
   }
@@ -64,38 +46,53 @@ pub fn spelling(clue: Clue, bookmark: Bookmark) -> Text {
 fn wording_of(bookmark: Bookmark) -> Text {
   (title, address) = (bookmark.title, bookmark.address)
   has_title = bookmark.label() != address
-  site = site_of(address)
-  if is_telling(site) {
-    return if has_title { title } else { parts_of(address).page.cut('/').1 else "" }
+  match kind_of(site_of(address)) {
+    :specific if has_title => title
+    :specific => parts_of(address).page.cut('/').1 else ""
+    :general(names) if has_title and not is_own_address(title, address) =>
+      without_stock_phrases(before_own_name(title, names) else before_any_name(title) else title)
+    :unknown if has_title => before_any_name(title) else title
+    :general(_) | :unknown => ""
   }
+}
 
-  if not has_title { return "" }
-  names = general_names_of(site)
-  var wording = without_signature(title, names)
-  if names.is_empty() { return wording }
-  if without_scheme_or_www(title) == without_scheme_or_www(address) { return "" }
-  for phrase in stock_phrases { wording = wording.replace(phrase, " ") }
-
-  wording
+fn is_own_address(title: Str, address: Str) -> Bool {
+  without_scheme_or_www(title) == without_scheme_or_www(address)
 }
 
 fn without_scheme_or_www(address: Str) -> Parts {
   Parts { ..parts_of(address), scheme: "", www: "" }
 }
 
-// An ending is a signature if it has one of the page's `own_names` anywhere, or starts with the
-// name of any general site. Only the first kind can be set off by a colon.
-fn without_signature(title: Str, own_names: [Text]) -> Text {
-  barred = title.replace(" - ", " | ").replace(" – ", " | ").replace(" — ", " | ")
-  if barred.replace(" : ", " | ").cut_last_text(" | ") is (start, some(end))
-      and own_names.any(name => mentions(end, name)) {
-    return start
-  }
+fn without_stock_phrases(title: Str) -> Text {
+  var rest = Text(title)
+  for phrase in stock_phrases { rest = rest.replace(phrase, " ") }
 
-  (start, some(end)) = barred.cut_last_text(" | ") else return title
-  names_a_site = (stems_of(end).first() is some(stem) and general_stems.has(stem))
-    or spelled_out_names.any(name => end.contains(name))
-  if names_a_site { start } else { title }
+  rest
+}
+
+// The title without an ending that has one of its own site's names anywhere, as "Rye - Buscar con
+// Google" does on Google. Returns none if it has no such ending.
+fn before_own_name(title: Str, names: [Text]) -> Text? {
+  (start, ending) = try cut_ending(title, dashes_and_colon)
+  if names.any(name => mentions(ending, name)) { start } else { none }
+}
+
+// The same for the name of any general site. That may be the page's subject, as in "Rye - rafting
+// the Amazon", so the ending has to start with it, unless it's a full name. And a colon won't do.
+fn before_any_name(title: Str) -> Text? {
+  (start, ending) = try cut_ending(title, dashes)
+  starts_with_name = stems_of(ending).first() is some(stem) and general_stems.has(stem)
+  if starts_with_name or full_names.any(name => ending.contains(name)) { start } else { none }
+}
+
+// Cuts a title at the last bar or the last of these marks, whichever is later.
+fn cut_ending(title: Str, marks: [Text]) -> (Text, Text)? {
+  var barred = Text(title)
+  for mark in marks { barred = barred.replace(mark, " | ") }
+
+  (start, some(ending)) = barred.cut_last_text(" | ") else return none
+  (start, ending)
 }
 
 // Whether a text has a name as whole words, ignoring case and accents.

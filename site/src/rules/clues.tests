@@ -10,7 +10,7 @@ fn clues_for(title: Str, address: Str) -> List<Clue> {
   clues_of(Bookmark { id: 1, title, address })
 }
 
-expect general_sites.join(" ") == expected_sites.replace("\n", " ")
+expect GeneralSite.all.map(site => site.name).join(" ") == expected_sites.replace("\n", " ")
 
 test "a site that covers everything is no clue, and nor is its name in a title" {
   for name in expected_sites.words() {
