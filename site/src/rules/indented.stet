@@ -16,9 +16,14 @@ const punctuation = ascii_set(`.,:;!?"')`)
 const scheme_bytes =
   ascii_set_where(c => c is 'a'..='z' | 'A'..='Z' | '0'..='9' | '+' | '-' | '.' | ':')
 
-// The ways to look like an address, the surest first: "https://a.com", "about:config",
-// "a.com/soup", "a.de/soup" or "ABOUT:config", "a.com" and "a.de".
-type Form = full | bare_scheme | bare_page | unlisted_page | bare_site | unlisted_site
+// The ways to look like an address.
+type Form =
+  | full           // https://a.com
+  | bare_scheme    // about:config
+  | bare_page      // a.com/soup
+  | unlisted_page  // a.de/soup or ABOUT:config
+  | bare_site      // a.com
+  | unlisted_site  // a.de
 
 pub fn read(text: Str) -> List<Line> {
   rows = text.replace("\r", "\n").lines().filter(row => not row.is_blank())
@@ -77,34 +82,42 @@ fn indent_of(row: Str) -> Int {
 fn read_row(row: Str, has_children: Bool) -> (Text, Text?) {
   if read_quoted(row) is some(found) { return found }
   body = without_bullet(row)
-  if read_markdown(body) is some((title, address)) { return (title, address) }
-
-  // A script or a file that starts a later column may have bars of its own.
-  starts = open_ended_starts(body)
-  if starts.first_where(start => starts_a_column(body, start)) is some(start) {
-    return read_to_end(body, start)
+  if (read_markdown(body) else read_sure_address(body)) is some((title, address)) {
+    return (title, address)
   }
 
-  for form in Form.all {
-    if read_columns(body, form) is some((title, address)) { return (title, address) }
-    if form == :full and starts.first() is some(start) { return read_to_end(body, start) }
-
-    // A name such as "Amazon.com" or "reddit.com/r/bread" is a folder if it has lines under it.
-    if form == :bare_page and has_children { break }
-
-    // A page that has its own column comes before one that's mentioned, whatever their endings.
-    if form == :bare_page and read_columns(body, :unlisted_page) is some((title, address)) {
-      return (title, address)
-    }
-
-    if read_words(body, form) is some((title, address)) { return (title, address) }
-  }
-
-  if not has_children and read_any_scheme(body) is some((title, address)) {
+  // A name such as "Amazon.com" or "reddit.com/r/bread" is a folder if it has lines under it.
+  if not has_children and read_likely_address(body) is some((title, address)) {
     return (title, address)
   }
 
   (body, none)
+}
+
+// This and the next function are the order in which addresses win.
+fn read_sure_address(body: Str) -> (Text, Text)? {
+  starts = open_ended_starts(body)
+
+  // A script or a file that starts a later column may have bars of its own, so it goes first.
+  read_to_end(body, starts.first_where(start => starts_a_column(body, start)))
+    else read_columns(body, :full)
+    else read_to_end(body, starts.first())
+    else read_words(body, :full)
+    else read_columns(body, :bare_scheme)
+    else read_words(body, :bare_scheme)
+    else read_columns(body, :bare_page)
+}
+
+fn read_likely_address(body: Str) -> (Text, Text)? {
+  // A page that has its own column comes before one that's mentioned, whatever their endings.
+  read_columns(body, :unlisted_page)
+    else read_words(body, :bare_page)
+    else read_words(body, :unlisted_page)
+    else read_columns(body, :bare_site)
+    else read_words(body, :bare_site)
+    else read_columns(body, :unlisted_site)
+    else read_words(body, :unlisted_site)
+    else read_any_scheme(body)
 }
 
 // A name such as "re:Invent" has this form too, so it has to fill the last column or the whole row.
@@ -248,8 +261,9 @@ fn starts_a_column(body: Str, start: Int) -> Bool {
 
 fn ends_a_column(text: Str) -> Bool { text.trim_end().ends_with("|") or text.ends_with("\t") }
 
-fn read_to_end(body: Str, start: Int) -> (Text, Text?) {
-  (title_around(body[..start], ""), Text(body[start..]))
+fn read_to_end(body: Str, start: Int?) -> (Text, Text)? {
+  at = try start
+  (title_around(body[..at], ""), Text(body[at..]))
 }
 
 fn positions_of(part: Str, text: Str) -> List<Int> {
