@@ -6,6 +6,7 @@ import ./address { starts_with_site }
 import ./indented
 import ./lines { Line }
 import ./outline { Folder }
+import ./rows/writing { is_in_angles }
 
 const opening = """
   <!DOCTYPE NETSCAPE-Bookmark-file-1>
@@ -39,7 +40,7 @@ fn starts_with_tag(row: Str, tag: Str) -> Bool {
 
 // A row of a list may start with a tag too, as in "<meta> element <https://a.com>".
 fn is_markup(row: Str) -> Bool {
-  indented.is_in_angles(row)
+  is_in_angles(row)
     and not html.tokens(row)
       .any(it => it is :start(tag) and (tag.name.has(':') or tag.name.has('.')))
 }
