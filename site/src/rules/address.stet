@@ -26,8 +26,6 @@ pub data Ignored {
 
 pub Ignored is Json
 
-pub const all_ignored = Ignored { scheme: true, www: true, last_slash: true }
-
 // Any scheme other than http and https stays in `page`, where it always counts.
 pub data Parts {
   scheme: Text,
@@ -158,6 +156,12 @@ pub fn link_of(address: Str, ignored: Ignored) -> Parts {
   if ignored.last_slash { link.last_slash = "" }
   link.parameters = link.parameters.filter(it => not is_tracking_tag(it, site, ignored.tags))
   link
+}
+
+// The link as it would be with every switch on. Suggestions and proposals count links by this,
+// whatever the switches say, so that one page in several disguises never passes for several pages.
+pub fn loose_link_of(address: Str, tags: [OwnTag]) -> Parts {
+  link_of(address, Ignored { scheme: true, www: true, last_slash: true, tags })
 }
 
 pub fn is_same_link(first: Str, second: Str, ignored: Ignored) -> Bool {

@@ -1,4 +1,5 @@
 import sim
+import ./helpers { every_switch_on }
 
 const soup = "https://example.com/soup?id=1&page=2#method"
 
@@ -33,7 +34,7 @@ test "any other difference keeps two addresses apart, whatever is switched on" {
     "https://example.com/soup?id=1&page=2&utm_source=a;size=4#method",
     "https://example.com/soup?id=1&page=2&utm_source=a?size=4#method",
   )
-  expect not is_same_link(soup, other, all_ignored)
+  expect not is_same_link(soup, other, every_switch_on)
 }
 
 // This still fails if such a name is added both to the code's list and to the claims'.
@@ -44,7 +45,7 @@ test "a parameter that sites use to choose the page is never ignored" {
     ref si source campaign medium content term tag lang hl gl ga url key token utm UTM_source GCLID
     """
   for name in letters + words.words().list().map(word => Text(word)) {
-    expect not is_same_link("https://a.com/?{name}=1", "https://a.com/?{name}=2", all_ignored)
+    expect not is_same_link("https://a.com/?{name}=1", "https://a.com/?{name}=2", every_switch_on)
   }
 }
 
@@ -54,10 +55,17 @@ test "what looks like a tag inside a script or a document counts" {
     "JavaScript:open('https://a.com/?utm_source=bar','",
     `data:text/html,<a href="https://a.com/?gclid=1">`,
   )
-  expect not is_same_link("{start}one", "{start}two", all_ignored)
+  expect not is_same_link("{start}one", "{start}two", every_switch_on)
 }
 
-const with_aid = Ignored { ..all_ignored, tags: [OwnTag { name: "aid", site: "booking.com" }] }
+const with_aid = Ignored { ..every_switch_on, tags: [OwnTag { name: "aid", site: "booking.com" }] }
+
+test "a loose link leaves out all that any switch or tag could, and no more" {
+  link = loose_link_of("https://booking.com/h?room=7", with_aid.tags)
+  expect loose_link_of("http://www.booking.com/h/?aid=1&room=7&gclid=2", with_aid.tags) == link
+  expect loose_link_of("https://booking.com/h?room=8", with_aid.tags) != link
+  expect loose_link_of("https://booking.com/h?aid=1&room=7", []) != link
+}
 
 fn differs_by_tag(pattern: Str) -> Bool {
   is_same_link(pattern.replace("$", "1"), pattern.replace("$", "2"), with_aid)

@@ -1,6 +1,6 @@
 // Finds the bookmarks that are one link in different disguises.
 import ./address {
-  Ignored, OwnTag, Parts, all_ignored, is_same_link, is_tracking_tag, link_of, parts_of,
+  Ignored, OwnTag, Parts, is_same_link, is_tracking_tag, link_of, loose_link_of, parts_of,
 }
 import ./catalog { Catalog, Filed }
 import ./outline { Bookmark }
@@ -75,12 +75,10 @@ pub fn Group.is_doubtful(self, tags: [OwnTag]) -> Bool {
 }
 
 fn may_have_address_in_title(bookmark: Bookmark, tags: [OwnTag]) -> Bool {
-  ignored = Ignored { ..all_ignored, tags }
+  link = loose_link_of(bookmark.address, tags)
 
   // A browser names a page that has no title after its address.
-  is_own = ["", "https://"].any(
-    scheme => is_same_link("{scheme}{bookmark.title}", bookmark.address, ignored)
-  )
+  is_own = ["", "https://"].any(scheme => loose_link_of("{scheme}{bookmark.title}", tags) == link)
   not is_own
     and bookmark.title.words()
       .list()

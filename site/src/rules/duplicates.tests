@@ -1,4 +1,4 @@
-import ./helpers { library_of }
+import ./helpers { every_switch_on, library_of }
 
 fn example() -> Catalog {
   Catalog.of(
@@ -22,13 +22,14 @@ fn ids(groups: [Group]) -> List<List<Int>> {
 test "every copy of a link is in its group, and a link with one copy has no group" {
   bookmarks = example().bookmarks.values()
   expect ids(groups_of(bookmarks, Ignored {})) == [[1, 3, 4, 5]]
-  expect ids(groups_of(bookmarks, all_ignored)) == [[1, 3, 4, 5], [7, 8]]
-  expect groups_of([], all_ignored).is_empty()
+  expect ids(groups_of(bookmarks, every_switch_on)) == [[1, 3, 4, 5], [7, 8]]
+  expect groups_of([], every_switch_on).is_empty()
 }
 
 test "the best copy is filed, untagged, secure and has a title" {
   catalog = example()
-  expect groups_of(catalog.bookmarks.values(), all_ignored).map(group => group.best(catalog, []))
+  expect groups_of(catalog.bookmarks.values(), every_switch_on)
+      .map(group => group.best(catalog, []))
     == [5, 8]
 }
 

@@ -1,8 +1,9 @@
 // Suggests a folder for a stray, from the words and sites of the bookmarks that are already filed.
-import ./address { Ignored, OwnTag, Parts, all_ignored, is_same_link, link_of }
+import ./address { Ignored, OwnTag, Parts, is_same_link, link_of, loose_link_of }
 import ./catalog { Catalog, Filed }
 import ./clues { Clue, clues_of, points_for }
 import ./outline { Bookmark, top_id }
+import ./profiles { Profile }
 import ./words { may_be_one_word }
 
 const min_supporters = 2
@@ -81,8 +82,10 @@ fn has_site_or_two_words(supporters: [Supporter]) -> Bool {
   )
 }
 
-type Witness { filed: Filed, link: Parts, clues: List<Clue> }
-  claim @clues == clues_of(@filed.bookmark)
+// A bookmark that counts as evidence for the folder that it's in.
+type Witness { profile: Profile, folder: Int }
+
+fn Witness.filed(self) -> Filed { Filed { bookmark: @profile.bookmark, folder: @folder } }
 
 // The positions of the witnesses that have a clue, and how many of them each folder holds.
 type Spread { witnesses: List<Int> = [], by_folder: Map<Int, Tally> = Map() }
@@ -96,23 +99,23 @@ pub type Evidence {
   witnesses: List<Witness>,
   spreads: Map<Clue, Spread>,
 }
-  claim every witness in @witnesses { @catalog.bookmarks.values().has(witness.filed) }
-  claim every witness in @witnesses { not @catalog.is_stray(witness.filed) }
-  claim every witness in @witnesses { witness.link == link_for(witness.filed, @tags) }
+  claim every witness in @witnesses { @catalog.bookmarks.values().has(witness.filed()) }
+  claim every witness in @witnesses { not @catalog.is_stray(witness.filed()) }
+  claim every witness in @witnesses { witness.profile.link == link_for(witness.filed(), @tags) }
 
 spec fn link_for(filed: Filed, tags: List<OwnTag>) -> Parts {
-  link_of(filed.bookmark.address, Ignored { ..all_ignored, tags })
+  link_of(filed.bookmark.address, Ignored { scheme: true, www: true, last_slash: true, tags })
 }
 
 pub fn Evidence.of(catalog: Catalog, tags: List<OwnTag>) -> Evidence {
   claim identical(result.catalog, catalog) and result.tags == tags
 
-  ignored = Ignored { ..all_ignored, tags }
   var witnesses = List<Witness>(), seen = Set<(Int, Parts)>()
   for filed in catalog.bookmarks.values() {
-    link = link_of(filed.bookmark.address, ignored)
-    if not catalog.is_stray(filed) and seen.put((filed.folder, link)) {
-      witnesses.push(Witness { filed, link, clues: clues_of(filed.bookmark) })
+    if catalog.is_stray(filed) { continue }
+    link = loose_link_of(filed.bookmark.address, tags)
+    if seen.put((filed.folder, link)) {
+      witnesses.push(Witness { profile: Profile.of(filed.bookmark, link), folder: filed.folder })
     }
   }
 
@@ -122,15 +125,15 @@ pub fn Evidence.of(catalog: Catalog, tags: List<OwnTag>) -> Evidence {
 fn spreads_of(witnesses: [Witness], catalog: Catalog) -> Map<Clue, Spread> {
   var spreads = Map<Clue, Spread>()
   for position, witness in witnesses {
-    homes =
-      catalog.places[witness.filed.folder].trail.filter(id => not catalog.places[id].is_catch_all)
-    for clue in witness.clues {
+    homes = catalog.places[witness.folder].trail.filter(id => not catalog.places[id].is_catch_all)
+    for clue in witness.profile.clues {
       edit spread = spreads.get_or_insert(clue, Spread {})
       spread.witnesses.push(position)
       for folder in homes {
         edit tally = spread.by_folder.get_or_insert(folder, Tally { first: position })
         tally.count += 1
-        tally.has_two_links = tally.has_two_links or witness.link != witnesses[tally.first].link
+        tally.has_two_links =
+          tally.has_two_links or witness.profile.link != witnesses[tally.first].profile.link
       }
     }
   }
@@ -199,9 +202,11 @@ fn Evidence.supporters_in(self, folder: Int, clues: [Clue]) -> List<Supporter> {
     invariant every it in supporters { links.has(link_for(it.filed, @tags)) }
 
     witness = @witnesses[position]
-    shared = telling.filter(clue => witness.clues.has(clue))
-    if shared.is_empty() or not @catalog.is_within(witness.filed.folder, folder) { continue }
-    if links.add(witness.link) { supporters.push(Supporter { filed: witness.filed, shared }) }
+    shared = telling.filter(clue => witness.profile.clues.has(clue))
+    if shared.is_empty() or not @catalog.is_within(witness.folder, folder) { continue }
+    if links.add(witness.profile.link) {
+      supporters.push(Supporter { filed: witness.filed(), shared })
+    }
   }
 
   supporters

@@ -1,7 +1,8 @@
 // Proposes new folders for the leftovers that share a site, or two words.
-import ./address { Ignored, OwnTag, Parts, all_ignored, is_same_link, link_of }
+import ./address { Ignored, OwnTag, is_same_link, loose_link_of }
 import ./clues { Clue, clues_of, spelling }
 import ./outline { Bookmark }
+import ./profiles { Profile }
 import ./words { may_be_one_word }
 
 const min_links = 3
@@ -58,14 +59,9 @@ pub fn Proposal.name(self) -> Text {
   clues_of(first).filter(clue => shared.has(clue)).map(clue => spelling(clue, first)).join(" ")
 }
 
-type Candidate { bookmark: Bookmark, link: Parts, clues: List<Clue> }
-  claim @clues == clues_of(@bookmark)
-
 // The search below isn't proved, so this checks each group that it comes up with.
-fn Proposal.of(theme: Theme, group: [Candidate], tags: List<OwnTag>) -> Proposal? {
-  proved require every it in group {
-    it.link == link_of(it.bookmark.address, Ignored { ..all_ignored, tags })
-  }
+fn Proposal.of(theme: Theme, group: [Profile], tags: List<OwnTag>) -> Proposal? {
+  proved require every it in group { it.link == loose_link_of(it.bookmark.address, tags) }
 
   claim if result is some(proposal) { proposal.tags == tags }
   claim if result is some(proposal) { proposal.members == group.map(it => it.bookmark) }
@@ -97,13 +93,7 @@ pub fn proposals_for(leftovers: [Bookmark], tags: List<OwnTag>) -> List<Proposal
     proposal.tags == tags and every it in proposal.members { leftovers.has(it) }
   }
 
-  ignored = Ignored { ..all_ignored, tags }
-  candidates = leftovers.map(it => Candidate {
-    bookmark: it,
-    link: link_of(it.address, ignored),
-    clues: clues_of(it),
-  })
-
+  candidates = leftovers.map(it => Profile.of(it, loose_link_of(it.address, tags)))
   prove every it in candidates { leftovers.has(it.bookmark) }
   var queue = Heap<Cluster>()
   for theme, positions in by_theme(candidates) { enqueue(edit queue, theme, positions, candidates) }
@@ -128,6 +118,7 @@ pub fn proposals_for(leftovers: [Bookmark], tags: List<OwnTag>) -> List<Proposal
     proposal = Proposal.of(cluster.theme, free.map(at => candidates[at]), tags)
       else panic("a cluster has its theme in three links")
     prove every it in proposal.members { leftovers.has(it) }
+    prove every it in proposal.members { not taken.has(it.id) }
     taken.extend(proposal.members.map(it => it.id))
     found.push((free[0], proposal))
   }
@@ -135,7 +126,7 @@ pub fn proposals_for(leftovers: [Bookmark], tags: List<OwnTag>) -> List<Proposal
   found.sorted_by(it => it.0).map(it => it.1)
 }
 
-fn enqueue(edit queue: Heap<Cluster>, theme: Theme, positions: [Int], candidates: [Candidate]) {
+fn enqueue(edit queue: Heap<Cluster>, theme: Theme, positions: [Int], candidates: [Profile]) {
   if positions.size < min_links { return }
   links = Set.of(positions.map(at => candidates[at].link)).size
   if links < min_links { return }
@@ -146,7 +137,7 @@ fn enqueue(edit queue: Heap<Cluster>, theme: Theme, positions: [Int], candidates
 }
 
 // Most pairs of words occur just once, so they're counted a word at a time and dropped early.
-fn by_theme(candidates: [Candidate]) -> Map<Theme, List<Int>> {
+fn by_theme(candidates: [Profile]) -> Map<Theme, List<Int>> {
   var found = Map<Theme, List<Int>>(), by_word = Map<Text, List<Int>>()
   for at, candidate in candidates {
     for clue in candidate.clues {
@@ -170,7 +161,7 @@ fn by_theme(candidates: [Candidate]) -> Map<Theme, List<Int>> {
 }
 
 // Each later word that the candidates at these positions have, with those that have it.
-fn partners_of(word: Str, positions: [Int], candidates: [Candidate]) -> Map<Text, List<Int>> {
+fn partners_of(word: Str, positions: [Int], candidates: [Profile]) -> Map<Text, List<Int>> {
   var partners = Map<Text, List<Int>>()
   for at in positions {
     for clue in candidates[at].clues {
