@@ -13,11 +13,11 @@ pub view LeaveButton(stray: Bookmark, ...button) {
   </button>
 }
 
-pub view AskAgainButton(stray: Bookmark, ...button) {
-  if desk.chosen.has_answered(stray) {
+pub view AskAgainButton(bookmark: Bookmark, ...button) {
+  if desk.chosen.has_answered(bookmark) {
     <button
-      aria-label="Ask me again: {stray.label()}"
-      on.click={desk.choose(it => it.ask_again(stray))}
+      aria-label="Ask me again: {bookmark.label()}"
+      on.click={desk.choose(it => it.ask_again(bookmark))}
       ...
     >
       "Ask me again"
@@ -35,7 +35,7 @@ pub view LeftInPlace() {
         <li class="left">
           <SiteMark address={filed.bookmark.address}/>
           <div><strong>{filed.bookmark.label()}</strong><Whereabouts folder={filed.folder}/></div>
-          <AskAgainButton stray={filed.bookmark} class="small"/>
+          <AskAgainButton bookmark={filed.bookmark} class="small"/>
         </li>
       }
     </ul>

@@ -131,7 +131,7 @@ view LeftoverCell(leftover: Leftover) {
         "Choose a folder"
       </button>
       <LeaveButton stray={stray} class="small ghost"/>
-      <AskAgainButton stray={stray} class="small ghost"/>
+      <AskAgainButton bookmark={stray} class="small ghost"/>
     </div>
   </div>
 }

@@ -111,7 +111,7 @@ view Reading() {
       some(_) if @draft.is_blank() => "Nothing has been pasted yet."
       some(found)
         if found.bookmarks.is_empty() => "No line has an address, such as https://example.com."
-      some(found) => "Found {found.totals()}."
+      some(found) => "Found {found.totals(left: Set())}."
     }
   </p>
 }

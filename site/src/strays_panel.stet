@@ -15,9 +15,11 @@ import ./suggestion_card { SuggestionCard }
 
 data Case { stray: Bookmark, verdict: Verdict }
 
-fn cases_in(index: Catalog, tags: List<OwnTag>) -> List<Case> {
+// A verdict by id for each bookmark that could be a stray. It doesn't depend on the choices, so
+// that making one doesn't weigh them all again.
+fn verdicts_in(index: Catalog, tags: List<OwnTag>) -> Map<Int, Verdict> {
   evidence = Evidence.of(index, tags)
-  index.strays().map(it => Case { stray: it.bookmark, verdict: evidence.verdict(it.bookmark) })
+  Map.of(index.in_catch_alls(), it => (it.bookmark.id, evidence.verdict(it.bookmark)))
 }
 
 fn offer_for(case: Case) -> Suggestion? {
@@ -30,9 +32,9 @@ fn file(suggestions: [Suggestion]) {
 }
 
 pub view StraysPanel() {
-  // The verdicts don't depend on the choices, so that making one doesn't weigh them all again.
-  live weighed = cases_in(desk.index, ignored_parts.tags)
-  live cases = @weighed.filter(case => not desk.chosen.left.has(case.stray))
+  live verdicts = verdicts_in(desk.index, ignored_parts.tags)
+  live cases =
+    desk.strays.map(it => Case { stray: it.bookmark, verdict: @verdicts[it.bookmark.id] })
   live offers = @cases.filter_map(case => offer_for(case))
   live others = @cases.filter(case => offer_for(case) is none)
   live proposed = proposals_for(

@@ -32,7 +32,7 @@ pub view SuggestionCard(suggestion: Suggestion, on.accept, on.decline) {
           "Not there"
         </button>
         <LeaveButton stray={stray} class="ghost"/>
-        <AskAgainButton stray={stray} class="ghost"/>
+        <AskAgainButton bookmark={stray} class="ghost"/>
       </div>
     </div>
     <Support suggestion={suggestion} clues={clues}/>

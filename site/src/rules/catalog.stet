@@ -94,17 +94,21 @@ pub fn Catalog.folders(self) -> List<Place> { @places.values().filter(place => p
 
 pub fn Catalog.path(self, folder: Int) -> Text { @places[folder].path }
 
-// This goes by the folder alone, so it's also true of a bookmark that's left in place.
-pub fn Catalog.is_stray(self, filed: Filed) -> Bool { @places[filed.folder].is_catch_all }
+// The top level counts as a catch-all. A bookmark in one is either a stray or left in place.
+pub fn Catalog.is_in_catch_all(self, filed: Filed) -> Bool { @places[filed.folder].is_catch_all }
 
-// `left` has the bookmarks for which "Leave it here" was chosen, wherever they are now.
-pub fn Catalog.strays(self, left: Set<Bookmark> = Set()) -> List<Filed> {
-  claim every filed in result { not left.has(filed.bookmark) }
-
-  @bookmarks.values().filter(filed => @is_stray(filed) and not left.has(filed.bookmark))
+pub fn Catalog.in_catch_alls(self) -> List<Filed> {
+  @bookmarks.values().filter(filed => @is_in_catch_all(filed))
 }
 
-pub fn Catalog.totals(self, left: Set<Bookmark> = Set()) -> Text {
+// `left` has the bookmarks for which "Leave it here" was chosen, wherever they are now.
+pub fn Catalog.strays(self, left: Set<Bookmark>) -> List<Filed> {
+  claim every filed in result { not left.has(filed.bookmark) }
+
+  @bookmarks.values().filter(filed => @is_in_catch_all(filed) and not left.has(filed.bookmark))
+}
+
+pub fn Catalog.totals(self, left: Set<Bookmark>) -> Text {
   bookmarks = @bookmarks.size.with_noun("bookmark", "bookmarks")
   folders = @folders().size.with_noun("folder", "folders")
   "{bookmarks}, {folders}, {@strays(left).size.with_noun("stray", "strays")}"

@@ -8,7 +8,7 @@ const expected_catch_alls: List<Text> = [
 ]
 
 fn strays_in(list: Str) -> List<Int> {
-  Catalog.of(library_of(list).top).strays().map(filed => filed.bookmark.id)
+  Catalog.of(library_of(list).top).strays(left: Set()).map(filed => filed.bookmark.id)
 }
 
 expect catch_all_names == expected_catch_alls.map(name => name.lower_ascii())

@@ -64,7 +64,7 @@ pub fn Choices.leave(edit self, strays: [Bookmark]) { @left.extend(strays) }
 pub fn Choices.is_left_in_place(self, filed: Filed, catalog: Catalog) -> Bool {
   claim result == is_left(self, filed, catalog)
 
-  catalog.is_stray(filed) and @left.has(filed.bookmark)
+  catalog.is_in_catch_all(filed) and @left.has(filed.bookmark)
 }
 
 pub spec fn is_left(chosen: Choices, filed: Filed, catalog: Catalog) -> Bool {
@@ -74,12 +74,12 @@ pub spec fn is_left(chosen: Choices, filed: Filed, catalog: Catalog) -> Bool {
 }
 
 // Whether `ask_again` has anything to take back.
-pub fn Choices.has_answered(self, stray: Bookmark) -> Bool {
-  @left.has(stray) or @dismissed.has(stray) or @declined.any(it => it.0 == stray)
+pub fn Choices.has_answered(self, bookmark: Bookmark) -> Bool {
+  @left.has(bookmark) or @dismissed.has(bookmark) or @declined.any(it => it.0 == bookmark)
 }
 
-pub fn Choices.ask_again(edit self, stray: Bookmark) {
-  @left.swap_remove(stray)
-  @dismissed.swap_remove(stray)
-  @declined.retain(it => it.0 != stray)
+pub fn Choices.ask_again(edit self, bookmark: Bookmark) {
+  @left.swap_remove(bookmark)
+  @dismissed.swap_remove(bookmark)
+  @declined.retain(it => it.0 != bookmark)
 }

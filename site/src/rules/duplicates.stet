@@ -92,7 +92,12 @@ pub fn Group.best(self, catalog: Catalog, tags: [OwnTag]) -> Int? {
   best = @copies.min_by(filed => {
     parts = parts_of(filed.bookmark.address)
     tag_count = parts.parameters.count(parameter => is_tracking_tag(parameter, parts.site(), tags))
-    (catalog.is_stray(filed), tag_count, parts.scheme == "http://", filed.bookmark.title.is_blank())
+    (
+      catalog.is_in_catch_all(filed),
+      tag_count,
+      parts.scheme == "http://",
+      filed.bookmark.title.is_blank(),
+    )
   })
 
   best?.bookmark.id else panic("a group is never empty")

@@ -58,7 +58,7 @@ spec fn are_different_links(supporters: [Supporter], tags: List<OwnTag>) -> Bool
 spec fn are_filed_in(catalog: Catalog, folder: Int, supporters: [Supporter]) -> Bool {
   every it in supporters {
     catalog.bookmarks.values().has(it.filed)
-      and not catalog.is_stray(it.filed)
+      and not catalog.is_in_catch_all(it.filed)
       and catalog.is_within(it.filed.folder, folder)
   }
 }
@@ -100,7 +100,7 @@ pub type Evidence {
   spreads: Map<Clue, Spread>,
 }
   claim every witness in @witnesses { @catalog.bookmarks.values().has(witness.filed()) }
-  claim every witness in @witnesses { not @catalog.is_stray(witness.filed()) }
+  claim every witness in @witnesses { not @catalog.is_in_catch_all(witness.filed()) }
   claim every witness in @witnesses { witness.profile.link == link_for(witness.filed(), @tags) }
 
 spec fn link_for(filed: Filed, tags: List<OwnTag>) -> Parts {
@@ -112,7 +112,7 @@ pub fn Evidence.of(catalog: Catalog, tags: List<OwnTag>) -> Evidence {
 
   var witnesses = List<Witness>(), seen = Set<(Int, Parts)>()
   for filed in catalog.bookmarks.values() {
-    if catalog.is_stray(filed) { continue }
+    if catalog.is_in_catch_all(filed) { continue }
     link = loose_link_of(filed.bookmark.address, tags)
     if seen.put((filed.folder, link)) {
       witnesses.push(Witness { profile: Profile.of(filed.bookmark, link), folder: filed.folder })

@@ -3,7 +3,7 @@ import ./helpers { library_of }
 
 // Each proposal's name, with the numbers of its members' rows.
 fn proposed(rows: [Text], tags: List<OwnTag> = []) -> List<Text> {
-  strays = Catalog.of(library_of(rows.join("\n")).top).strays().map(it => it.bookmark)
+  strays = Catalog.of(library_of(rows.join("\n")).top).strays(left: Set()).map(it => it.bookmark)
   proposals_for(strays, tags)
     .map(it => "{it.name()}: {it.members.map(one => "{one.id}").join(" ")}")
 }
