@@ -16,3 +16,7 @@
 
 .whereabouts { display: inline-flex; align-items: center; gap: 0.3rem; color: var(--muted-foreground); font-size: 0.8rem; }
 del { background: light-dark(#fde3dc, #4d241b); color: light-dark(#9a2f16, #ffb9a6); }
+
+.title { overflow-wrap: anywhere; }
+.site { color: var(--muted-foreground); font-size: 0.75rem; }
+mark { padding: 0 0.1em; border-radius: 0.2em; background: color-mix(in oklab, var(--manila) 70%, transparent); color: var(--foreground); }

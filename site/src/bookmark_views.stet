@@ -2,7 +2,9 @@
 import icons { Icon }
 import ./desk
 import ./rules/address { Ignored, parts_of, pieces_of, site_of }
-import ./rules/outline { top_id }
+import ./rules/clues { Clue }
+import ./rules/outline { Bookmark, top_id }
+import ./rules/words { runs_of, stem_of }
 
 // Stands in for a site's icon, since fetching that would tell the site what has been saved.
 pub view SiteMark(address: Str) {
@@ -32,6 +34,21 @@ pub view MarkedAddress(address: Str, ignored: Ignored) {
     for position, piece in pieces_of(address, ignored) key position {
       if piece.is_ignored { <del>{piece.text}</del> } else { {piece.text} }
     }
+  </span>
+}
+
+// A bookmark's title and site, with these clues highlighted.
+pub view MarkedClues(bookmark: Bookmark, clues: List<Clue>) {
+  site = site_of(bookmark.address)
+
+  <SiteMark address={bookmark.address}/>
+  <span class="title">
+    for position, run in runs_of(bookmark.label()) key position {
+      if stem_of(run) is some(stem) and clues.has(:word(stem)) { <mark>{run}</mark> } else { {run} }
+    }
+  </span>
+  <span class="site">
+    if clues.has(:site(site)) { <mark>{site}</mark> } else { {site} }
   </span>
 }
 

@@ -10,20 +10,25 @@ import ./rules/changes { Change, Move }
 import ./rules/outline { Bookmark, top_id }
 import ./wording { quoted }
 
-pub type Question = move | file_stray | merge | rename | add_folder
+// `move_stray` is asked under Strays, and the rest in the outline.
+pub type ItemQuestion = move | move_stray | merge | rename | add_folder
 
 const most_offered = 100
 
-var asked: (Question, Int)? = none
+var asked: (ItemQuestion, Int)? = none
 
-pub fn ask(question: Question, id: Int) { @asked = (question, id) }
+pub fn ask(question: ItemQuestion, id: Int) { @asked = (question, id) }
 
 fn close() { @asked = none }
 
-fn answer(change: Change) {
-  is_from_strays = @asked is some((:file_stray, _))
+fn close_and_apply(change: Change) {
   close()
-  if is_from_strays { desk.tidy(change) } else { desk.apply(change) }
+  desk.apply(change)
+}
+
+fn close_and_tidy(change: Change) {
+  close()
+  desk.tidy(change)
 }
 
 // If another tab loads a new list, the id that was asked about may mean something else.
@@ -33,7 +38,7 @@ task close_when_outdated {
   close()
 }
 
-fn destinations(question: Question, id: Int) -> List<Place> {
+fn destinations(question: ItemQuestion, id: Int) -> List<Place> {
   pointless = if question == :merge { top_id } else { desk.index.parent_of(id) else top_id }
   desk.index.places.values().filter(place => place.id != pointless and not place.trail.has(id))
 }
@@ -43,29 +48,34 @@ pub view ItemDialogs() {
   name = quoted(desk.index, id)
 
   match question {
-    :move | :file_stray => <FolderDialog
-      title="Move {name} to…"
-      places={destinations(question, id)}
-      on.pick={answer(:move([Move { id, folder: value }]))}
-      on.close={close()}
-    />
+    :move => <MoveDialog id={id} on.move={close_and_apply(value)}/>
+    :move_stray => <MoveDialog id={id} on.move={close_and_tidy(value)}/>
     :merge => <FolderDialog
       title="Merge {name} into…"
       places={destinations(question, id)}
-      on.pick={answer(:merge([id], value))}
+      on.pick={close_and_apply(:merge([id], value))}
       on.close={close()}
     />
     :rename => <NameDialog
       title="Rename {name}"
       start={desk.index.label(id) else ""}
-      on.save={answer(:rename(id, value))}
+      on.save={close_and_apply(:rename(id, value))}
     />
     :add_folder => <NameDialog
       title="New folder in {name}"
       start=""
-      on.save={answer(:add_folder(value, id))}
+      on.save={close_and_apply(:add_folder(value, id))}
     />
   }
+}
+
+view MoveDialog(id: Int, on.move: Change) {
+  <FolderDialog
+    title="Move {quoted(desk.index, id)} to…"
+    places={destinations(:move, id)}
+    on.pick={on.move(:move([Move { id, folder: value }]))}
+    on.close={close()}
+  />
 }
 
 pub view FolderDialog(title: Str, places: List<Place>, on.pick: Int, on.close) {

@@ -75,10 +75,10 @@ pub view LeftoverList(leftovers: List<Leftover>) {
   </article>
 }
 
-type Question = folder | new_folder
+type FilingQuestion = folder | new_folder
 
 view TickedButtons(ticked: List<Bookmark>) {
-  var asked: Question? = none
+  var asked: FilingQuestion? = none
 
   // The question was about the rows that were ticked then, which another tab may have changed.
   task close_when_outdated {
@@ -126,7 +126,7 @@ view LeftoverCell(leftover: Leftover) {
       <button
         class="small"
         aria-label="Choose a folder for {stray.label()}"
-        on.click={item_dialogs.ask(:file_stray, stray.id)}
+        on.click={item_dialogs.ask(:move_stray, stray.id)}
       >
         "Choose a folder"
       </button>

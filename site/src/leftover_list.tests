@@ -131,7 +131,7 @@ test "on a phone, long names fit, and every route to no strays works" {
   tab.resize(360, 800)
   wait(10s)
   tab.click("Leave it here: Pie")
-  for part in ["html", ".stage", ".proposed", ".stage :has(> table)", ".left"] {
+  for part in ["html", ".stage", ".proposal", ".stage :has(> table)", ".left"] {
     expect not tab.overflows_horizontally(css(part))
   }
 

@@ -1,4 +1,4 @@
-.proposed { display: grid; grid-template-columns: minmax(0, 2fr) minmax(0, 3fr); gap: 0.75rem 1.25rem; }
+.proposal { display: grid; grid-template-columns: minmax(0, 2fr) minmax(0, 3fr); gap: 0.75rem 1.25rem; }
 h3 { grid-column: 1 / -1; }
 
 .members { padding-inline-start: 1.25rem; border-inline-start: 1px solid var(--border); font-size: 0.85rem; }
@@ -9,6 +9,6 @@ ul { margin: 0; padding: 0; list-style: none; }
 .member :global(.site) { max-width: 45%; }
 
 @container (max-width: 38rem) {
-  .proposed { grid-template-columns: minmax(0, 1fr); }
+  .proposal { grid-template-columns: minmax(0, 1fr); }
   .members { padding: 0.75rem 0 0; border: 0; border-top: 1px solid var(--border); }
 }

@@ -1,8 +1,8 @@
 // The new folders that are proposed, each beside its members.
+import ./bookmark_views { MarkedClues }
 import ./desk
 import ./new_folder_form { NewFolderForm }
 import ./rules/proposals { Proposal, Theme }
-import ./suggestion_card { Marked }
 
 pub view ProposalCards(proposals: List<Proposal>) {
   // A card loses its own vars when it's scrolled away, so the names that were typed are kept here.
@@ -30,7 +30,7 @@ pub view ProposalCards(proposals: List<Proposal>) {
 view ProposalCard(proposal: Proposal, name: Text, on.rename: Text) {
   members = proposal.members
 
-  <article class="card proposed">
+  <article class="card proposal">
     <h3>"A new folder for “{proposal.name()}”?"</h3>
     <NewFolderForm strays={members} name={name} on.rename={on.rename(value)}>
       <button
@@ -49,7 +49,7 @@ view ProposalCard(proposal: Proposal, name: Text, on.rename: Text) {
       </p>
       <ul>
         for member in members row_height 26 {
-          <li class="member"><Marked bookmark={member} clues={proposal.theme.clues()}/></li>
+          <li class="member"><MarkedClues bookmark={member} clues={proposal.theme.clues()}/></li>
         }
       </ul>
     </div>

@@ -22,7 +22,7 @@ const tech = """
 
 // What each card's members share, and then their titles.
 fn cards(tab: BrowserTab) -> List<Text> {
-  tab.texts(css(".proposed h3, .member .title"))
+  tab.texts(css(".proposal h3, .member .title"))
     .map(it => Text(it.trim_prefix("A new folder for ")))
 }
 
@@ -104,7 +104,7 @@ test "the made-up list has a proposal after its suggestions, which File all does
   tab = open_tab("/")
   tab.resize(1300, 2400)
   go_to(tab, "strays")
-  expect tab.texts(css(".stray .title, .proposed h3"))[3..]
+  expect tab.texts(css(".stray .title, .proposal h3"))[3..]
     == ["Tram 28", "A new folder for “guitar chords”?"]
   tab.click("File all 4")
   expect totals(tab) == "51 bookmarks, 18 folders, 14 strays" and cards(tab).size == 4
@@ -117,7 +117,7 @@ test "every member can be scrolled to, and a typed name outlasts that but not it
   list =
     health + List.filled_by(300, n => "\nPage {n} | https://s{max(n, 150) / 3}.com/{n}").join("")
   tab = tab_at("strays", list)
-  name = css(".proposed:has([data-letter='n']) input")
+  name = css(".proposal:has([data-letter='n']) input")
   tab.type(name, "Health")
   var seen = Set<Text>()
   for _ in 0..20 {

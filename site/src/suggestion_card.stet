@@ -1,14 +1,11 @@
 // One suggested home, beside the bookmarks that support it.
 import icons { Icon }
-import ./bookmark_views { SiteMark }
+import ./bookmark_views { MarkedClues }
 import ./desk
-import ./rules/address { site_of }
+import ./left_in_place { AskAgainButton, LeaveButton }
 import ./rules/clues { Clue, spelling }
 import ./rules/homes { Suggestion }
-import ./rules/outline { Bookmark }
-import ./rules/words { runs_of, stem_of }
 import ./selection
-import ./left_in_place { AskAgainButton, LeaveButton }
 
 const shown_at_first = 4
 
@@ -17,8 +14,8 @@ pub view SuggestionCard(suggestion: Suggestion, on.accept, on.decline) {
   clues = Set.of(suggestion.supporters.flat_map(supporter => supporter.shared)).into_list()
 
   <article class="card suggestion">
-    <div class="proposal">
-      <div class="stray"><Marked bookmark={stray} clues={clues}/></div>
+    <div class="offer">
+      <div class="stray"><MarkedClues bookmark={stray} clues={clues}/></div>
       <p class="home">
         <Icon name={icons.corner_down_right}/>
         <Icon name={icons.folder_open} class="folder-icon"/>
@@ -56,7 +53,7 @@ view Support(suggestion: Suggestion, clues: List<Clue>) {
             data-tip="Show in the outline"
             on.click={selection.show(it.filed.bookmark.id)}
           >
-            <Marked bookmark={it.filed.bookmark} clues={it.shared}/>
+            <MarkedClues bookmark={it.filed.bookmark} clues={it.shared}/>
           </button>
         </li>
       }
@@ -67,19 +64,4 @@ view Support(suggestion: Suggestion, clues: List<Clue>) {
       </button>
     }
   </div>
-}
-
-// A bookmark's title and site, with these clues highlighted.
-pub view Marked(bookmark: Bookmark, clues: List<Clue>) {
-  site = site_of(bookmark.address)
-
-  <SiteMark address={bookmark.address}/>
-  <span class="title">
-    for position, run in runs_of(bookmark.label()) key position {
-      if stem_of(run) is some(stem) and clues.has(:word(stem)) { <mark>{run}</mark> } else { {run} }
-    }
-  </span>
-  <span class="site">
-    if clues.has(:site(site)) { <mark>{site}</mark> } else { {site} }
-  </span>
 }
