@@ -8,6 +8,44 @@ test "the page opens on an example, with its totals" {
   expect tab.texts(css("#totals")) == ["51 bookmarks, 18 folders, 18 strays"]
 }
 
+test "the example in README.md runs as shown" {
+  set_time_limit(120s)
+  tab = tab_with("""
+    Recipes
+      Lentil soup | https://example.com/lentil-soup
+    Old recipes
+      Leek pie | https://example.com/leek-pie
+    Lentil soup | https://example.com/lentil-soup?utm_source=mail
+    Plum jam | https://example.com/plum-jam
+    """)
+  tab.click(css("button", text: "Merge these"))
+  go_to(tab, "duplicates")
+  tab.click("Remove 1 spare copy")
+  go_to(tab, "strays")
+  expect tab.texts(css(".home, .because")) == ["Recipes", "2 links there share “example.com”"]
+  tab.click(css("button", text: "File it"))
+  go_to(tab, "cleaned")
+  tab.click("Download the list")
+  tab.click("Download the record")
+  files = tab.downloads()
+  expect files[0].text().trim_end() == """
+    Recipes
+      Lentil soup | https://example.com/lentil-soup
+      Leek pie | https://example.com/leek-pie
+      Plum jam | https://example.com/plum-jam
+    """
+  expect files[1].text().trim_end() == """
+    Old recipes
+      Was in: Top level
+      Why: Folder merged into Recipes
+
+    Lentil soup
+      Address: https://example.com/lentil-soup?utm_source=mail
+      Was in: Top level
+      Why: Same link as https://example.com/lentil-soup, kept in Recipes
+    """
+}
+
 test "every stage fits a phone, where a supporter leads to the outline" {
   tab = open_tab("/")
   tab.resize(390, 800)
