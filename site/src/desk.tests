@@ -1,8 +1,6 @@
 import random
 import test_tabs { BrowserTab, css, open_tab }
-import ./helpers {
-  add_folder, cleaned, clear_list, go_to, left_rows, paste, record, tab_with, totals,
-}
+import ./helpers { add_folder, cleaned, clear_list, go_to, left_rows, paste, record, says_it_is_behind, tab_with, totals }
 
 with test_tabs
 
@@ -73,10 +71,6 @@ test "a list that's too large to save can still be tidied and taken away" {
 const two_folders = "Recipes\n Soup | https://a.com/1\nRecipes (old)\n Pie | https://a.com/2"
 const merged = "Recipes\n  Soup | https://a.com/1\n  Pie | https://a.com/2"
 const merge_button = "Merge these folders like Recipes"
-
-fn says_it_is_behind(tab: BrowserTab) -> Bool {
-  tab.is_visible("The list has changed in another tab.")
-}
 
 // The first tab has added Big, and had no room to save it. There's room again now.
 fn tabs_after_a_failed_save() -> (BrowserTab, BrowserTab) {

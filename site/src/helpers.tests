@@ -66,6 +66,10 @@ pub fn file_in_new_folder(tab: BrowserTab, ids: [Int], name: Str) {
 
 pub fn totals(tab: BrowserTab) -> Text { tab.texts(css("#totals"))[0] }
 
+pub fn says_it_is_behind(tab: BrowserTab) -> Bool {
+  tab.is_visible("The list has changed in another tab.")
+}
+
 // This and the readers below leave the tab at the stage that they read.
 pub fn texts_at(tab: BrowserTab, stage: Str, selector: Str) -> List<Text> {
   go_to(tab, stage)

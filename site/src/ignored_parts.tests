@@ -1,6 +1,7 @@
 import test_tabs { BrowserTab, css, open_blank_tab, open_tab }
 import ./helpers {
-  card_headings, cleaned, clear_list, go_to, paste, record, tab_at, tab_with, texts_at,
+  card_headings, cleaned, clear_list, go_to, paste, record, says_it_is_behind, tab_at, tab_with,
+  texts_at,
 }
 
 with test_tabs
@@ -159,6 +160,8 @@ test "a tab that couldn't save a tag never saves over another tab's" {
   add(first, "ref", "a.com")
   first.click("A leading www.")
   first.click("Remove aid on booking.com")
+  expect first.is_visible("Your changes couldn't be saved on this device.")
+  expect not says_it_is_behind(first)
   first.reload()
   expect listed_tags(first) == ["si on youtu.be"] and listed_tags(second) == ["si on youtu.be"]
 }
