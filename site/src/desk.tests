@@ -1,6 +1,9 @@
 import random
 import test_tabs { BrowserTab, css, open_tab }
-import ./helpers { add_folder, cleaned, clear_list, go_to, left_rows, paste, record, says_it_is_behind, tab_with, totals }
+import ./helpers {
+  add_folder, cleaned, clear_list, go_to, left_rows, paste, record, says_it_is_behind, tab_with,
+  totals,
+}
 
 with test_tabs
 
